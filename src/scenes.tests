@@ -1,0 +1,23 @@
+// Steps for the tests that run the real server on a simulated network, disk and clock.
+import server/scenarios { TestClient, anonymous, as_user }
+import ./main
+
+pub fn with_server(scene: fn()) {
+  settings = ["ORGANIZER_NAME=olga", "ORGANIZER_PASSWORD=olga password"]
+  scenarios.run(main.main, settings: settings, scene)
+}
+
+pub fn sign_up(name: Str) -> TestClient {
+  as_user(name).with_login(anonymous().post("/join", "name={name}&password={name}+password", :form))
+}
+
+pub fn log_in(name: Str) -> TestClient {
+  as_user(name)
+    .with_login(anonymous().post("/login", "name={name}&password={name}+password", :form))
+}
+
+pub fn organizer() -> TestClient { log_in("olga") }
+
+// A show with one wall, which has room for a row of three frames that are 400 by 500.
+pub const small_show =
+  `{"title":"Spring","walls":[{"name":"North","width_mm":1300,"height_mm":600}]}`

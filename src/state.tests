@@ -1,0 +1,29 @@
+// These tests break each rule in `State.rules` on purpose. The routes never do, so nothing else
+// would notice if a rule were weakened or removed.
+
+fn show_in(phase: Phase) -> Show {
+  walls: Walls = [Wall { name: "North", width_mm: 3000, height_mm: 1000 }]
+  Show { settings: Settings { title: "Spring", walls }, phase }
+}
+
+// The show "s".
+fn sample_state(phase: Phase) -> State {
+  var sample = State {}
+  sample.shows.insert("s", show_in(phase))
+  sample
+}
+
+// Whether the rules let this user edit the sample in this way. Olga is the organizer.
+fn is_allowed(user_id: Str, phase: Phase, make_edit: fn(edit State)) -> Bool {
+  before = sample_state(phase)
+  role = if user_id == "olga" { organizer_role } else { member_role }
+  var after = copy before, tx = saved_state.fake_tx(user_id, Moment.epoch(), role)
+  make_edit(edit after)
+  saved_state.run_rules(before, after, edit tx)
+  tx.broken_rule is none
+}
+
+test "only the organizer runs a show" {
+  expect is_allowed("olga", :entering, state => state.shows.insert("t", show_in(:entering)))
+  expect not is_allowed("ann", :entering, state => state.shows.insert("t", show_in(:entering)))
+}
