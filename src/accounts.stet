@@ -1,11 +1,18 @@
-// Signing up and logging in.
-import server/http { Anyone, NoLimit, Request, Response, SignedIn }
+// Signing up, logging in, and being admitted as a member.
+import json { Json }
+import server/http { Anyone, NoLimit, Request, Response, SignedIn, Staff }
 import server/members
 import server/verbs { Verbs }
-import ./state { database }
+import ./state { database, member_role }
+
+// A caller whom the organizer has admitted, or the organizer.
+pub type Member = verbs.HasRole<Text, member_role>
 
 pub fn add_routes(edit router: http.Router<Text>) {
   router.write("POST /logout", log_out)
+  router.read("GET /accounts", list)
+  router.write("PUT /members/:id", admit)
+  router.write("DELETE /members/:id", dismiss)
 
   // These hash a password, so they get a longer time limit.
   router.with(members.slow, group => {
@@ -25,4 +32,34 @@ fn log_in(_: Anyone<NoLimit>, request: Request) -> Response {
 
 fn log_out(caller: SignedIn<Text>, request: Request) -> Response {
   members.log_out(request, caller, database)
+}
+
+pub type PageSize = Int where 1 <= it <= 200
+pub data PageWanted is http.Query { from: Text = "", limit: PageSize = 50 }
+
+data AccountReply is Json { id: Text, name: Text, is_member: Bool }
+data AccountsReply is Json { accounts: List<AccountReply>, next: Text? }
+
+fn list(_: Staff<Text>, wanted: PageWanted) -> AccountsReply {
+  page = database.members().list(wanted.from, wanted.limit)
+  accounts = page.items.map(account => {
+    AccountReply { id: account.id, name: account.name, is_member: account.role >= member_role }
+  })
+
+  AccountsReply { accounts, next: page.next }
+}
+
+fn admit(organizer: Staff<Text>, request: Request, id: Str) -> Response {
+  set_role(organizer, request, id, member_role)
+}
+
+fn dismiss(organizer: Staff<Text>, request: Request, id: Str) -> Response {
+  set_role(organizer, request, id, 0)
+}
+
+fn set_role(organizer: Staff<Text>, request: Request, id: Str, role: Int) -> Response {
+  database.write(request, organizer, (_, tx) => {
+    members.set_role(edit tx, id, role, members.as_staff(organizer), database)
+    http.empty(204)
+  })
 }

@@ -2,19 +2,25 @@
 import server/access_test { Customer }
 import server/request_search
 import server/scenarios
-import ./scenes { organizer, sign_up, small_show, with_server }
+import ./scenes { member, new_show, organizer, with_server }
 
 with scenarios
 
 fn set_up_member(name: Str) -> Customer {
   olga = organizer()
-  _ = olga.post("/shows", small_show)
-  Customer { people: [sign_up(name)], staff: [olga], staff_only: ["POST /shows"] }
+  _ = new_show(olga)
+  Customer {
+    people: [member(olga, name)],
+    staff: [olga],
+    staff_only: ["/accounts", "/members/*", "POST /shows", "PUT /shows/:id"],
+  }
 }
 
 test "each route keeps members apart" {
   set_time_limit(5m)
-  access_test.run(with_server, set_up_member)
+
+  // The shows belong to the whole darkroom.
+  access_test.run(with_server, set_up_member, [:shared("GET /shows"), :shared("GET /shows/:id")])
 }
 
 test "no sequence of requests breaks a rule" (seed: request_search.Seed) {

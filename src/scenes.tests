@@ -7,8 +7,16 @@ pub fn with_server(scene: fn()) {
   scenarios.run(main.main, settings: settings, scene)
 }
 
-pub fn sign_up(name: Str) -> TestClient {
-  as_user(name).with_login(anonymous().post("/join", "name={name}&password={name}+password", :form))
+// Returns someone who hasn't been admitted yet, and their account's id.
+pub fn sign_up(name: Str) -> (TestClient, Text) {
+  joined = anonymous().post("/join", "name={name}&password={name}+password", :form)
+  (as_user(name).with_login(joined), joined.text_at("id"))
+}
+
+pub fn member(olga: TestClient, name: Str) -> TestClient {
+  (client, id) = sign_up(name)
+  expect olga.put("/members/{id}", "").status() == 204
+  client
 }
 
 pub fn log_in(name: Str) -> TestClient {
@@ -21,3 +29,8 @@ pub fn organizer() -> TestClient { log_in("olga") }
 // A show with one wall, which has room for a row of three frames that are 400 by 500.
 pub const small_show =
   `{"title":"Spring","walls":[{"name":"North","width_mm":1300,"height_mm":600}]}`
+
+// Returns the new show's path.
+pub fn new_show(olga: TestClient, settings: Str = small_show) -> Text {
+  "/shows/{olga.post("/shows", settings).text_at("id")}"
+}

@@ -2,9 +2,15 @@
 import json { Json }
 import server/http { Created, Reply, Request, Response, Staff }
 import server/verbs { Verbs }
+import ./accounts { Member, PageWanted }
 import ./state { database, Phase, Settings, Show }
 
-pub fn add_routes(edit router: http.Router<Text>) { router.write("POST /shows", create) }
+pub fn add_routes(edit router: http.Router<Text>) {
+  router.read("GET /shows", list)
+  router.read("GET /shows/:id", get)
+  router.write("POST /shows", create)
+  router.write("PUT /shows/:id", replace_settings)
+}
 
 data ShowReply is Json { id: Text, phase: Phase, settings: Settings }
 
@@ -12,10 +18,37 @@ fn reply_for(id: Str, show: Show) -> ShowReply {
   ShowReply { id, phase: show.phase, settings: show.settings }
 }
 
+data ShowsReply is Json { shows: List<ShowReply>, next: Text? }
+
+// The newest show comes first.
+fn list(_: Member, request: Request, wanted: PageWanted) -> ShowsReply {
+  database.read(request, state => {
+    page = state.shows.all()
+      .reversed()
+      .page(wanted.from, wanted.limit, (id, show) => reply_for(id, show))
+    ShowsReply { shows: page.items, next: page.next }
+  })
+}
+
+fn get(_: Member, id: Str) -> ShowReply { reply_for(id, database.state().show(id)) }
+
 fn create(organizer: Staff<Text>, request: Request, settings: Settings) -> Response {
   database.write(request, organizer, (state, tx) => {
     (id, show) = (tx.new_id(), Show { settings })
     state.shows.insert(id, show)
     Created(reply_for(id, show)).respond()
+  })
+}
+
+fn replace_settings(
+  organizer: Staff<Text>,
+  request: Request,
+  id: Str,
+  settings: Settings,
+) -> Response {
+  database.write(request, organizer, (state, _) => {
+    show = Show { ..state.show(id), settings }
+    state.shows.put(id, show)
+    http.json_of(200, reply_for(id, show))
   })
 }

@@ -1,4 +1,5 @@
 // The stored data, and the rules that every change has to follow.
+import error
 import json { Json }
 import server/saved_state { Tx }
 import server/store
@@ -25,6 +26,8 @@ pub type State { pub shows: store.Table<Text, Show> = store.Table() }
 pub State is store.Tables
 
 pub const database = saved_state.Database<State>.new()
+
+pub fn State.show(self, id: Str) -> Show { error.found(@shows.get(id)) }
 
 pub State is saved_state.Stored {
   keeps_members = true
