@@ -5,9 +5,6 @@ import server/members
 import server/verbs { Verbs }
 import ./state { database, member_role }
 
-// A caller whom the organizer has admitted, or the organizer.
-pub type Member = verbs.HasRole<Text, member_role>
-
 pub fn add_routes(edit router: http.Router<Text>) {
   router.write("POST /logout", log_out)
   router.read("GET /accounts", list)

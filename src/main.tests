@@ -2,17 +2,18 @@
 import server/access_test { Customer }
 import server/request_search
 import server/scenarios
-import ./scenes { member, new_show, organizer, with_server }
+import ./scenes { entry_of, member, new_show, organizer, with_server }
 
 with scenarios
 
 fn set_up_member(name: Str) -> Customer {
   olga = organizer()
-  _ = new_show(olga)
+  (client, show) = (member(olga, name), new_show(olga))
+  _ = client.post("{show}/entries", entry_of("{name} at dusk", 2))
   Customer {
-    people: [member(olga, name)],
+    people: [client],
     staff: [olga],
-    staff_only: ["/accounts", "/members/*", "POST /shows", "PUT /shows/:id"],
+    staff_only: ["/accounts", "/members/*", "POST /shows", "PUT /shows/:show"],
   }
 }
 
@@ -20,7 +21,10 @@ test "each route keeps members apart" {
   set_time_limit(5m)
 
   // The shows belong to the whole darkroom.
-  access_test.run(with_server, set_up_member, [:shared("GET /shows"), :shared("GET /shows/:id")])
+  access_test.run(with_server, set_up_member, [
+    :shared("GET /shows"),
+    :shared_input("/shows/*", "show"),
+  ])
 }
 
 test "no sequence of requests breaks a rule" (seed: request_search.Seed) {

@@ -1,6 +1,8 @@
 // Steps for the tests that run the real server on a simulated network, disk and clock.
+import json
 import server/scenarios { TestClient, anonymous, as_user }
 import ./main
+import ./sizes { Frame }
 
 pub fn with_server(scene: fn()) {
   settings = ["ORGANIZER_NAME=olga", "ORGANIZER_PASSWORD=olga password"]
@@ -33,4 +35,10 @@ pub const small_show =
 // Returns the new show's path.
 pub fn new_show(olga: TestClient, settings: Str = small_show) -> Text {
   "/shows/{olga.post("/shows", settings).text_at("id")}"
+}
+
+// The body for an entry of this many frames, each 400 by 500.
+pub fn entry_of(title: Str, frame_count: Size) -> Text {
+  frames = List.filled(frame_count, Frame { width_mm: 400, height_mm: 500 })
+  json.object().put("title", title).put("frames", frames).finish()
 }

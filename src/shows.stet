@@ -2,14 +2,14 @@
 import json { Json }
 import server/http { Created, Reply, Request, Response, Staff }
 import server/verbs { Verbs }
-import ./accounts { Member, PageWanted }
-import ./state { database, Phase, Settings, Show }
+import ./accounts { PageWanted }
+import ./state { database, Member, Phase, Settings, Show }
 
 pub fn add_routes(edit router: http.Router<Text>) {
   router.read("GET /shows", list)
-  router.read("GET /shows/:id", get)
+  router.read("GET /shows/:show", get)
   router.write("POST /shows", create)
-  router.write("PUT /shows/:id", replace_settings)
+  router.write("PUT /shows/:show", replace_settings)
 }
 
 data ShowReply is Json { id: Text, phase: Phase, settings: Settings }
@@ -30,7 +30,7 @@ fn list(_: Member, request: Request, wanted: PageWanted) -> ShowsReply {
   })
 }
 
-fn get(_: Member, id: Str) -> ShowReply { reply_for(id, database.state().show(id)) }
+fn get(_: Member, show: Str) -> ShowReply { reply_for(show, database.state().show(show)) }
 
 fn create(organizer: Staff<Text>, request: Request, settings: Settings) -> Response {
   database.write(request, organizer, (state, tx) => {
@@ -43,12 +43,12 @@ fn create(organizer: Staff<Text>, request: Request, settings: Settings) -> Respo
 fn replace_settings(
   organizer: Staff<Text>,
   request: Request,
-  id: Str,
+  show: Str,
   settings: Settings,
 ) -> Response {
   database.write(request, organizer, (state, _) => {
-    show = Show { ..state.show(id), settings }
-    state.shows.put(id, show)
-    http.json_of(200, reply_for(id, show))
+    changed = Show { ..state.show(show), settings }
+    state.shows.put(show, changed)
+    http.json_of(200, reply_for(show, changed))
   })
 }

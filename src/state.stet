@@ -1,9 +1,13 @@
-// The stored data, and the rules that every change has to follow.
+// The stored data, and the rules that every change has to follow. access.stet says who may see and
+// do what.
+part access
+
 import error
 import json { Json }
 import server/saved_state { Tx }
 import server/store
-import ./sizes { Gap, Name, Wall }
+import server/verbs
+import ./sizes { Frames, Gap, Name, Wall }
 
 // An account starts with role 0, which may do nothing until the organizer admits it.
 pub const member_role = 1
@@ -22,21 +26,48 @@ pub data Settings is Json {
 
 pub data Show { settings: Settings, phase: Phase = :entering }
 
-pub type State { pub shows: store.Table<Text, Show> = store.Table() }
+// A single print or a series. `maker` is an account's id.
+pub data Entry { maker: Text, title: Name, frames: Frames }
+
+pub data EntryIndexes { maker: store.Index<(Text, Text)> }
+
+pub EntryIndexes is store.Indexes<(Text, Text), Entry> {
+  fn add_keys(edit self, key: (Text, Text), entry: Entry) { @maker.add((key.0, entry.maker)) }
+}
+
+pub type State {
+  pub shows: store.Table<Text, Show> = store.Table(),
+
+  // By show and id.
+  entries: store.Table<(Text, Text), Entry, store.InMemory, EntryIndexes> = store.Table(),
+}
+
 pub State is store.Tables
 
 pub const database = saved_state.Database<State>.new()
-
-pub fn State.show(self, id: Str) -> Show { error.found(@shows.get(id)) }
 
 pub State is saved_state.Stored {
   keeps_members = true
 
   fn rules(before: State, after: State, edit tx: Tx) {
     // A new table won't compile until it's listed here.
-    State { shows } = after
+    State { shows, entries } = after
 
     by_organizer = shows.all_changes(before.shows, (_, _, _) => tx.role >= organizer_role)
     tx.guard_rule("only the organizer runs a show", by_organizer)
+
+    own_entries = entries.all_old_rows(before.entries, entry => entry.maker == tx.user_id)
+      and entries.all_new_values(before.entries, entry => entry.maker, id => id == tx.user_id)
+    kept_own_entries = tx.keeps_rule("only its maker changes an entry", own_entries)
+    proved require kept_own_entries
+
+    entered_in_time =
+      entries.all_changes(before.entries, ((show, _), _, _) => before.is_in(show, :entering))
+    kept_entered_in_time = tx.keeps_rule("entries are fixed once grading opens", entered_in_time)
+    proved require kept_entered_in_time
   }
+}
+
+fn State.is_in(self, show_id: Str, phase: Phase) -> Bool {
+  @shows.get(show_id) is some(show) and show.phase == phase
 }

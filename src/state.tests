@@ -1,15 +1,21 @@
 // These tests break each rule in `State.rules` on purpose. The routes never do, so nothing else
 // would notice if a rule were weakened or removed.
+import ./sizes { Frame }
 
 fn show_in(phase: Phase) -> Show {
   walls: Walls = [Wall { name: "North", width_mm: 3000, height_mm: 1000 }]
   Show { settings: Settings { title: "Spring", walls }, phase }
 }
 
-// The show "s".
+fn entry_by(maker: Str) -> Entry {
+  Entry { maker, title: "Fog", frames: [Frame { width_mm: 400, height_mm: 500 }] }
+}
+
+// The show "s", in which Ann has the entry "a".
 fn sample_state(phase: Phase) -> State {
   var sample = State {}
   sample.shows.insert("s", show_in(phase))
+  sample.entries.insert(("s", "a"), entry_by("ann"))
   sample
 }
 
@@ -26,4 +32,17 @@ fn is_allowed(user_id: Str, phase: Phase, make_edit: fn(edit State)) -> Bool {
 test "only the organizer runs a show" {
   expect is_allowed("olga", :entering, state => state.shows.insert("t", show_in(:entering)))
   expect not is_allowed("ann", :entering, state => state.shows.insert("t", show_in(:entering)))
+}
+
+test "only its maker changes an entry" {
+  expect is_allowed("ann", :entering, state => state.entries.remove(("s", "a")))
+  expect not is_allowed(each("bo", "olga"), :entering, state => state.entries.remove(("s", "a")))
+  expect not is_allowed("bo", :entering, state => state.entries.put(("s", "a"), entry_by("bo")))
+  expect not is_allowed("bo", :entering, state => state.entries.put(("s", "b"), entry_by("ann")))
+}
+
+test "entries are fixed once grading opens" {
+  phase = each(Phase.grading, Phase.closed)
+  expect not is_allowed("ann", phase, state => state.entries.remove(("s", "a")))
+  expect not is_allowed("bo", phase, state => state.entries.put(("s", "b"), entry_by("bo")))
 }

@@ -1,0 +1,57 @@
+// Who may see and do what. The tables that say who made a print are private to this module, so the
+// routes get their rows from these functions, which go by who is asking.
+part of state
+
+// A caller whom the organizer has admitted, or the organizer.
+pub type Member = verbs.HasRole<Text, member_role>
+
+pub fn State.show(self, id: Str) -> Show { error.found(@shows.get(id)) }
+
+// Fails unless the show is in this phase.
+fn State.show_in(self, id: Str, phase: Phase) -> Show {
+  show = @show(id)
+  if show.phase != phase {
+    fail error.conflict("the show's phase is {show.phase}, not {phase}", code: "wrong_phase")
+  }
+
+  show
+}
+
+// ## Entries
+
+const max_entries_per_member = 20
+const max_entries_per_show = 1_000
+
+// Returns the new entry's id.
+pub fn State.enter(edit self, edit tx: Tx, show_id: Str, title: Name, frames: Frames) -> Text {
+  settings = @show_in(show_id, :entering).settings
+  if not settings.walls.any(wall => wall.has_room_for(frames, settings.gap_mm)) {
+    fail error.conflict("no wall is large enough for this entry", code: "too_large")
+  }
+
+  if @entries.count_by(it => it.maker, (show_id, tx.user_id)) >= max_entries_per_member {
+    fail error.conflict("you have as many entries as a member may", code: "too_many_entries")
+  }
+
+  if @entries.count_under(show_id) >= max_entries_per_show {
+    fail error.conflict("the show can't take any more entries", code: "show_full")
+  }
+
+  id = tx.new_id()
+  @entries.insert((show_id, id), Entry { maker: tx.user_id, title, frames })
+  id
+}
+
+// Someone else's entry gets 404, as if it didn't exist.
+pub fn State.withdraw(edit self, tx: Tx, show_id: Str, id: Str) {
+  _ = @show_in(show_id, :entering)
+  if @entries.get((show_id, id))?.maker != some(tx.user_id) { fail error.not_found() }
+  @entries.remove((show_id, id))
+}
+
+// Returns the member's entries with their ids, oldest first.
+pub fn State.own_entries(self, member: Member, show_id: Str) -> List<(Text, Entry)> {
+  _ = @show(show_id)
+  rows = @entries.all_with_key(it => it.maker, (show_id, member.caller.id)).to_list()
+  rows.map((((_, id), entry)) => (id, entry))
+}

@@ -1,0 +1,38 @@
+// The routes for a member's own entries.
+import json { Json }
+import server/http { Created, Reply, Request, Response }
+import server/verbs { Verbs }
+import ./sizes { Frames, Name }
+import ./state { database, Member }
+
+pub fn add_routes(edit router: http.Router<Text>) {
+  router.read("GET /shows/:show/entries", list)
+  router.write("POST /shows/:show/entries", enter)
+  router.write("DELETE /shows/:show/entries/:id", withdraw)
+}
+
+data NewEntry is Json { title: Name, frames: Frames }
+data EntryReply is Json { id: Text, title: Name, frames: Frames }
+data EntriesReply is Json { entries: List<EntryReply> }
+
+fn list(member: Member, show: Str) -> EntriesReply {
+  entries = database.state()
+    .own_entries(member, show)
+    .map(((id, entry)) => { EntryReply { id, title: entry.title, frames: entry.frames } })
+
+  EntriesReply { entries }
+}
+
+fn enter(member: Member, request: Request, show: Str, new: NewEntry) -> Response {
+  database.write(request, member.caller, (state, tx) => {
+    id = state.enter(edit tx, show, new.title, new.frames)
+    Created(EntryReply { id, title: new.title, frames: new.frames }).respond()
+  })
+}
+
+fn withdraw(member: Member, request: Request, show: Str, id: Str) -> Response {
+  database.write(request, member.caller, (state, tx) => {
+    state.withdraw(tx, show, id)
+    http.empty(204)
+  })
+}
