@@ -1,0 +1,82 @@
+// The ranking of prints, and the order in which entries are then considered for the walls.
+import ./grades { Standing }
+
+pub data GradedPrint { number: Int, standing: Standing }
+
+// Returns the prints from best to worst. Those that tie stay in the order that they're given.
+pub fn rank(take prints: List<GradedPrint>) -> List<GradedPrint> {
+  claim is_permutation(result, old prints)
+  claim every later in 0..result.size {
+    every earlier in 0..later {
+      not result[later].standing.outranks(result[earlier].standing)
+    }
+  }
+
+  prove every a in prints {
+    every b in prints {
+      every c in prints {
+        not (a.standing.outranks(b.standing) and b.standing.outranks(a.standing))
+          and (not a.standing.outranks(c.standing)
+            or a.standing.outranks(b.standing)
+            or b.standing.outranks(c.standing))
+      }
+    }
+  } by {
+    grades.outranking_is_an_order(a.standing, b.standing, c.standing)
+  }
+
+  prints.sort_with((a, b) => a.standing.outranks(b.standing))
+  prints
+}
+
+// A series stands where its middle print does, or the worse of two middle ones. The best rank is 1.
+pub fn middle_rank(ranks: [Int]) -> Int {
+  require not ranks.is_empty()
+
+  ranks.sorted()[ranks.size / 2]
+}
+
+// An entry that qualifies. `entry` is whatever the caller knows it by.
+pub data Candidate { entry: Size, maker: Text, rank: Int }
+
+// A member's best entry is in round 0, their second in round 1, and so on.
+fn round_of(candidate: Candidate, candidates: [Candidate]) -> Int {
+  claim result >= 0 and (result == 0) == is_makers_best(candidate, candidates)
+
+  candidates.count(other => other.rank < candidate.rank and other.maker == candidate.maker)
+}
+
+spec fn is_makers_best(candidate: Candidate, candidates: [Candidate]) -> Bool {
+  opaque
+  every other in candidates {
+    if other.maker == candidate.maker { candidate.rank <= other.rank }
+  }
+}
+
+// Returns the entries in the order that they're considered: round by round, and down the ranking in
+// each.
+pub fn in_turn(candidates: [Candidate]) -> List<Candidate> {
+  claim is_permutation(result, candidates)
+
+  // Nobody's best entry waits for someone's second, or for a best entry that ranks lower.
+  claim every later in 0..result.size {
+    every earlier in 0..later {
+      if is_makers_best(result[later], candidates) {
+        is_makers_best(result[earlier], candidates) and result[earlier].rank <= result[later].rank
+      }
+    }
+  }
+
+  turns = candidates.sorted_by(candidate => (round_of(candidate, candidates), candidate.rank))
+  prove every turn in turns {
+    (round_of(turn, candidates) == 0) == is_makers_best(turn, candidates)
+  }
+
+  prove every later in 0..turns.size {
+    every earlier in 0..later {
+      round_of(turns[earlier], candidates) <= round_of(turns[later], candidates)
+    }
+  }
+
+  turns
+}
