@@ -1,0 +1,132 @@
+// Rectangles in rows on one wall. They may touch, since hanging.stet has added the gap to each.
+
+// The space that one entry takes. `entry` is whatever the caller knows it by.
+pub data Block { entry: Size, width: u32, height: u32 }
+
+pub type Row { blocks: List<Block>, pub readonly width: u32, pub readonly height: u32 }
+  claim @width == @blocks.sum(block => Int(block.width))
+  claim every block in @blocks { block.height <= @height }
+
+pub type Rows {
+  pub readonly width: u32,
+  pub readonly height: u32,
+  pub readonly rows: List<Row>,  // from top to bottom
+  used_height: u32,
+}
+  claim @used_height == @rows.sum(row => Int(row.height)) and @used_height <= @height
+  claim every row in @rows { row.width <= @width }
+
+pub fn Rows.new(width: u32, height: u32) -> Rows {
+  claim result.width == width and result.height == height
+
+  Rows { width, height, rows: [], used_height: 0 }
+}
+
+// How much taller a row would get with this block at its end, or none if the block doesn't fit.
+pub fn Rows.growth(self, row: Row, block: Block) -> u32? {
+  growth = max(row.height, block.height) - row.height
+  if block.width <= @width - row.width and growth <= @height - @used_height { growth } else { none }
+}
+
+pub fn Rows.add_to_row(edit self, at: Size, block: Block) {
+  require at < @rows.size, @growth(@rows[at], block) is not none
+  claim @width == old @width and @height == old @height
+
+  edit row = @rows[at]
+  height = max(row.height, block.height)
+  @used_height += height - row.height
+  row.blocks.push(block)
+  row.width += block.width
+  row.height = height
+}
+
+pub fn Rows.can_add_row(self, block: Block) -> Bool {
+  block.width <= @width and block.height <= @height - @used_height
+}
+
+pub fn Rows.add_row(edit self, block: Block) {
+  require @can_add_row(block)
+  claim @width == old @width and @height == old @height
+
+  @rows.push(Row { blocks: [block], width: block.width, height: block.height })
+  @used_height += block.height
+}
+
+// Returns where each length starts, if they're laid out in order with the spare room shared evenly
+// between and around them.
+pub fn spread(lengths: [Int], room: Int) -> List<Int> {
+  proved require lengths.sum() <= room and every length in lengths { length >= 0 }
+  claim result.size == lengths.size
+  claim every i in 0..result.size { 0 <= result[i] and result[i] + lengths[i] <= room }
+  claim every j in 0..result.size {
+    every i in 0..j { result[i] + lengths[i] <= result[j] }
+  }
+
+  var starts = List<Int>(), end = 0, spare = room - lengths.sum()
+  for at, length in lengths {
+    invariant starts.size == at and end >= 0 and spare >= 0
+    invariant end + spare + lengths[at..].sum() == room
+    invariant every i in 0..at { 0 <= starts[i] and starts[i] + lengths[i] <= end }
+    invariant every j in 0..at {
+      every i in 0..j { starts[i] + lengths[i] <= starts[j] }
+    }
+
+    margin = spare / (lengths.size - at + 1)
+    starts.push(end + margin)
+    spare -= margin
+    end += margin + length
+  }
+
+  starts
+}
+
+// Where a block's top left corner is, from the wall's.
+pub data Spot { block: Block, left: Int, top: Int }
+
+pub spec fn Spot.is_inside(self, top: Int, right: Int, bottom: Int) -> Bool {
+  0 <= @left and @left + @block.width <= right and top <= @top and @top + @block.height <= bottom
+}
+
+// Whether this is wholly above the other, or wholly to its left.
+pub spec fn Spot.precedes(self, other: Spot) -> Bool {
+  @top + @block.height <= other.top or @left + @block.width <= other.left
+}
+
+pub spec fn are_apart(spots: [Spot]) -> Bool {
+  every j in 0..spots.size {
+    every i in 0..j { spots[i].precedes(spots[j]) }
+  }
+}
+
+// The blocks of a row share a center line.
+fn Row.spots(self, top: Int, room: Int) -> List<Spot> {
+  proved require @width <= room
+  claim every spot in result { spot.is_inside(top, room, top + @height) }
+  claim are_apart(result)
+
+  lefts = spread(@blocks.map(block => Int(block.width)), room)
+  List.filled_by(@blocks.size, at => {
+    block = @blocks[at]
+    Spot { block, left: lefts[at], top: top + (@height - block.height) / 2 }
+  })
+}
+
+// Returns a spot for each block, in reading order.
+pub fn Rows.spots(self) -> List<Spot> {
+  claim every spot in result { spot.is_inside(0, @width, @height) }
+  claim are_apart(result)
+
+  tops = spread(@rows.map(row => Int(row.height)), @height)
+  var spots = List<Spot>()
+  for at, row in @rows {
+    invariant every spot in spots {
+      spot.is_inside(0, @width, if at < tops.size { tops[at] } else { @height })
+    }
+
+    invariant are_apart(spots)
+
+    spots.append(row.spots(tops[at], @width))
+  }
+
+  spots
+}
