@@ -1,0 +1,175 @@
+// Chooses the entries that hang, and where each frame goes.
+//
+// Here every frame and every wall is one gap wider and taller than it really is. Frames that touch
+// are then a gap apart, and a frame can still reach a wall's edge.
+import json { Json }
+import ./rows { Block, Rows, Spot }
+import ./sizes { Frame, Frames, Gap, Wall }
+
+// ## Choosing
+
+// A series is a single block, so it can only be placed whole.
+fn block_for(entry: Size, frames: Frames, gap: Gap) -> Block {
+  tallest = frames.map(frame => Int(frame.height_mm)).max() else panic("an entry has a frame")
+  Block { entry, width: u32(frames.sum(frame => frame.width_mm + gap)), height: u32(tallest + gap) }
+}
+
+fn empty_walls(walls: [Wall], gap: Gap) -> List<Rows> {
+  walls.map(wall => Rows(u32(wall.width_mm + gap), u32(wall.height_mm + gap)))
+}
+
+// The wall and the row that would grow least by taking this block.
+fn best_row(layout: [Rows], block: Block) -> (Size, Size)? {
+  var best: (Size, Size)? = none, least_growth = Int.max_value()
+  for wall_at, wall in layout {
+    for row_at, row in wall.rows {
+      growth = wall.growth(row, block) else continue
+      if growth == 0 { return (wall_at, row_at) }
+      if growth < least_growth {
+        (best, least_growth) = (some((wall_at, row_at)), Int(growth))
+      }
+    }
+  }
+
+  best
+}
+
+// Returns false if there's no room. A new row goes on the wall that has the fewest.
+fn try_add(edit layout: [Rows], block: Block) -> Bool {
+  if best_row(layout, block) is some((wall_at, row_at)) {
+    layout[wall_at].add_to_row(row_at, block)
+    return true
+  }
+
+  at = layout.find_min_by(wall => (not wall.can_add_row(block), wall.rows.size)) else return false
+  if not layout[at].can_add_row(block) { return false }
+  layout[at].add_row(block)
+  true
+}
+
+fn try_pack(walls: [Wall], gap: Gap, blocks: [Block]) -> List<Rows>? {
+  var layout = empty_walls(walls, gap)
+  for block in blocks {
+    if not try_add(edit layout, block) { return none }
+  }
+
+  layout
+}
+
+// Starts again from bare walls, with the tallest blocks first, or else with the widest.
+fn try_rearrange(walls: [Wall], gap: Gap, blocks: [Block]) -> List<Rows>? {
+  try_pack(walls, gap, blocks.sorted_by(block => (-Int(block.height), -Int(block.width))))
+    else try_pack(walls, gap, blocks.sorted_by(block => (-Int(block.width), -Int(block.height))))
+}
+
+// An entry that has been chosen may be moved to make room for a later one, but is never dropped.
+fn choose(walls: [Wall], gap: Gap, entries: [Frames]) -> List<Rows> {
+  var layout = empty_walls(walls, gap), chosen = List<Block>(), passed_over = List<Block>()
+  for at, frames in entries {
+    block = block_for(at, frames, gap)
+    if try_add(edit layout, block) {
+      chosen.push(block)
+    } else if try_rearrange(walls, gap, chosen + [block]) is some(rearranged) {
+      layout = rearranged
+      chosen.push(block)
+
+      // That may have opened a space, and earlier entries have the first claim on it.
+      for earlier in replace(edit passed_over, []) {
+        if try_add(edit layout, earlier) { chosen.push(earlier) } else { passed_over.push(earlier) }
+      }
+    } else {
+      passed_over.push(block)
+    }
+  }
+
+  layout
+}
+
+// ## Positions
+
+// A frame on a wall. It's measured from the wall's top left corner to its own.
+pub data Position is Json { left_mm: Int, top_mm: Int, width_mm: Int, height_mm: Int }
+
+// An entry's index, and the position of each of its frames.
+pub data Hung { entry: Size, positions: List<Position> }
+
+spec fn Position.is_on(self, wall: Wall) -> Bool {
+  0 <= @left_mm
+    and @left_mm + @width_mm <= wall.width_mm
+    and 0 <= @top_mm
+    and @top_mm + @height_mm <= wall.height_mm
+}
+
+// Whether this is at least a gap to the left of the other, or a gap above it.
+spec fn Position.is_clear_of(self, other: Position, gap: Int) -> Bool {
+  @left_mm + @width_mm + gap <= other.left_mm or @top_mm + @height_mm + gap <= other.top_mm
+}
+
+spec fn Position.is_in(self, spot: Spot, gap: Int) -> Bool {
+  spot.left <= @left_mm
+    and @left_mm + @width_mm + gap <= spot.left + spot.block.width
+    and spot.top <= @top_mm
+    and @top_mm + @height_mm + gap <= spot.top + spot.block.height
+}
+
+// Whether every frame is there at its own size, from left to right.
+spec fn is_complete(positions: [Position], frames: [Frame], gap: Int) -> Bool {
+  positions.size == frames.size
+    and every i in 0..frames.size {
+      positions[i].width_mm == frames[i].width_mm and positions[i].height_mm == frames[i].height_mm
+    }
+    and every j in 0..frames.size {
+      every i in 0..j {
+        positions[i].left_mm + positions[i].width_mm + gap <= positions[j].left_mm
+      }
+    }
+}
+
+spec fn is_sound(hung: [Hung], wall: Wall, gap: Int, entries: [Frames]) -> Bool {
+  every one in hung {
+    one.entry < entries.size
+      and is_complete(one.positions, entries[one.entry], gap)
+      and every position in one.positions { position.is_on(wall) }
+  }
+    and every j in 0..hung.size {
+      every i in 0..j {
+        every a in hung[i].positions {
+          every b in hung[j].positions { a.is_clear_of(b, gap) }
+        }
+      }
+    }
+}
+
+fn positions_in(spot: Spot, frames: Frames, gap: Gap) -> List<Position> {
+  require frames.sum(frame => frame.width_mm + gap) <= spot.block.width
+  require frames.all(frame => frame.height_mm + gap <= spot.block.height)
+  claim is_complete(result, frames, gap)
+  claim every position in result { position.is_in(spot, gap) }
+
+  lefts = rows.spread(frames.map(frame => frame.width_mm + gap), spot.block.width)
+  List.filled_by(frames.size, at => {
+    Frame { width_mm, height_mm } = frames[at]
+    top_mm = spot.top + (spot.block.height - height_mm - gap) / 2
+    Position { left_mm: spot.left + lefts[at], top_mm, width_mm, height_mm }
+  })
+}
+
+fn hang_wall(layout: Rows, wall: Wall, gap: Gap, entries: [Frames]) -> List<Hung> {
+  require layout.width == wall.width_mm + gap, layout.height == wall.height_mm + gap
+  claim is_sound(result, wall, gap, entries)
+
+  layout.spots().map(spot => {
+    entry = spot.block.entry
+    Hung { entry, positions: positions_in(spot, entries[entry], gap) }
+  })
+}
+
+// Considers the entries in order, and takes each one for which it finds room. Returns what hangs on
+// each wall.
+pub fn hang(walls: [Wall], gap: Gap, entries: [Frames]) -> List<List<Hung>> {
+  claim result.size == walls.size
+  claim every at in 0..walls.size { is_sound(result[at], walls[at], gap, entries) }
+
+  layout = choose(walls, gap, entries)
+  List.filled_by(walls.size, at => hang_wall(layout[at], walls[at], gap, entries))
+}
