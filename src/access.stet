@@ -17,6 +17,15 @@ fn State.show_in(self, id: Str, phase: Phase) -> Show {
   show
 }
 
+pub fn State.replace_settings(edit self, id: Str, settings: Settings) {
+  phase = @show(id).phase
+  if phase == :closed {
+    fail error.conflict("the show has closed", code: "wrong_phase")
+  }
+
+  @shows.put(id, Show { settings, phase })
+}
+
 // ## Entries
 
 const max_entries_per_member = 20
@@ -49,9 +58,41 @@ pub fn State.withdraw(edit self, tx: Tx, show_id: Str, id: Str) {
   @entries.remove((show_id, id))
 }
 
-// Returns the member's entries with their ids, oldest first.
-pub fn State.own_entries(self, member: Member, show_id: Str) -> List<(Text, Entry)> {
+// `numbers` has one for each frame, once grading has opened.
+pub data OwnEntry is Json { id: Text, title: Name, frames: Frames, numbers: List<Int> = [] }
+
+// The oldest comes first.
+pub fn State.own_entries(self, member: Member, show_id: Str) -> List<OwnEntry> {
   _ = @show(show_id)
   rows = @entries.all_with_key(it => it.maker, (show_id, member.caller.id)).to_list()
-  rows.map((((_, id), entry)) => (id, entry))
+  rows.map((((_, id), entry)) => {
+    OwnEntry { id, title: entry.title, frames: entry.frames, numbers: @numbers_of(id) }
+  })
+}
+
+// ## Numbering
+
+// The numbers of an entry's prints, from left to right.
+fn State.numbers_of(self, entry_id: Str) -> List<Int> {
+  rows = @prints.all_with_key(it => it.entry, entry_id).to_list()
+  rows.sorted_by(((_, print)) => print.frame).map((((_, number), _)) => number)
+}
+
+// A sort key that puts things in an order which nobody can predict.
+fn draw_lot() -> Int { Random.below(Int.max_value()) }
+
+// The numbers are drawn by lot, so they don't tell who entered when, or which prints go together.
+pub fn State.open_grading(edit self, show_id: Str) {
+  show = @show_in(show_id, :entering)
+  var prints = @entries.all().under(show_id).to_list().flat_map((((_, entry_id), entry)) => {
+    List.filled_by(entry.frames.size, frame => Print { entry_id, frame })
+  })
+
+  if prints.is_empty() {
+    fail error.conflict("nothing has been entered", code: "no_entries")
+  }
+
+  prints.sort_by(_ => draw_lot())
+  for at, print in prints { @prints.insert((show_id, at + 1), print) }
+  @shows.put(show_id, Show { ..show, phase: :grading })
 }

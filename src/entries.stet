@@ -3,7 +3,7 @@ import json { Json }
 import server/http { Created, Reply, Request, Response }
 import server/verbs { Verbs }
 import ./sizes { Frames, Name }
-import ./state { database, Member }
+import ./state { database, Member, OwnEntry }
 
 pub fn add_routes(edit router: http.Router<Text>) {
   router.read("GET /shows/:show/entries", list)
@@ -12,21 +12,16 @@ pub fn add_routes(edit router: http.Router<Text>) {
 }
 
 data NewEntry is Json { title: Name, frames: Frames }
-data EntryReply is Json { id: Text, title: Name, frames: Frames }
-data EntriesReply is Json { entries: List<EntryReply> }
+data EntriesReply is Json { entries: List<OwnEntry> }
 
 fn list(member: Member, show: Str) -> EntriesReply {
-  entries = database.state()
-    .own_entries(member, show)
-    .map(((id, entry)) => { EntryReply { id, title: entry.title, frames: entry.frames } })
-
-  EntriesReply { entries }
+  EntriesReply { entries: database.state().own_entries(member, show) }
 }
 
 fn enter(member: Member, request: Request, show: Str, new: NewEntry) -> Response {
   database.write(request, member.caller, (state, tx) => {
     id = state.enter(edit tx, show, new.title, new.frames)
-    Created(EntryReply { id, title: new.title, frames: new.frames }).respond()
+    Created(OwnEntry { id, title: new.title, frames: new.frames }).respond()
   })
 }
 

@@ -1,6 +1,6 @@
 import tasks
 import server/scenarios
-import ./scenes { entry_of, member, new_show, organizer, with_server }
+import ./scenes { entry_of, member, new_show, numbers_of, organizer, with_server }
 
 with scenarios
 
@@ -44,5 +44,39 @@ test "two requests at once can't take a member past 20 entries" {
       () => tasks.map_index(2, _ => olga.post(path, entry_of("Fog", 1)).status()),
     )
     expect statuses.sorted() == [201, 409]
+  })
+}
+
+test "opening grading numbers the prints by lot, and ends the entries" {
+  with_server(() => {
+    olga = organizer()
+    (ann, show) = (member(olga, "ann"), new_show(olga))
+    expect olga.post("{show}/open-grading", "").text_at("error") == "no_entries"
+    ids = List.filled_by(4, _ => ann.post("{show}/entries", entry_of("Fog", 3)).text_at("id"))
+    expect ann.post("{show}/open-grading", "").status() == 403
+    expect olga.post("{show}/open-grading", "").text_at("phase") == "grading"
+
+    numbers = numbers_of(ann, show)
+    expect numbers.sorted() == List.filled_by(12, at => at + 1) and not numbers.is_sorted()
+    expect olga.post("{show}/open-grading", "").text_at("error") == "wrong_phase"
+    expect ann.post("{show}/entries", entry_of("Late", 1)).text_at("error") == "wrong_phase"
+    expect ann.delete("{show}/entries/{ids[0]}").text_at("error") == "wrong_phase"
+  })
+}
+
+test "an entry that races the opening is either numbered or refused" {
+  with_server(() => {
+    olga = organizer()
+    (ann, show) = (member(olga, "ann"), new_show(olga))
+    _ = olga.post("{show}/entries", entry_of("Early", 1))
+    statuses = simulate(only: [], () => tasks.map_index(2, at => {
+      if at == 0 {
+        ann.post("{show}/entries", entry_of("Late", 1)).status()
+      } else {
+        olga.post("{show}/open-grading", "").status()
+      }
+    }))
+
+    expect (statuses, numbers_of(ann, show).size) is ([201, 200], 1) | ([409, 200], 0)
   })
 }

@@ -13,7 +13,9 @@ fn set_up_member(name: Str) -> Customer {
   Customer {
     people: [client],
     staff: [olga],
-    staff_only: ["/accounts", "/members/*", "POST /shows", "PUT /shows/:show"],
+    staff_only: [
+      "/accounts", "/members/*", "POST /shows", "PUT /shows/:show", "/shows/:show/open-grading",
+    ],
   }
 }
 

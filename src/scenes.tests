@@ -3,6 +3,7 @@ import json
 import server/scenarios { TestClient, anonymous, as_user }
 import ./main
 import ./sizes { Frame }
+import ./state { OwnEntry }
 
 pub fn with_server(scene: fn()) {
   settings = ["ORGANIZER_NAME=olga", "ORGANIZER_PASSWORD=olga password"]
@@ -41,4 +42,10 @@ pub fn new_show(olga: TestClient, settings: Str = small_show) -> Text {
 pub fn entry_of(title: Str, frame_count: Size) -> Text {
   frames = List.filled(frame_count, Frame { width_mm: 400, height_mm: 500 })
   json.object().put("title", title).put("frames", frames).finish()
+}
+
+// The numbers of a member's own prints, in the order that they were entered.
+pub fn numbers_of(client: TestClient, show: Str) -> List<Int> {
+  entries = json.decode<List<OwnEntry>>(client.get("{show}/entries").json_at("entries"))
+  entries.flat_map(entry => entry.numbers)
 }

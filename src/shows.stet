@@ -10,6 +10,7 @@ pub fn add_routes(edit router: http.Router<Text>) {
   router.read("GET /shows/:show", get)
   router.write("POST /shows", create)
   router.write("PUT /shows/:show", replace_settings)
+  router.write("POST /shows/:show/open-grading", open_grading)
 }
 
 data ShowReply is Json { id: Text, phase: Phase, settings: Settings }
@@ -47,8 +48,14 @@ fn replace_settings(
   settings: Settings,
 ) -> Response {
   database.write(request, organizer, (state, _) => {
-    changed = Show { ..state.show(show), settings }
-    state.shows.put(show, changed)
-    http.json_of(200, reply_for(show, changed))
+    state.replace_settings(show, settings)
+    http.json_of(200, reply_for(show, state.show(show)))
+  })
+}
+
+fn open_grading(organizer: Staff<Text>, request: Request, show: Str) -> Response {
+  database.write(request, organizer, (state, _) => {
+    state.open_grading(show)
+    http.json_of(200, reply_for(show, state.show(show)))
   })
 }

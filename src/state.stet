@@ -35,11 +35,23 @@ pub EntryIndexes is store.Indexes<(Text, Text), Entry> {
   fn add_keys(edit self, key: (Text, Text), entry: Entry) { @maker.add((key.0, entry.maker)) }
 }
 
+// One print of an entry, once it has a number. `frame` is its index among the entry's frames.
+pub data Print { entry_id: Text, frame: Size }
+
+pub data PrintIndexes { entry: store.Index<Text> }
+
+pub PrintIndexes is store.Indexes<(Text, Int), Print> {
+  fn add_keys(edit self, _key: (Text, Int), print: Print) { @entry.add(print.entry_id) }
+}
+
 pub type State {
   pub shows: store.Table<Text, Show> = store.Table(),
 
   // By show and id.
   entries: store.Table<(Text, Text), Entry, store.InMemory, EntryIndexes> = store.Table(),
+
+  // By show and number.
+  prints: store.Table<(Text, Int), Print, store.InMemory, PrintIndexes> = store.Table(),
 }
 
 pub State is store.Tables
@@ -51,10 +63,15 @@ pub State is saved_state.Stored {
 
   fn rules(before: State, after: State, edit tx: Tx) {
     // A new table won't compile until it's listed here.
-    State { shows, entries } = after
+    State { shows, entries, prints } = after
 
     by_organizer = shows.all_changes(before.shows, (_, _, _) => tx.role >= organizer_role)
     tx.guard_rule("only the organizer runs a show", by_organizer)
+
+    goes_forward =
+      shows.all_changes(before.shows, (_, was, now) => may_follow(was?.phase, now?.phase))
+    kept_goes_forward = tx.keeps_rule("a show only goes forward", goes_forward)
+    proved require kept_goes_forward
 
     own_entries = entries.all_old_rows(before.entries, entry => entry.maker == tx.user_id)
       and entries.all_new_values(before.entries, entry => entry.maker, id => id == tx.user_id)
@@ -65,9 +82,26 @@ pub State is saved_state.Stored {
       entries.all_changes(before.entries, ((show, _), _, _) => before.is_in(show, :entering))
     kept_entered_in_time = tx.keeps_rule("entries are fixed once grading opens", entered_in_time)
     proved require kept_entered_in_time
+
+    numbered_once = prints.all_changes(before.prints, ((show, _), _, _) => {
+      before.is_in(show, :entering) and after.is_in(show, :grading)
+    })
+
+    kept_numbered_once = tx.keeps_rule("prints are numbered once, as grading opens", numbered_once)
+    proved require kept_numbered_once
   }
 }
 
 fn State.is_in(self, show_id: Str, phase: Phase) -> Bool {
   @shows.get(show_id) is some(show) and show.phase == phase
+}
+
+// A show's phase before and after a change to it. None means that the show doesn't exist.
+fn may_follow(was: Phase?, now: Phase?) -> Bool {
+  match was {
+    none => now == :entering
+    some(:entering) => now == :entering or now == :grading
+    some(:grading) => now == :grading or now == :closed
+    some(:closed) => false
+  }
 }

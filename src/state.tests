@@ -11,11 +11,15 @@ fn entry_by(maker: Str) -> Entry {
   Entry { maker, title: "Fog", frames: [Frame { width_mm: 400, height_mm: 500 }] }
 }
 
-// The show "s", in which Ann has the entry "a".
+// The show "s", in which Ann has the entry "a". Once grading opens, its print is number 1.
 fn sample_state(phase: Phase) -> State {
   var sample = State {}
   sample.shows.insert("s", show_in(phase))
   sample.entries.insert(("s", "a"), entry_by("ann"))
+  if phase != :entering {
+    sample.prints.insert(("s", 1), Print { entry_id: "a", frame: 0 })
+  }
+
   sample
 }
 
@@ -45,4 +49,28 @@ test "entries are fixed once grading opens" {
   phase = each(Phase.grading, Phase.closed)
   expect not is_allowed("ann", phase, state => state.entries.remove(("s", "a")))
   expect not is_allowed("bo", phase, state => state.entries.put(("s", "b"), entry_by("bo")))
+}
+
+test "a show only goes forward" {
+  (was, now) = (each(Phase.all), each(Phase.all))
+  if was != now {
+    expect is_allowed("olga", was, state => state.shows.put("s", show_in(now)))
+      == (Int(now) == Int(was) + 1)
+  }
+
+  expect not is_allowed("olga", was, state => state.shows.remove("s"))
+  expect not is_allowed("olga", :closed, state => {
+    _ = state.shows.update("s", show => { show.settings.gap_mm = 0 })
+  })
+}
+
+test "prints are numbered once, as grading opens" {
+  print = Print { entry_id: "a", frame: 0 }
+  expect is_allowed("olga", :entering, state => {
+    state.prints.put(("s", 1), print)
+    state.shows.put("s", show_in(:grading))
+  })
+
+  expect not is_allowed("olga", each(Phase.all), state => state.prints.put(("s", 2), print))
+  expect not is_allowed("olga", :grading, state => state.prints.remove(("s", 1)))
 }
