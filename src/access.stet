@@ -96,3 +96,56 @@ pub fn State.open_grading(edit self, show_id: Str) {
   for at, print in prints { @prints.insert((show_id, at + 1), print) }
   @shows.put(show_id, Show { ..show, phase: :grading })
 }
+
+// ## Grading
+
+// All that a grader learns about a print.
+pub data DealtPrint { number: Int, grade: Grade? }
+pub DealtPrint is Json { writes_null = true }
+
+// Every print that the member has been dealt, in order of number.
+pub fn State.selection(self, member: Member, show_id: Str) -> List<DealtPrint> {
+  _ = @show(show_id)
+  rows = @ballots.all().under((show_id, member.caller.id)).to_list()
+  rows.map((((_, _, number), ballot)) => DealtPrint { number, grade: ballot.grade })
+}
+
+fn State.may_grade(self, grader: Str, show_id: Str, number: Int) -> Bool {
+  @maker_of(show_id, number) is some(maker) and maker != grader
+}
+
+// Deals the member more prints, unless they still have some to grade, since they could otherwise
+// keep drawing until a friend's came up. The prints that need grades most go first.
+pub fn State.deal(edit self, tx: Tx, show_id: Str) {
+  size = @show_in(show_id, :grading).settings.selection_size
+  grader = tx.user_id
+  if @ballots.all().under((show_id, grader)).values().any(ballot => ballot.grade is none) { return }
+
+  var numbers = @prints.all().under(show_id).keys().map(((_, number)) => number)
+  numbers.retain(
+    number => @may_grade(grader, show_id, number) and not @ballots.has((show_id, grader, number))
+  )
+  numbers.sort_by(number => {
+    (
+      @grade_count(show_id, number),
+      @ballots.count_by(it => it.dealt, (show_id, number)),
+      draw_lot(),
+    )
+  })
+
+  for number in numbers.first_items(size) { @ballots.insert((show_id, grader, number), Ballot {}) }
+}
+
+fn State.grade_count(self, show_id: Str, number: Int) -> Int {
+  @ballots.count_by(it => it.graded, (show_id, number))
+}
+
+pub fn State.give_grade(edit self, tx: Tx, show_id: Str, number: Int, grade: Grade) {
+  _ = @show_in(show_id, :grading)
+  key = (show_id, tx.user_id, number)
+  if not (@ballots.has(key) and @may_grade(tx.user_id, show_id, number)) {
+    fail error.not_found("that print isn't in your selection")
+  }
+
+  @ballots.put(key, Ballot { grade })
+}

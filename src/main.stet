@@ -11,6 +11,7 @@ import server/members
 import server/saved_state
 import ./accounts
 import ./entries
+import ./grading
 import ./shows
 import ./state { database, organizer_role }
 
@@ -18,6 +19,7 @@ fn add_routes(edit router: http.Router<Text>) {
   accounts.add_routes(edit router)
   shows.add_routes(edit router)
   entries.add_routes(edit router)
+  grading.add_routes(edit router)
   router.health("/healthz", () => true)
 }
 

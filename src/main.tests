@@ -2,14 +2,22 @@
 import server/access_test { Customer }
 import server/request_search
 import server/scenarios
-import ./scenes { entry_of, member, new_show, organizer, with_server }
+import ./scenes { draw_numbers, entry_of, grade, member, new_show, organizer, with_server }
 
 with scenarios
 
+// A member with an entry in a show of each phase.
 fn set_up_member(name: Str) -> Customer {
   olga = organizer()
-  (client, show) = (member(olga, name), new_show(olga))
-  _ = client.post("{show}/entries", entry_of("{name} at dusk", 2))
+  client = member(olga, name)
+  (entering, being_graded) = (new_show(olga), new_show(olga))
+  for show in [entering, being_graded] {
+    _ = client.post("{show}/entries", entry_of("{name} at dusk", 2))
+  }
+
+  _ = olga.post("{being_graded}/entries", entry_of("Fog", 1))
+  _ = olga.post("{being_graded}/open-grading", "")
+  _ = grade(client, being_graded, draw_numbers(client, being_graded)[0], :good)
   Customer {
     people: [client],
     staff: [olga],

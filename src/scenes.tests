@@ -1,9 +1,10 @@
 // Steps for the tests that run the real server on a simulated network, disk and clock.
 import json
-import server/scenarios { TestClient, anonymous, as_user }
+import server/scenarios { Reply, TestClient, anonymous, as_user }
+import ./grades { Grade }
 import ./main
 import ./sizes { Frame }
-import ./state { OwnEntry }
+import ./state { DealtPrint, OwnEntry }
 
 pub fn with_server(scene: fn()) {
   settings = ["ORGANIZER_NAME=olga", "ORGANIZER_PASSWORD=olga password"]
@@ -44,8 +45,22 @@ pub fn entry_of(title: Str, frame_count: Size) -> Text {
   json.object().put("title", title).put("frames", frames).finish()
 }
 
+pub fn list_at<T: json.Json + Owned>(reply: Reply, path: Str) -> List<T> {
+  json.decode<List<T>>(reply.json_at(path)) catch e { panic("{e}") }
+}
+
 // The numbers of a member's own prints, in the order that they were entered.
 pub fn numbers_of(client: TestClient, show: Str) -> List<Int> {
-  entries = json.decode<List<OwnEntry>>(client.get("{show}/entries").json_at("entries"))
+  entries = list_at<OwnEntry>(client.get("{show}/entries"), "entries")
   entries.flat_map(entry => entry.numbers)
+}
+
+// Draws a selection, and returns the numbers of all the prints that the member has been dealt.
+pub fn draw_numbers(client: TestClient, show: Str) -> List<Int> {
+  prints = list_at<DealtPrint>(client.post("{show}/selection", ""), "prints")
+  prints.map(print => print.number)
+}
+
+pub fn grade(client: TestClient, show: Str, number: Int, word: Grade) -> Reply {
+  client.put("{show}/selection/{number}", json.object().put("grade", word).finish())
 }

@@ -7,6 +7,7 @@ import json { Json }
 import server/saved_state { Tx }
 import server/store
 import server/verbs
+import ./grades { Grade }
 import ./sizes { Frames, Gap, Name, Wall }
 
 // An account starts with role 0, which may do nothing until the organizer admits it.
@@ -16,12 +17,14 @@ pub const organizer_role = 2
 pub type Phase = entering | grading | closed
 
 pub type Walls = List<Wall> where 1 <= it.size <= 50, "must have 1 to 50 walls"
+pub type PrintCount = Int where 1 <= it <= 1_000
 
 // What the organizer decides about a show.
 pub data Settings is Json {
   title: Name,
   walls: Walls,
-  gap_mm: Gap = 50,  // The least space between two frames.
+  gap_mm: Gap = 50,                 // The least space between two frames.
+  selection_size: PrintCount = 12,  // How many prints a member is dealt at a time.
 }
 
 pub data Show { settings: Settings, phase: Phase = :entering }
@@ -44,6 +47,20 @@ pub PrintIndexes is store.Indexes<(Text, Int), Print> {
   fn add_keys(edit self, _key: (Text, Int), print: Print) { @entry.add(print.entry_id) }
 }
 
+// A print that was dealt to a member, and the grade once they've given it.
+pub data Ballot { grade: Grade? = none }
+
+// These are by show and number.
+pub data BallotIndexes { dealt: store.Index<(Text, Int)>, graded: store.Index<(Text, Int)> }
+
+pub BallotIndexes is store.Indexes<(Text, Text, Int), Ballot> {
+  fn add_keys(edit self, key: (Text, Text, Int), ballot: Ballot) {
+    (show, _, number) = key
+    @dealt.add((show, number))
+    if ballot.grade is not none { @graded.add((show, number)) }
+  }
+}
+
 pub type State {
   pub shows: store.Table<Text, Show> = store.Table(),
 
@@ -52,6 +69,9 @@ pub type State {
 
   // By show and number.
   prints: store.Table<(Text, Int), Print, store.InMemory, PrintIndexes> = store.Table(),
+
+  // By show, grader and number.
+  ballots: store.Table<(Text, Text, Int), Ballot, store.InMemory, BallotIndexes> = store.Table(),
 }
 
 pub State is store.Tables
@@ -63,7 +83,7 @@ pub State is saved_state.Stored {
 
   fn rules(before: State, after: State, edit tx: Tx) {
     // A new table won't compile until it's listed here.
-    State { shows, entries, prints } = after
+    State { shows, entries, prints, ballots } = after
 
     by_organizer = shows.all_changes(before.shows, (_, _, _) => tx.role >= organizer_role)
     tx.guard_rule("only the organizer runs a show", by_organizer)
@@ -89,11 +109,32 @@ pub State is saved_state.Stored {
 
     kept_numbered_once = tx.keeps_rule("prints are numbered once, as grading opens", numbered_once)
     proved require kept_numbered_once
+
+    // The rules above keep a print's maker from changing while it's being graded.
+    never_own = ballots.all_changes(before.ballots, ((show, grader, number), _, _) => {
+      before.maker_of(show, number) is some(maker) and maker != grader
+    })
+
+    kept_never_own = tx.keeps_rule("nobody grades their own print", never_own)
+    proved require kept_never_own
+
+    own_ballots = ballots.all_changes(before.ballots, ((show, grader, _), _, _) => {
+      grader == tx.user_id and before.is_in(show, :grading)
+    })
+
+    kept_own_ballots =
+      tx.keeps_rule("only its giver changes a grade, and only until closing", own_ballots)
+    proved require kept_own_ballots
   }
 }
 
 fn State.is_in(self, show_id: Str, phase: Phase) -> Bool {
   @shows.get(show_id) is some(show) and show.phase == phase
+}
+
+fn State.maker_of(self, show_id: Str, number: Int) -> Text? {
+  print = try @prints.get((show_id, number))
+  @entries.get((show_id, print.entry_id))?.maker
 }
 
 // A show's phase before and after a change to it. None means that the show doesn't exist.

@@ -74,3 +74,18 @@ test "prints are numbered once, as grading opens" {
   expect not is_allowed("olga", each(Phase.all), state => state.prints.put(("s", 2), print))
   expect not is_allowed("olga", :grading, state => state.prints.remove(("s", 1)))
 }
+
+fn set_grade(edit state: State, grader: Str, number: Int) {
+  state.ballots.put(("s", grader, number), Ballot { grade: :good })
+}
+
+test "nobody grades their own print" {
+  expect is_allowed("bo", :grading, state => set_grade(edit state, "bo", 1))
+  expect not is_allowed("ann", :grading, state => set_grade(edit state, "ann", 1))
+  expect not is_allowed("bo", :grading, state => set_grade(edit state, "bo", 2))
+}
+
+test "only its giver changes a grade, and only until closing" {
+  expect not is_allowed(each("ann", "olga"), :grading, state => set_grade(edit state, "bo", 1))
+  expect not is_allowed("bo", :closed, state => set_grade(edit state, "bo", 1))
+}

@@ -1,0 +1,88 @@
+import tasks
+import server/scenarios { TestClient }
+import ./scenes {
+  draw_numbers, entry_of, grade, member, new_show, numbers_of, organizer, small_show, with_server,
+}
+
+with scenarios
+
+// Each maker enters three prints, and grading opens with selections of `size`.
+fn open_show(olga: TestClient, makers: [TestClient], size: Int) -> Text {
+  show = new_show(olga, small_show.replace(`"walls"`, "\"selection_size\":{size},\"walls\""))
+  for maker in makers { _ = maker.post("{show}/entries", entry_of("Fog", 3)) }
+  expect olga.post("{show}/open-grading", "").status() == 200
+  show
+}
+
+test "a member can go on until they've graded every print but their own" {
+  with_server(() => {
+    olga = organizer()
+    (ann, bo) = (member(olga, "ann"), member(olga, "bo"))
+    show = open_show(olga, [ann, bo, olga], 4)
+    for size in [4, 6, 6] {
+      numbers = draw_numbers(ann, show)
+      expect numbers.size == size
+      for number in numbers { expect grade(ann, show, number, :good).status() == 204 }
+    }
+
+    expect draw_numbers(ann, show) == (numbers_of(bo, show) + numbers_of(olga, show)).sorted()
+    for own in numbers_of(ann, show) { expect grade(ann, show, own, :outstanding).status() == 404 }
+  })
+}
+
+test "a member can't choose which prints they grade" {
+  with_server(() => {
+    olga = organizer()
+    ann = member(olga, "ann")
+    show = open_show(olga, [olga], 2)
+    numbers = draw_numbers(ann, show)
+    expect grade(ann, show, numbers[0], :good).status() == 204
+    expect draw_numbers(ann, show) == numbers
+    for number in -1..5 {
+      if not numbers.has(number) { expect grade(ann, show, number, :good).status() == 404 }
+    }
+  })
+}
+
+test "a grade is a word, which its giver can read back and change" {
+  with_server(() => {
+    olga = organizer()
+    ann = member(olga, "ann")
+    expect ann.post("{new_show(olga)}/selection", "").text_at("error") == "wrong_phase"
+    show = open_show(olga, [olga], 1)
+    number = draw_numbers(ann, show)[0]
+    expect ann.get("{show}/selection").json_at("prints")
+      == "[\{\"number\":{number},\"grade\":null}]"
+    for word in [Grade.poor, Grade.very_good] {
+      _ = grade(ann, show, number, word)
+      expect ann.get("{show}/selection").text_at("prints.0.grade") == word.name
+    }
+
+    expect ann.put("{show}/selection/{number}", `{"grade":"superb"}`).status() == 400
+    expect olga.get("{show}/selection").int_at("prints.size") == 0
+  })
+}
+
+test "members who draw at the same time cover the prints evenly" {
+  with_server(() => {
+    olga = organizer()
+    graders = ["ann", "bo", "cy"].map(name => member(olga, name))
+    show = open_show(olga, [olga, olga], 2)
+
+    // Ann asks twice, and still gets one selection.
+    drawn = simulate(only: [], () => tasks.map_index(4, at => draw_numbers(graders[at % 3], show)))
+    expect drawn[0] == drawn[3]
+    expect (drawn[0] + drawn[1] + drawn[2]).sorted() == [1, 2, 3, 4, 5, 6]
+  })
+}
+
+test "a print that someone drew and never graded goes out again first" {
+  with_server(() => {
+    olga = organizer()
+    (ann, bo, cy) = (member(olga, "ann"), member(olga, "bo"), member(olga, "cy"))
+    show = open_show(olga, [olga, olga], 3)
+    abandoned = draw_numbers(ann, show)
+    for number in draw_numbers(bo, show) { _ = grade(bo, show, number, :fair) }
+    expect draw_numbers(cy, show) == abandoned
+  })
+}
