@@ -3,7 +3,8 @@ import json { Json }
 import server/http { Created, Reply, Request, Response, Staff }
 import server/verbs { Verbs }
 import ./accounts { PageWanted }
-import ./state { database, Member, Phase, Settings, Show }
+import ./setup { Settings }
+import ./state { database, Member, Phase, Show }
 
 pub fn add_routes(edit router: http.Router<Text>) {
   router.read("GET /shows", list)

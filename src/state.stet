@@ -9,23 +9,13 @@ import server/store
 import server/verbs
 import ./grades { Grade }
 import ./sizes { Frames, Gap, Name, Wall }
+import ./setup { Settings }
 
 // An account starts with role 0, which may do nothing until the organizer admits it.
 pub const member_role = 1
 pub const organizer_role = 2
 
 pub type Phase = entering | grading | closed
-
-pub type Walls = List<Wall> where 1 <= it.size <= 50, "must have 1 to 50 walls"
-pub type PrintCount = Int where 1 <= it <= 1_000
-
-// What the organizer decides about a show.
-pub data Settings is Json {
-  title: Name,
-  walls: Walls,
-  gap_mm: Gap = 50,                 // The least space between two frames.
-  selection_size: PrintCount = 12,  // How many prints a member is dealt at a time.
-}
 
 pub data Show { settings: Settings, phase: Phase = :entering }
 

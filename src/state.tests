@@ -1,9 +1,10 @@
 // These tests break each rule in `State.rules` on purpose. The routes never do, so nothing else
 // would notice if a rule were weakened or removed.
 import ./sizes { Frame }
+import ./setup { Settings }
 
 fn show_in(phase: Phase) -> Show {
-  walls: Walls = [Wall { name: "North", width_mm: 3000, height_mm: 1000 }]
+  walls: setup.Walls = [Wall { name: "North", width_mm: 3000, height_mm: 1000 }]
   Show { settings: Settings { title: "Spring", walls }, phase }
 }
 

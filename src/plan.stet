@@ -1,0 +1,97 @@
+// Turns a show's grades into its hanging plan.
+import json { Json }
+import ./grades { Standing, Tally }
+import ./hanging { Hung, Position }
+import ./ranking { Candidate, GradedPrint }
+import ./setup { Settings }
+import ./sizes { Frames, Wall }
+
+pub data JudgedPrint { number: Int, tally: Tally }
+
+// `maker` is a member's name, which is unique. `prints` has one for each frame.
+pub data JudgedEntry { maker: Text, title: Text, frames: Frames, prints: List<JudgedPrint> }
+  where prints.size == frames.size
+
+// The makers and titles are only on the walls, so work that's left out stays unsigned.
+pub data Plan is Json { walls: List<WallPlan>, ranking: List<RankedPrint>, left_out: List<LeftOut> }
+
+pub data WallPlan { wall: Wall, entries: List<HungEntry> }
+pub data HungEntry { maker: Text, title: Text, prints: List<HungPrint> }
+pub data HungPrint { number: Int, position: Position }
+pub data RankedPrint { rank: Int, number: Int, standing: Standing }
+pub data LeftOut { numbers: List<Int>, reason: Reason }
+pub type Reason = too_few_grades | below_pass_grade | no_room
+
+// Ranks the prints that have enough grades. A complete tie goes to the lower number.
+fn rank_prints(entries: [JudgedEntry], settings: Settings) -> List<RankedPrint> {
+  prints = entries.flat_map(entry => entry.prints).sorted_by(print => print.number)
+  ranked = ranking.rank(
+    prints
+      .filter(print => print.tally.total() >= settings.min_grades)
+      .map(print => GradedPrint { number: print.number, standing: print.tally.standing() })
+  )
+
+  List.filled_by(ranked.size, at => {
+    RankedPrint { rank: at + 1, number: ranked[at].number, standing: ranked[at].standing }
+  })
+}
+
+type Verdict = qualifies(rank: Int) | left_out(Reason)
+
+// `ranks` has each ranked print's rank under its number.
+fn verdict(
+  entry: JudgedEntry,
+  ranked: [RankedPrint],
+  ranks: Map<Int, Int>,
+  settings: Settings,
+) -> Verdict {
+  own_ranks = entry.prints.filter_map(print => ranks.get(print.number))
+  if own_ranks.size < entry.prints.size { return :left_out(:too_few_grades) }
+  rank = ranking.middle_rank(own_ranks)
+  if settings.pass_grade.is_above(ranked[rank - 1].standing.median) {
+    return :left_out(:below_pass_grade)
+  }
+
+  :qualifies(rank)
+}
+
+fn JudgedEntry.left_out(self, reason: Reason) -> LeftOut {
+  LeftOut { numbers: @prints.map(print => print.number), reason }
+}
+
+fn JudgedEntry.signed(self, positions: [Position]) -> HungEntry {
+  prints = List.filled_by(@prints.size, at => HungPrint {
+    number: @prints[at].number,
+    position: positions[at],
+  })
+
+  HungEntry { maker: @maker, title: @title, prints }
+}
+
+pub fn make(settings: Settings, entries: [JudgedEntry]) -> Plan {
+  ranked = rank_prints(entries, settings)
+  ranks = Map.of(ranked, print => (print.number, print.rank))
+  var candidates = List<Candidate>(), left_out = List<LeftOut>()
+  for at, entry in entries {
+    match verdict(entry, ranked, ranks, settings) {
+      :qualifies(rank) => candidates.push(Candidate { entry: at, maker: entry.maker, rank })
+      :left_out(reason) => left_out.push(entry.left_out(reason))
+    }
+  }
+
+  queue = ranking.in_turn(candidates).map(candidate => entries[candidate.entry])
+  hung = hanging.hang(settings.walls, settings.gap_mm, queue.map(entry => entry.frames))
+  walls = List.filled_by(hung.size, at => {
+    signed = hung[at].map(one => queue[one.entry].signed(one.positions))
+    WallPlan { wall: settings.walls[at], entries: signed }
+  })
+
+  chosen = Set.of(hung.flat_map(on_wall => on_wall.map(one => one.entry)))
+  for at, entry in queue {
+    if not chosen.has(at) { left_out.push(entry.left_out(:no_room)) }
+  }
+
+  // Any other order would hint at who entered what.
+  left_out.sort_by(entry => entry.numbers[0])
+  Plan { walls, ranking: ranked, left_out }
+}

@@ -1,0 +1,16 @@
+// What the organizer decides about a show.
+import json { Json }
+import ./grades { Grade }
+import ./sizes { Gap, Name, Wall }
+
+pub type Walls = List<Wall> where 1 <= it.size <= 50, "must have 1 to 50 walls"
+pub type Count = Int where 1 <= it <= 1_000
+
+pub data Settings is Json {
+  title: Name,
+  walls: Walls,
+  gap_mm: Gap = 50,            // The least space between two frames.
+  selection_size: Count = 12,  // How many prints a member is dealt at a time.
+  min_grades: Count = 3,       // How many grades a print needs to be ranked.
+  pass_grade: Grade = :fair,   // The lowest median that may hang.
+}
