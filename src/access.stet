@@ -149,3 +149,47 @@ pub fn State.give_grade(edit self, tx: Tx, show_id: Str, number: Int, grade: Gra
 
   @ballots.put(key, Ballot { grade })
 }
+
+// ## Closing
+
+// This says how many grades there are, but nothing about what they are.
+pub data Progress is Json { prints: Int, short_of_grades: Int }
+
+pub fn State.progress(self, show_id: Str) -> Progress {
+  min_grades = @show(show_id).settings.min_grades
+  keys = @prints.all().under(show_id).keys()
+  short_of_grades = keys.count(((_, number)) => @grade_count(show_id, number) < min_grades)
+  Progress { prints: keys.size, short_of_grades }
+}
+
+fn State.tally(self, show_id: Str, number: Int) -> Tally {
+  var counts: [Size; 6] = [0; 6]
+  for grade in Grade.all {
+    counts[Int(grade)] = @ballots.count_by(it => it.word, (show_id, number, grade.name))
+  }
+
+  Tally { counts }
+}
+
+// Closing can't be undone, so it has to be forced while a print would lose out for lack of grades.
+pub fn State.close(edit self, tx: Tx, show_id: Str, is_forced: Bool) {
+  show = @show_in(show_id, :grading)
+  short = @progress(show_id).short_of_grades
+  if short > 0 and not is_forced {
+    fail error.conflict("prints that need more grades: {short}", code: "too_few_grades")
+  }
+
+  entries = @entries.all().under(show_id).to_list().map((((_, id), entry)) => {
+    maker = tx.members.get(entry.maker)?.name else panic("an account is never removed")
+    prints = @numbers_of(id).map(number => JudgedPrint { number, tally: @tally(show_id, number) })
+    JudgedEntry { maker, title: entry.title, frames: entry.frames, prints }
+  })
+
+  @plans.insert(show_id, plan.make(show.settings, entries))
+  @shows.put(show_id, Show { ..show, phase: :closed })
+}
+
+pub fn State.plan(self, show_id: Str) -> Plan {
+  _ = @show_in(show_id, :closed)
+  @plans.get(show_id) else panic("closing saves a plan")
+}

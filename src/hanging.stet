@@ -69,7 +69,7 @@ fn choose(walls: [Wall], gap: Gap, entries: [Frames]) -> List<Rows> {
     block = block_for(at, frames, gap)
     if try_add(edit layout, block) {
       chosen.push(block)
-    } else if try_rearrange(walls, gap, chosen + [block]) is some(rearranged) {
+    } else if try_rearrange(walls, gap, copy chosen + [block]) is some(rearranged) {
       layout = rearranged
       chosen.push(block)
 

@@ -10,6 +10,7 @@ import server/http
 import server/members
 import server/saved_state
 import ./accounts
+import ./closing
 import ./entries
 import ./grading
 import ./shows
@@ -20,6 +21,7 @@ fn add_routes(edit router: http.Router<Text>) {
   shows.add_routes(edit router)
   entries.add_routes(edit router)
   grading.add_routes(edit router)
+  closing.add_routes(edit router)
   router.health("/healthz", () => true)
 }
 

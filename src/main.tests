@@ -6,23 +6,28 @@ import ./scenes { draw_numbers, entry_of, grade, member, new_show, organizer, wi
 
 with scenarios
 
-// A member with an entry in a show of each phase.
+// A member who takes part in a show of each phase.
 fn set_up_member(name: Str) -> Customer {
   olga = organizer()
   client = member(olga, name)
-  (entering, being_graded) = (new_show(olga), new_show(olga))
+  (entering, being_graded, closed) = (new_show(olga), new_show(olga), new_show(olga))
   for show in [entering, being_graded] {
     _ = client.post("{show}/entries", entry_of("{name} at dusk", 2))
   }
 
-  _ = olga.post("{being_graded}/entries", entry_of("Fog", 1))
-  _ = olga.post("{being_graded}/open-grading", "")
-  _ = grade(client, being_graded, draw_numbers(client, being_graded)[0], :good)
+  for show in [being_graded, closed] {
+    _ = olga.post("{show}/entries", entry_of("Fog", 1))
+    _ = olga.post("{show}/open-grading", "")
+    _ = grade(client, show, draw_numbers(client, show)[0], :good)
+  }
+
+  _ = olga.post("{closed}/close?force=true", "")
   Customer {
     people: [client],
     staff: [olga],
     staff_only: [
       "/accounts", "/members/*", "POST /shows", "PUT /shows/:show", "/shows/:show/open-grading",
+      "/shows/:show/close",
     ],
   }
 }

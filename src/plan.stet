@@ -16,10 +16,10 @@ pub data JudgedEntry { maker: Text, title: Text, frames: Frames, prints: List<Ju
 pub data Plan is Json { walls: List<WallPlan>, ranking: List<RankedPrint>, left_out: List<LeftOut> }
 
 pub data WallPlan { wall: Wall, entries: List<HungEntry> }
-pub data HungEntry { maker: Text, title: Text, prints: List<HungPrint> }
+pub data HungEntry is Json { maker: Text, title: Text, prints: List<HungPrint> }
 pub data HungPrint { number: Int, position: Position }
 pub data RankedPrint { rank: Int, number: Int, standing: Standing }
-pub data LeftOut { numbers: List<Int>, reason: Reason }
+pub data LeftOut is Json { numbers: List<Int>, reason: Reason }
 pub type Reason = too_few_grades | below_pass_grade | no_room
 
 // Ranks the prints that have enough grades. A complete tie goes to the lower number.

@@ -7,7 +7,8 @@ import json { Json }
 import server/saved_state { Tx }
 import server/store
 import server/verbs
-import ./grades { Grade }
+import ./grades { Grade, Tally }
+import ./plan { JudgedEntry, JudgedPrint, Plan }
 import ./sizes { Frames, Gap, Name, Wall }
 import ./setup { Settings }
 
@@ -40,14 +41,21 @@ pub PrintIndexes is store.Indexes<(Text, Int), Print> {
 // A print that was dealt to a member, and the grade once they've given it.
 pub data Ballot { grade: Grade? = none }
 
-// These are by show and number.
-pub data BallotIndexes { dealt: store.Index<(Text, Int)>, graded: store.Index<(Text, Int)> }
+// These count a print's ballots, by show and number. `word` also goes by the grade's name.
+pub data BallotIndexes {
+  dealt: store.Index<(Text, Int)>,
+  graded: store.Index<(Text, Int)>,
+  word: store.Index<(Text, Int, Text)>,
+}
 
 pub BallotIndexes is store.Indexes<(Text, Text, Int), Ballot> {
   fn add_keys(edit self, key: (Text, Text, Int), ballot: Ballot) {
     (show, _, number) = key
     @dealt.add((show, number))
-    if ballot.grade is not none { @graded.add((show, number)) }
+    if ballot.grade is some(grade) {
+      @graded.add((show, number))
+      @word.add((show, number, grade.name))
+    }
   }
 }
 
@@ -62,6 +70,9 @@ pub type State {
 
   // By show, grader and number.
   ballots: store.Table<(Text, Text, Int), Ballot, store.InMemory, BallotIndexes> = store.Table(),
+
+  // By show.
+  plans: store.Table<Text, Plan> = store.Table(),
 }
 
 pub State is store.Tables
@@ -73,7 +84,7 @@ pub State is saved_state.Stored {
 
   fn rules(before: State, after: State, edit tx: Tx) {
     // A new table won't compile until it's listed here.
-    State { shows, entries, prints, ballots } = after
+    State { shows, entries, prints, ballots, plans } = after
 
     by_organizer = shows.all_changes(before.shows, (_, _, _) => tx.role >= organizer_role)
     tx.guard_rule("only the organizer runs a show", by_organizer)
@@ -115,6 +126,13 @@ pub State is saved_state.Stored {
     kept_own_ballots =
       tx.keeps_rule("only its giver changes a grade, and only until closing", own_ballots)
     proved require kept_own_ballots
+
+    planned_once = plans.all_changes(before.plans, (show, _, _) => {
+      before.is_in(show, :grading) and after.is_in(show, :closed)
+    })
+
+    kept_planned_once = tx.keeps_rule("a plan is made once, at closing", planned_once)
+    proved require kept_planned_once
   }
 }
 

@@ -90,3 +90,13 @@ test "only its giver changes a grade, and only until closing" {
   expect not is_allowed(each("ann", "olga"), :grading, state => set_grade(edit state, "bo", 1))
   expect not is_allowed("bo", :closed, state => set_grade(edit state, "bo", 1))
 }
+
+test "a plan is made once, at closing" {
+  empty = Plan { walls: [], ranking: [], left_out: [] }
+  expect is_allowed("olga", :grading, state => {
+    state.plans.put("s", empty)
+    state.shows.put("s", show_in(:closed))
+  })
+
+  expect not is_allowed("olga", each(Phase.all), state => state.plans.put("s", empty))
+}

@@ -1,0 +1,129 @@
+import tasks
+import server/scenarios { kill, start, TestClient }
+import ./grades { Grade }
+import ./plan { HungEntry, LeftOut }
+import ./scenes {
+  draw_numbers, entry_of, grade, list_at, member, new_show, numbers_of, organizer, small_show,
+  with_server,
+}
+
+with scenarios
+
+fn show_needing(olga: TestClient, min_grades: Int) -> Text {
+  new_show(olga, small_show.replace(`"walls"`, "\"min_grades\":{min_grades},\"walls\""))
+}
+
+test "a show runs from entries to a signed plan, which outlasts a crash" {
+  with_server(() => {
+    olga = organizer()
+    (ann, bo, cy) = (member(olga, "ann"), member(olga, "bo"), member(olga, "cy"))
+    show = show_needing(olga, 3)
+    _ = ann.post(
+      "{show}/entries",
+      entry_of("Tide", 2).replace(`400,"height_mm":500}]`, `300,"height_mm":400}]`),
+    )
+    _ = ann.post("{show}/entries", entry_of("Fog", 1))
+    _ = bo.post("{show}/entries", entry_of("Gate", 1))
+    _ = cy.post("{show}/entries", entry_of("Blur", 1))
+    _ = olga.post("{show}/open-grading", "")
+
+    [tide_left, tide_right, fog] = numbers_of(ann, show) else panic("Ann has three prints")
+    (gate, blur) = (numbers_of(bo, show)[0], numbers_of(cy, show)[0])
+    words = Map.of_pairs([
+      (tide_left, Grade.outstanding),
+      (tide_right, Grade.excellent),
+      (fog, Grade.very_good),
+      (gate, Grade.fair),
+      (blur, Grade.poor),
+    ])
+
+    for grader in [ann, bo, cy, olga] {
+      for number in draw_numbers(grader, show) {
+        // A grade that's replaced doesn't count.
+        _ = grade(grader, show, number, :good)
+        _ = grade(grader, show, number, words.get(number) else panic("it has a word"))
+      }
+    }
+
+    expect ann.get("{show}/plan").text_at("error") == "wrong_phase"
+    expect ann.post("{show}/close", "").status() == 403
+    closed = olga.post("{show}/close", "")
+    expect closed.json_at("ranking.0.standing")
+      == `{"median":"outstanding","above":0,"below":0,"total":3}`
+
+    hung = list_at<HungEntry>(closed, "walls.0.entries")
+    expect hung.map(entry => "{entry.maker}: {entry.title}") == ["ann: Tide", "bo: Gate"]
+    expect hung.flat_map(entry => entry.prints).map(print => {
+      (print.number, print.position.left_mm, print.position.top_mm, print.position.width_mm)
+    }) == [(tide_left, 33, 50, 400), (tide_right, 483, 100, 300), (gate, 866, 50, 400)]
+
+    left_out = list_at<LeftOut>(closed, "left_out")
+    expect left_out.has(LeftOut { numbers: [fog], reason: :no_room })
+    expect left_out.has(LeftOut { numbers: [blur], reason: :below_pass_grade })
+    for unsigned in [`"cy"`, "Blur", "Fog"] { expect not closed.body.contains(unsigned) }
+
+    kill()
+    start([])
+    expect cy.get("{show}/plan").body == closed.body
+  })
+}
+
+// Returns a show whose only print is Olga's, and has been dealt to Ann.
+fn one_print_show(olga: TestClient, ann: TestClient) -> Text {
+  show = show_needing(olga, 1)
+  _ = olga.post("{show}/entries", entry_of("Fog", 1))
+  _ = olga.post("{show}/open-grading", "")
+  expect draw_numbers(ann, show) == [1]
+  show
+}
+
+test "closing waits for enough grades, unless it's forced" {
+  with_server(() => {
+    olga = organizer()
+    ann = member(olga, "ann")
+    show = one_print_show(olga, ann)
+    expect ann.get("{show}/progress").body == `{"prints":1,"short_of_grades":1}`
+    expect olga.post("{show}/close", "").text_at("error") == "too_few_grades"
+    expect olga.post("{show}/close?force=true", "").text_at("left_out.0.reason") == "too_few_grades"
+  })
+}
+
+test "a show closes once, and then nothing changes" {
+  with_server(() => {
+    olga = organizer()
+    ann = member(olga, "ann")
+    expect olga.post("{new_show(olga)}/close", "").text_at("error") == "wrong_phase"
+    show = one_print_show(olga, ann)
+    _ = grade(ann, show, 1, :good)
+    expect ann.get("{show}/progress").int_at("short_of_grades") == 0
+    expect olga.post("{show}/close", "").status() == 200
+
+    refused = [
+      grade(ann, show, 1, :poor),
+      ann.post("{show}/selection", ""),
+      olga.put(show, small_show),
+      olga.post("{show}/open-grading", ""),
+      olga.post("{show}/close", ""),
+    ]
+
+    expect refused.all(reply => reply.text_at("error") == "wrong_phase")
+  })
+}
+
+test "a grade that races the closing is either counted or refused" {
+  with_server(() => {
+    olga = organizer()
+    ann = member(olga, "ann")
+    show = one_print_show(olga, ann)
+    statuses = simulate(only: [], () => tasks.map_index(2, at => {
+      if at == 0 {
+        grade(ann, show, 1, :good).status()
+      } else {
+        olga.post("{show}/close?force=true", "").status()
+      }
+    }))
+
+    expect (statuses, ann.get("{show}/plan").int_at("ranking.size")) is ([204, 200], 1)
+      | ([409, 200], 0)
+  })
+}
