@@ -1,8 +1,12 @@
-// Tests of the whole server, which find each route by themselves.
+// Tests of the whole server: who may call what, what stays secret, and what survives a failure.
+import tasks
 import server/access_test { Customer }
 import server/request_search
-import server/scenarios
-import ./scenes { draw_numbers, entry_of, grade, member, new_show, organizer, with_server }
+import server/scenarios { anonymous }
+import server/two_worlds
+import ./scenes {
+  draw_numbers, entry_of, grade, member, new_show, organizer, small_show, with_server,
+}
 
 with scenarios
 
@@ -35,13 +39,94 @@ fn set_up_member(name: Str) -> Customer {
 test "each route keeps members apart" {
   set_time_limit(5m)
 
-  // The shows belong to the whole darkroom.
+  // The shows, their progress and their plans belong to the whole darkroom.
   access_test.run(with_server, set_up_member, [
     :shared("GET /shows"),
+    :shared("GET /shows/:show/progress"),
+    :shared("GET /shows/:show/plan"),
     :shared_input("/shows/*", "show"),
   ])
 }
 
 test "no sequence of requests breaks a rule" (seed: request_search.Seed) {
   request_search.run(with_server, seed, set_up_member)
+}
+
+// Each of the next two runs in two worlds that differ in a secret. The outsiders try every route
+// but closing, and have to get the same replies in both.
+test "before closing, not even the organizer can tell who made a print" {
+  set_time_limit(5m)
+  two_worlds.run(
+    with_server,
+    worlds => {
+      olga = organizer()
+      (ann, bo, cy) = (member(olga, "ann"), member(olga, "bo"), member(olga, "cy"))
+      show = new_show(olga)
+      _ = worlds.secretly_either(
+        owner: ann,
+        outsiders: [bo, olga, anonymous()],
+        () => ann.post("{show}/entries", entry_of("Fog", 2)),
+        () => cy.post("{show}/entries", entry_of("Tide", 2)),
+      )
+
+      _ = olga.post("{show}/open-grading", "")
+      for grader in [bo, olga] {
+        _ = grade(grader, show, draw_numbers(grader, show)[0], :good)
+      }
+    },
+    except: ["POST /shows/:show/close"],
+  )
+}
+
+test "before closing, not even the organizer can tell which grade a member gave" {
+  set_time_limit(5m)
+  two_worlds.run(
+    with_server,
+    worlds => {
+      olga = organizer()
+      (ann, bo, cy) = (member(olga, "ann"), member(olga, "bo"), member(olga, "cy"))
+      show = new_show(olga)
+      _ = bo.post("{show}/entries", entry_of("Fog", 1))
+      _ = olga.post("{show}/open-grading", "")
+      for grader in [ann, cy] { expect draw_numbers(grader, show) == [1] }
+      _ = worlds.secretly_either(
+        owner: ann,
+        outsiders: [bo, cy, olga, anonymous()],
+        () => grade(ann, show, 1, :poor),
+        () => grade(ann, show, 1, :outstanding),
+      )
+    },
+    except: ["POST /shows/:show/close"],
+  )
+}
+
+// This runs many times, with a crash, a power loss, a full disk or a failed sync at each write.
+test "whatever fails, an acknowledged grade counts once, and a closed show has its plan" {
+  with_server(() => {
+    olga = organizer()
+    graders = [member(olga, "ann"), member(olga, "bo")]
+    show = new_show(olga, small_show.replace(`"walls"`, `"min_grades":2,"walls"`))
+    _ = olga.post("{show}/entries", entry_of("Fog", 1))
+    _ = olga.post("{show}/open-grading", "")
+    for grader in graders { _ = draw_numbers(grader, show) }
+
+    (graded, closed) = simulate(() => {
+      (tasks.map_index(2, at => grade(graders[at], show, 1, :good)), olga.post("{show}/close", ""))
+    })
+
+    is_closed = olga.get(show).text_at("phase") == "closed"
+    if closed.end is :status(200) { expect is_closed }
+    if not is_closed {
+      // Only those who got no answer try again.
+      for at, reply in graded {
+        if reply.end is not :status(204) { _ = grade(graders[at], show, 1, :good) }
+      }
+
+      expect olga.post("{show}/close", "").status() == 200
+    }
+
+    plan = olga.get("{show}/plan")
+    expect plan.int_at("ranking.0.standing.total") == 2
+    expect plan.text_at("walls.0.entries.0.maker") == "olga"
+  })
 }
