@@ -1,13 +1,24 @@
-// Runs the built server, with real sockets and files. It's given the program's path in PROGRAM, a
-// free port in PORT, and its address in URL.
+// Runs the largest shows through the built server, with real sockets and files. It's given the
+// program's path in PROGRAM, a free port in PORT, and its address in URL.
 import exec
 import json { Json }
 import settings
+import tasks
 import web
+import /src/grades { Grade }
+import /src/plan { Plan }
+import /src/setup { Settings }
+import /src/sizes { Frame, Wall }
 
 data Login is Json { name: Text, password: Text }
-data Session is Json { token: Text }
-data Show is Json { id: Text, phase: Text }
+data Session is Json { id: Text, token: Text }
+data Created is Json { id: Text }
+data Selection is Json { prints: List<DealtPrint> }
+data DealtPrint { number: Int }
+
+const member_count = 50
+const entries_each = 20
+const no_body = "\{}"
 
 // Starts the server, and waits until it says that it's ready.
 fn start() -> exec.Child {
@@ -27,20 +38,140 @@ fn start() -> exec.Child {
   server
 }
 
-// `path` is /join or /login.
-fn signed_in(path: Url, name: Str) -> web.Client {
+// `path` is /join or /login. Returns the client, and the account's id.
+fn signed_in(path: Url, name: Str) -> (web.Client, Text) {
   url = settings.url("URL") else panic("URL isn't set")
   var api = web.Client { site: web.site(url) }
-  login = Login { name, password: "a long password" }
-  api.auth = web.bearer_from_secret(api.post_json<Session>(path, json.encode(login)).token, url)
-  api
+  session = api.post_json<Session>(path, json.encode(Login { name, password: "a long password" }))
+  api.auth = web.bearer_from_secret(copy session.token, url)
+  (api, session.id)
+}
+
+fn put(api: web.Client, path: Url, body: Str) {
+  _ = api.request(path, web.Request { method: "PUT", body: :bytes("application/json", body) })
+}
+
+fn entry_body(frames: [Frame]) -> Text {
+  json.object().put("title", "x".repeat(80)).put("frames", frames).finish()
+}
+
+// Runs a show of 1,000 entries on 50 walls like `wall`, and returns its id and its plan.
+fn run_show(
+  olga: web.Client,
+  members: [web.Client],
+  wall: Wall,
+  frames_for: concurrent fn(Int) -> List<Frame>,
+) -> (Text, Plan) {
+  wanted = Settings {
+    title: "Largest",
+    walls: List.filled(50, wall),
+    selection_size: 1_000,
+    min_grades: 1,
+  }
+
+  id = olga.post_json<Created>("/shows", json.encode(wanted)).id
+  _ = tasks.map_index(member_count, at => {
+    for i in 0..entries_each {
+      _ = members[at].post_json<Created>(
+        "/shows/{id}/entries",
+        entry_body(frames_for(at * entries_each + i)),
+      )
+    }
+  })
+
+  one_more = web.Request {
+    method: "POST",
+    body: :bytes("application/json", entry_body(frames_for(0))),
+  }
+
+  refused = olga.send("/shows/{id}/entries", one_more)
+  if not (refused is :response(reply) and reply.status == 409) { panic("the show should be full") }
+
+  _ = timed("opening", () => olga.post_json<Created>("/shows/{id}/open-grading", no_body))
+
+  // Eleven selections of 1,000 cover 10,000 prints.
+  selections = timed("dealing 11 selections", () => {
+    members[..11].map(member => member.post_json<Selection>("/shows/{id}/selection", no_body))
+  })
+
+  _ = tasks.map_index(selections.size, at => {
+    for print in selections[at].prints {
+      grade = Grade.all[1 + print.number % 5]
+      put(
+        members[at],
+        "/shows/{id}/selection/{print.number}",
+        json.object().put("grade", grade).finish(),
+      )
+    }
+  })
+
+  (id, timed("closing", () => olga.post_json<Plan>("/shows/{id}/close", no_body)))
+}
+
+fn timed<T, E>(step: Str, f: fn() -> T fails E) -> T {
+  started = Clock.monotonic()
+  outcome = f()
+  Console.print("{step}: {Clock.monotonic() - started}")
+  outcome
+}
+
+// Checks the plan as it was sent.
+fn check_plan(sent: Plan, print_count: Int) {
+  var numbers = sent.left_out.flat_map(entry => entry.numbers)
+  if numbers.is_empty() { panic("the walls should have run out") }
+  for on_wall in sent.walls {
+    prints = on_wall.entries.flat_map(entry => entry.prints)
+    if prints.is_empty() { panic("a wall is bare") }
+    for at, print in prints {
+      numbers.push(print.number)
+      a = print.position
+      if a.left_mm < 0
+          or a.left_mm + a.width_mm > on_wall.wall.width_mm
+          or a.top_mm < 0
+          or a.top_mm + a.height_mm > on_wall.wall.height_mm {
+        panic("a frame runs off its wall")
+      }
+
+      for b in prints[..at].map(other => other.position) {
+        if max(a.left_mm, b.left_mm) < min(a.left_mm + a.width_mm, b.left_mm + b.width_mm)
+            and max(a.top_mm, b.top_mm) < min(a.top_mm + a.height_mm, b.top_mm + b.height_mm) {
+          panic("two frames overlap")
+        }
+      }
+    }
+  }
+
+  if numbers.sorted() != List.filled_by(print_count, at => at + 1) {
+    panic("a print is lost or repeated")
+  }
 }
 
 fn main() {
-  server = start()
-  olga = signed_in("/login", "olga")
-  wanted = `{"title":"Spring","walls":[{"name":"North","width_mm":1300,"height_mm":600}]}`
-  if olga.post_json<Show>("/shows", wanted).phase != "entering" { panic("it isn't open") }
+  var server = start()
+  (olga, _) = signed_in("/login", "olga")
+  members = List.filled_by(member_count, at => {
+    (member, id) = signed_in("/join", "member{at}")
+    put(olga, "/members/{id}", no_body)
+    member
+  })
 
+  // The slowest to pack: each entry needs a row of its own, and a third find no room.
+  narrow = Wall { name: "Narrow", width_mm: 500, height_mm: 4_500 }
+  (_, singles) = run_show(olga, members, narrow, n => [
+    Frame { width_mm: 300 + n % 199, height_mm: 200 + n % 211 },
+  ])
+  check_plan(singles, 1_000)
+
+  // The most prints.
+  wide = Wall { name: "Wide", width_mm: 5_000, height_mm: 4_500 }
+  (id, series) = run_show(olga, members, wide, n => {
+    List.filled(10, Frame { width_mm: 250 + n % 199, height_mm: 200 + n % 211 })
+  })
+
+  check_plan(series, 10_000)
+
+  _ = exec.stop(server, :kill, 0s)
+  server = start()
+  if olga.get_json<Plan>("/shows/{id}/plan") != series { panic("the plan didn't survive a kill") }
   if exec.stop(server, :term, 10s) is not :exited(0) { panic("the server didn't stop cleanly") }
 }
