@@ -19,8 +19,8 @@ fn State.show_in(self, id: Str, phase: Phase) -> Show {
 
 pub fn State.replace_settings(edit self, id: Str, settings: Settings) {
   phase = @show(id).phase
-  if phase == :closed {
-    fail error.conflict("the show has closed", code: "wrong_phase")
+  if phase is :counting | :closed {
+    fail error.conflict("grading has ended", code: "wrong_phase")
   }
 
   @shows.put(id, Show { settings, phase })
@@ -171,21 +171,35 @@ fn State.tally(self, show_id: Str, number: Int) -> Tally {
   Tally { counts }
 }
 
-// Closing can't be undone, so it has to be forced while a print would lose out for lack of grades.
-pub fn State.close(edit self, tx: Tx, show_id: Str, is_forced: Bool) {
+// This can't be undone, so it has to be forced while a print would lose out for lack of grades. It
+// does nothing if grading has already ended, so a closing that was cut off can be sent again.
+pub fn State.end_grading(edit self, show_id: Str, is_forced: Bool) {
+  if @show(show_id).phase is :counting | :closed { return }
   show = @show_in(show_id, :grading)
   short = @progress(show_id).short_of_grades
   if short > 0 and not is_forced {
     fail error.conflict("prints that need more grades: {short}", code: "too_few_grades")
   }
 
+  @shows.put(show_id, Show { ..show, phase: :counting })
+}
+
+// A plan has the makers' names, so there's none until the grades are final.
+pub fn State.make_plan(self, show_id: Str, accounts: Members) -> Plan {
+  if @plans.get(show_id) is some(saved) { return saved }
+  show = @show_in(show_id, :counting)
   entries = @entries.all().under(show_id).to_list().map((((_, id), entry)) => {
-    maker = tx.members.get(entry.maker)?.name else panic("an account is never removed")
+    maker = accounts.get(entry.maker)?.name else panic("an account is never removed")
     prints = @numbers_of(id).map(number => JudgedPrint { number, tally: @tally(show_id, number) })
     JudgedEntry { maker, title: entry.title, frames: entry.frames, prints }
   })
 
-  @plans.insert(show_id, plan.make(show.settings, entries))
+  plan.make(show.settings, entries)
+}
+
+pub fn State.publish(edit self, show_id: Str, take made: Plan) {
+  show = @show_in(show_id, :counting)
+  @plans.insert(show_id, made)
   @shows.put(show_id, Show { ..show, phase: :closed })
 }
 

@@ -127,3 +127,21 @@ test "a grade that races the closing is either counted or refused" {
       | ([409, 200], 0)
   })
 }
+
+test "of two closings at once, one makes the plan, and a repeat by its key gets the same reply" {
+  with_server(() => {
+    olga = organizer()
+    path = "{one_print_show(olga, member(olga, "ann"))}/close?force=true"
+    replies = simulate(
+      only: [],
+      () => tasks.map_index(
+        2,
+        at => olga.with_header("idempotency-key", "key-{at}").post(path, ""),
+      ),
+    )
+    expect replies.map(reply => reply.status()).sorted() == [200, 409]
+    for at, reply in replies {
+      expect olga.with_header("idempotency-key", "key-{at}").post(path, "").body == reply.body
+    }
+  })
+}

@@ -4,6 +4,7 @@ part access
 
 import error
 import json { Json }
+import server/members { Members }
 import server/saved_state { Tx }
 import server/store
 import server/verbs
@@ -16,7 +17,8 @@ import ./setup { Settings }
 pub const member_role = 1
 pub const organizer_role = 2
 
-pub type Phase = entering | grading | closed
+// While a show is `counting`, its grades and settings are final, and its plan is being made.
+pub type Phase = entering | grading | counting | closed
 
 pub data Show { settings: Settings, phase: Phase = :entering }
 
@@ -128,7 +130,7 @@ pub State is saved_state.Stored {
     proved require kept_own_ballots
 
     planned_once = plans.all_changes(before.plans, (show, _, _) => {
-      before.is_in(show, :grading) and after.is_in(show, :closed)
+      before.is_in(show, :counting) and after.is_in(show, :closed)
     })
 
     kept_planned_once = tx.keeps_rule("a plan is made once, at closing", planned_once)
@@ -150,7 +152,8 @@ fn may_follow(was: Phase?, now: Phase?) -> Bool {
   match was {
     none => now == :entering
     some(:entering) => now == :entering or now == :grading
-    some(:grading) => now == :grading or now == :closed
+    some(:grading) => now == :grading or now == :counting
+    some(:counting) => now == :closed
     some(:closed) => false
   }
 }

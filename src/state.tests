@@ -47,7 +47,7 @@ test "only its maker changes an entry" {
 }
 
 test "entries are fixed once grading opens" {
-  phase = each(Phase.grading, Phase.closed)
+  phase = each(Phase.grading, Phase.counting, Phase.closed)
   expect not is_allowed("ann", phase, state => state.entries.remove(("s", "a")))
   expect not is_allowed("bo", phase, state => state.entries.put(("s", "b"), entry_by("bo")))
 }
@@ -60,7 +60,7 @@ test "a show only goes forward" {
   }
 
   expect not is_allowed("olga", was, state => state.shows.remove("s"))
-  expect not is_allowed("olga", :closed, state => {
+  expect not is_allowed("olga", each(Phase.counting, Phase.closed), state => {
     _ = state.shows.update("s", show => { show.settings.gap_mm = 0 })
   })
 }
@@ -88,12 +88,16 @@ test "nobody grades their own print" {
 
 test "only its giver changes a grade, and only until closing" {
   expect not is_allowed(each("ann", "olga"), :grading, state => set_grade(edit state, "bo", 1))
-  expect not is_allowed("bo", :closed, state => set_grade(edit state, "bo", 1))
+  expect not is_allowed(
+    "bo",
+    each(Phase.counting, Phase.closed),
+    state => set_grade(edit state, "bo", 1),
+  )
 }
 
 test "a plan is made once, at closing" {
   empty = Plan { walls: [], ranking: [], left_out: [] }
-  expect is_allowed("olga", :grading, state => {
+  expect is_allowed("olga", :counting, state => {
     state.plans.put("s", empty)
     state.shows.put("s", show_in(:closed))
   })
