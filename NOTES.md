@@ -14,12 +14,36 @@ SPEC.md is a brief, and leaves these open. Each has the answer that the service 
   part. Otherwise a second account would let someone grade their own print.
 - **Whose names are given at the end?** Only those of the makers whose entries hang, and only on
   those entries. Work that's left out stays unsigned.
+- **How much of the grading is published?** Each ranked print's median, and how many grades were
+  above and below it. With very few members, that can let someone work out another's grade.
 
 ## What must always hold
 1. Nobody grades their own print.
-2. Nobody learns who made a print before closing, or which grade another member gave.
+2. Nobody is told who made a print before closing, or ever who gave which grade.
 3. A print with a better middle grade ranks higher, and a better grade never lowers a print.
 4. Every member's best qualifying entry is considered before anyone's second.
 5. Frames never overlap or run off a wall.
 6. A series hangs complete on one wall, or is left out.
 7. Entries don't change once grading opens, and grades and the plan don't change after closing.
+
+## Other rules
+- A tie on the median: a print with more grades above it than below beats one without. Two such
+  prints go by the larger share above, two others by the smaller share below, and then the other
+  share decides. Of two middle grades, the median is the lower.
+- Entries are considered in rounds: everyone's best, then everyone's second, and so on. A member
+  whose best entry finds no room still waits for the next round.
+- Frames hang in rows and are never turned. A series hangs side by side in one row, in the order
+  entered. Rows and entries are spread evenly over their wall.
+- An entry that has been chosen may be moved for a later one, but is never dropped for it. The search
+  tries a few arrangements and not all, so it can leave out an entry that a cleverer one would fit.
+- An entry that's too large for every wall is refused. The organizer can change the settings until
+  closing, so one that was accepted may still find no room.
+- A selection takes the prints with the fewest grades, then those dealt least often, and then goes by
+  lot. A member is never dealt the same print twice.
+- The organizer is also a member, and sees no more of makers or grades than the others do.
+- A dismissed member loses access, but their entries and grades still count. Accounts aren't deleted.
+- A member may have 20 entries in a show, and a show 1,000. Sizes are 1 to 100,000 mm, a gap is at
+  most 1,000 mm, and a title has 1 to 80 characters.
+- Grading can't open with no entries.
+- A show's phases are `entering`, `grading`, `counting` and `closed`. If a closing is cut off, the
+  show stays in `counting`, with its grades final, until the organizer closes it again.
