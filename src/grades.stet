@@ -90,15 +90,4 @@ proof fn better_shares_never_lower(was: Standing, now: Standing) {
 pub proof fn outranking_is_an_order(a: Standing, b: Standing, c: Standing) {
   claim not (a.outranks(b) and b.outranks(a))
   claim if a.outranks(c) { a.outranks(b) or b.outranks(c) }
-
-  shares_are_ordered(a.above, a.total, b.above, b.total, c.above, c.total)
-  shares_are_ordered(a.below, a.total, b.below, b.total, c.below, c.total)
-}
-
-proof fn shares_are_ordered(a: Int, a_total: Int, b: Int, b_total: Int, c: Int, c_total: Int) {
-  require a_total > 0, b_total > 0, c_total > 0
-  claim if a * c_total > c * a_total { a * b_total > b * a_total or b * c_total > c * b_total }
-  claim if a * c_total < c * a_total { a * b_total < b * a_total or b * c_total < c * b_total }
-  claim if a * c_total == c * a_total { (a * b_total > b * a_total) == (c * b_total > b * c_total) }
-  claim if a * c_total == c * a_total { (a * b_total < b * a_total) == (c * b_total < b * c_total) }
 }

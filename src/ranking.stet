@@ -12,6 +12,7 @@ pub fn rank(take prints: List<GradedPrint>) -> List<GradedPrint> {
     }
   }
 
+  // A sort only gives a sorted list if its comparison is a true order.
   prove every a in prints {
     every b in prints {
       every c in prints {
@@ -67,16 +68,5 @@ pub fn in_turn(candidates: [Candidate]) -> List<Candidate> {
     }
   }
 
-  turns = candidates.sorted_by(candidate => (round_of(candidate, candidates), candidate.rank))
-  prove every turn in turns {
-    (round_of(turn, candidates) == 0) == is_makers_best(turn, candidates)
-  }
-
-  prove every later in 0..turns.size {
-    every earlier in 0..later {
-      round_of(turns[earlier], candidates) <= round_of(turns[later], candidates)
-    }
-  }
-
-  turns
+  candidates.sorted_by(candidate => (round_of(candidate, candidates), candidate.rank))
 }

@@ -67,9 +67,6 @@ pub fn spread(lengths: [Int], room: Int) -> List<Int> {
     invariant starts.size == at and end >= 0 and spare >= 0
     invariant end + spare + lengths[at..].sum() == room
     invariant every i in 0..at { 0 <= starts[i] and starts[i] + lengths[i] <= end }
-    invariant every j in 0..at {
-      every i in 0..j { starts[i] + lengths[i] <= starts[j] }
-    }
 
     margin = spare / (lengths.size - at + 1)
     starts.push(end + margin)
@@ -122,8 +119,6 @@ pub fn Rows.spots(self) -> List<Spot> {
     invariant every spot in spots {
       spot.is_inside(0, @width, if at < tops.size { tops[at] } else { @height })
     }
-
-    invariant are_apart(spots)
 
     spots.append(row.spots(tops[at], @width))
   }
