@@ -87,5 +87,6 @@ Checked at run time: that only the organizer changes a show, and that the space 
 chose for an entry is large enough for it. The last proof relies on that check.
 
 Only tested: that makers and grades stay secret, who may call each route, the dealing, counting the
-grades, the details of ties, which entries qualify and where a series ranks, which entries find room,
-that none hangs twice, copying the positions and names into the plan, and surviving crashes.
+grades, the details of ties, which entries qualify and where a series ranks, which entries find room
+as the queue is worked through, that none hangs twice, copying the ranks, positions and names into
+the plan, and surviving crashes.

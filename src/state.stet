@@ -143,6 +143,14 @@ fn State.is_in(self, show_id: Str, phase: Phase) -> Bool {
 }
 
 fn State.maker_of(self, show_id: Str, number: Int) -> Text? {
+  // The rules and the dealing both call this, so only this claim would notice a mistake in it.
+  claim if @prints.get((show_id, number)) is some(numbered)
+      and @entries.get((show_id, numbered.entry_id)) is some(entry) {
+    result == some(entry.maker)
+  } else {
+    result is none
+  }
+
   print = try @prints.get((show_id, number))
   @entries.get((show_id, print.entry_id))?.maker
 }
