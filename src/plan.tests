@@ -1,6 +1,6 @@
 import random
 import ./grades { Grade }
-import ./sizes { Frame }
+import ./sizes { Frame, Length }
 
 // One wall with room for `slots` frames in a row.
 fn settings_for(slots: Int) -> Settings {
@@ -61,6 +61,89 @@ test "an entry that doesn't qualify isn't its maker's best" {
 test "a complete tie goes to the lower number" {
   entries = [entry_by("ann", [agreed(2, :good)]), entry_by("bo", [agreed(1, :good)])]
   expect hung_numbers(make(settings_for(1), entries)) == [1]
+}
+
+// ## Frames of different sizes
+
+fn frame(width_mm: Length, height_mm: Length) -> Frame { Frame { width_mm, height_mm } }
+
+// Makes the plan for a show where each print has one grade. Returns the titles of the entries that
+// hang, having checked that they're whole and that all the others found no room.
+fn hung_titles(rooms: [(Length, Length)], entered: [(Str, Grade, List<Frame>)]) -> List<Text> {
+  walls: setup.Walls =
+    rooms.map(((width_mm, height_mm)) => Wall { name: "Wall", width_mm, height_mm })
+  entries = List.filled_by(entered.size, at => {
+    (maker, grade, frames) = entered[at]
+    prints = List.filled_by(frames.size, i => print_with(10 * at + i + 1, [grade]))
+    JudgedEntry { maker, title: "{maker} {grade}", frames, prints }
+  })
+
+  plan = make(Settings { title: "Spring", walls, min_grades: 1 }, entries)
+  no_room = plan.left_out.filter(entry => entry.reason == :no_room)
+  expect (hung_numbers(plan) + no_room.flat_map(entry => entry.numbers)).sorted()
+    == entries.flat_map(entry => entry.prints.map(print => print.number))
+
+  plan.walls.flat_map(wall => wall.entries.map(entry => entry.title)).sorted()
+}
+
+test "a member's only print or series gets the place that another's larger second entry would take" {
+  cats: List<Frame> = each([frame(500, 400)], [frame(225, 400), frame(225, 400)])
+  expect hung_titles(
+    [(1100, 1000), (900, 700)],
+    [
+      ("ann", :outstanding, [frame(800, 600)]),
+      ("ann", :good, [frame(600, 800)]),
+      ("bob", :excellent, [frame(400, 500)]),
+      ("cat", :very_good, cats),
+    ],
+  ) == ["ann outstanding", "bob excellent", "cat very_good"]
+}
+
+test "an entry gets the place that a taller one, lower in the same round, would take" {
+  expect hung_titles(
+    [(1300, 1000), (1000, 600)],
+    [
+      ("ann", :outstanding, [frame(800, 600)]),
+      ("bob", :excellent, [frame(600, 400)]),
+      ("cat", :very_good, [frame(600, 400)]),
+      ("dan", :good, [frame(600, 800)]),
+    ],
+  ) == ["ann outstanding", "bob excellent", "cat very_good"]
+}
+
+test "two entries get the room that one larger, later entry would take" {
+  expect hung_titles(
+    [(1200, 1200), (1000, 800)],
+    [
+      ("ann", :outstanding, [frame(1000, 700)]),
+      ("ann", :fair, [frame(700, 1000)]),
+      ("bob", :excellent, [frame(400, 600)]),
+      ("cat", :very_good, [frame(700, 500)]),
+      ("dan", :good, [frame(700, 500)]),
+    ],
+  ) == ["ann outstanding", "bob excellent", "cat very_good", "dan good"]
+}
+
+test "a later entry that's narrower fills a space that an earlier one can't use" {
+  expect hung_titles(
+    [(1000, 500)],
+    [
+      ("ann", :outstanding, [frame(600, 500)]),
+      ("ann", :very_good, [frame(350, 500)]),
+      ("bob", :excellent, [frame(400, 500)]),
+    ],
+  ) == ["ann outstanding", "ann very_good"]
+}
+
+test "a later entry that's lower fills a space that an earlier one can't use" {
+  expect hung_titles(
+    [(1000, 900)],
+    [
+      ("ann", :outstanding, [frame(1000, 500)]),
+      ("bob", :excellent, [frame(400, 500)]),
+      ("cat", :very_good, [frame(900, 350)]),
+    ],
+  ) == ["ann outstanding", "cat very_good"]
 }
 
 // ## A plain version, for frames of one size on one wall
