@@ -164,11 +164,34 @@ fn hang_wall(layout: Rows, wall: Wall, gap: Gap, entries: [Frames]) -> List<Hung
   })
 }
 
+spec fn is_hung(hung: [List<Hung>], entry: Int) -> Bool {
+  any on_wall in hung {
+    any one in on_wall { one.entry == entry }
+  }
+}
+
+// An entry is as wide as its frames with the gaps between them, and as tall as its tallest frame.
+spec fn is_no_larger(frames: [Frame], other: [Frame], gap: Int) -> Bool {
+  frames.sum(frame => frame.width_mm + gap) - gap <= other.sum(frame => frame.width_mm + gap) - gap
+    and every frame in frames {
+      any taller in other { frame.height_mm <= taller.height_mm }
+    }
+}
+
 // Considers the entries in order, and takes each one for which it finds room. Returns what hangs on
 // each wall.
 pub fn hang(walls: [Wall], gap: Gap, entries: [Frames]) -> List<List<Hung>> {
   claim result.size == walls.size
   claim every at in 0..walls.size { is_sound(result[at], walls[at], gap, entries) }
+
+  // No entry is left out while a later one hangs that's at least as wide and at least as tall.
+  claim every later in 0..entries.size {
+    every earlier in 0..later {
+      if is_hung(result, later) and is_no_larger(entries[earlier], entries[later], gap) {
+        is_hung(result, earlier)
+      }
+    }
+  }
 
   layout = choose(walls, gap, entries)
   List.filled_by(walls.size, at => hang_wall(layout[at], walls[at], gap, entries))

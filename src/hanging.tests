@@ -1,3 +1,4 @@
+import random
 import ./sizes { Length }
 
 fn wall_of(width_mm: Length, height_mm: Length) -> Wall {
@@ -93,5 +94,64 @@ test "no wall stays bare if an entry that was left out would fit on it" (
     for at, frames in entries {
       expect not hung.is_empty() or chosen.has(at) or not walls[wall_at].has_room_for(frames, gap)
     }
+  }
+}
+
+// ## Crowded shows of ordinary frames
+
+type CrowdedShow { walls: List<Wall>, gap: Gap, entries: List<Frames> }
+
+// Two to four walls, and 30 entries, of which about one in five is a series.
+fn crowded_show(seed: Int) -> CrowdedShow {
+  var rng = random.new(seed)
+  walls = List.filled_by(2 + rng.below(3), _ => {
+    wall_of(900 + 100 * rng.below(15), 600 + 100 * rng.below(10))
+  })
+
+  entries: List<Frames> = List.filled_by(30, _ => {
+    count = if rng.below(5) == 0 { 2 + rng.below(2) } else { 1 }
+    List.filled_by(count, _ => {
+      Frame { width_mm: 300 + 100 * rng.below(8), height_mm: 300 + 100 * rng.below(8) }
+    })
+  })
+
+  CrowdedShow { walls, gap: 50 * rng.below(3), entries }
+}
+
+// Whether the first entry would fit on a wall that's just the size of the second.
+fn CrowdedShow.could_replace(self, first: Size, second: Size) -> Bool {
+  frames = @entries[second]
+  width = frames.sum(frame => frame.width_mm) + @gap * (frames.size - 1)
+  height = frames.map(frame => frame.height_mm).max() else panic("an entry has a frame")
+  wall_of(width, height).has_room_for(@entries[first], @gap)
+}
+
+test "no entry is left out while a later one hangs that's as wide and as tall" {
+  show = crowded_show(each(0..500))
+  chosen = chosen_of(show.walls, show.gap, show.entries)
+  for later in chosen {
+    for earlier in 0..later {
+      expect chosen.has(earlier) or not show.could_replace(earlier, later)
+    }
+  }
+}
+
+// Leaving both entries out would satisfy the test above, but not this one.
+test "a place that's found for an entry goes to it, or to the first left out that's no larger" {
+  show = crowded_show(each(0..500))
+  CrowdedShow { walls, gap, entries } = show
+  var before = List<Size>()
+  for at in 0..entries.size {
+    after = chosen_of(walls, gap, entries[..at + 1])
+    expect Set.of(after).size == after.size and before.all(entry => after.has(entry))
+
+    blocks = (before + [at]).map(entry => block_for(entry, entries[entry], gap))
+    if try_rearrange(walls, gap, blocks) is not none {
+      var first = 0
+      while before.has(first) or not show.could_replace(first, at) { first += 1 }
+      expect after.has(first)
+    }
+
+    before = after
   }
 }
