@@ -58,28 +58,59 @@ fn try_pack(walls: [Wall], gap: Gap, blocks: [Block]) -> List<Rows>? {
 
 // Starts again from bare walls, with the tallest blocks first, or else with the widest.
 fn try_rearrange(walls: [Wall], gap: Gap, blocks: [Block]) -> List<Rows>? {
-  try_pack(walls, gap, blocks.sorted_by(block => (-Int(block.height), -Int(block.width))))
-    else try_pack(walls, gap, blocks.sorted_by(block => (-Int(block.width), -Int(block.height))))
+  tallest_first = blocks.sorted_by(block => (-Int(block.height), -Int(block.width), block.entry))
+  try_pack(walls, gap, tallest_first)
+    else try_pack(walls, gap, tallest_first.sorted_by(block => -Int(block.width)))
+}
+
+fn blocks_in(layout: [Rows]) -> List<Block> { layout.flat_map(wall => wall.blocks()) }
+
+// Whether this block has a better right than the other to any place that the other could take.
+fn goes_before(block: Block, other: Block) -> Bool {
+  block.entry < other.entry and block.fits_in(other)
+}
+
+// Adds a block where there's free space, unless one that was passed over goes before it.
+fn try_add_in_turn(edit layout: [Rows], passed_over: [Block], block: Block) -> Bool {
+  not passed_over.any(earlier => goes_before(earlier, block)) and try_add(edit layout, block)
+}
+
+// Offers the free space to the blocks that were passed over, in order.
+fn fill_spaces(edit layout: [Rows], edit passed_over: List<Block>) {
+  for block in replace(edit passed_over, []) {
+    if not try_add_in_turn(edit layout, passed_over, block) { passed_over.push(block) }
+  }
+}
+
+// Hangs the next block, or passes it over. Rearranging can find it a place that would also suit an
+// earlier block that was passed over. That one then gets the place, and this one tries again.
+fn consider(
+  edit layout: List<Rows>,
+  edit passed_over: List<Block>,
+  walls: [Wall],
+  gap: Gap,
+  block: Block,
+) {
+  while not try_add_in_turn(edit layout, passed_over, block) {
+    layout = try_rearrange(walls, gap, blocks_in(layout) + [block]) else {
+      passed_over.push(block)
+      return
+    }
+
+    // There may be room for both now.
+    fill_spaces(edit layout, edit passed_over)
+    at = passed_over.find_where(earlier => goes_before(earlier, block)) else return
+    earlier = passed_over.remove(at)
+    for edit wall in layout { wall.substitute(block, earlier) }
+    fill_spaces(edit layout, edit passed_over)
+  }
 }
 
 // An entry that has been chosen may be moved to make room for a later one, but is never dropped.
 fn choose(walls: [Wall], gap: Gap, entries: [Frames]) -> List<Rows> {
-  var layout = empty_walls(walls, gap), chosen = List<Block>(), passed_over = List<Block>()
+  var layout = empty_walls(walls, gap), passed_over = List<Block>()
   for at, frames in entries {
-    block = block_for(at, frames, gap)
-    if try_add(edit layout, block) {
-      chosen.push(block)
-    } else if try_rearrange(walls, gap, copy chosen + [block]) is some(rearranged) {
-      layout = rearranged
-      chosen.push(block)
-
-      // That may have opened a space, and earlier entries have the first claim on it.
-      for earlier in replace(edit passed_over, []) {
-        if try_add(edit layout, earlier) { chosen.push(earlier) } else { passed_over.push(earlier) }
-      }
-    } else {
-      passed_over.push(block)
-    }
+    consider(edit layout, edit passed_over, walls, gap, block_for(at, frames, gap))
   }
 
   layout

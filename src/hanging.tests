@@ -58,6 +58,13 @@ test "an entry that was passed over gets a space that opens later" {
   expect chosen_of(walls, 0, entries) == [0, 1, 2, 3, 4, 5]
 }
 
+test "a later entry keeps its place if a space opens for the earlier, smaller one too" {
+  walls = [wall_of(9, 7), wall_of(4, 9)]
+  entries = [single(3, 4), single(4, 2), single(2, 6), single(5, 2), single(7, 2)]
+  expect not chosen_of(walls, 0, entries[..4]).has(3)
+  expect chosen_of(walls, 0, entries) == [0, 1, 2, 3, 4]
+}
+
 // Small sizes, so that entries often compete for the last room.
 type Side = Int where 1 <= it <= 6
 type SmallGap = Int where 0 <= it <= 2

@@ -3,6 +3,10 @@
 // The space that one entry takes. `entry` is whatever the caller knows it by.
 pub data Block { entry: Size, width: u32, height: u32 }
 
+pub fn Block.fits_in(self, other: Block) -> Bool {
+  @width <= other.width and @height <= other.height
+}
+
 pub type Row { blocks: List<Block>, pub readonly width: u32, pub readonly height: u32 }
   claim @width == @blocks.sum(block => Int(block.width))
   claim every block in @blocks { block.height <= @height }
@@ -50,6 +54,27 @@ pub fn Rows.add_row(edit self, block: Block) {
 
   @rows.push(Row { blocks: [block], width: block.width, height: block.height })
   @used_height += block.height
+}
+
+pub fn Rows.blocks(self) -> List<Block> { @rows.flat_map(row => row.blocks) }
+
+// The row shrinks to fit what it then holds.
+fn Row.substitute(edit self, block: Block, smaller: Block) {
+  require smaller.fits_in(block)
+
+  @blocks = @blocks.map(other => if other == block { smaller } else { other })
+  @width = u32(@blocks.sum(other => Int(other.width)))
+  @height = @blocks.map(other => other.height).max() else 0
+}
+
+// Puts `smaller` in the place of `block`, if that's on this wall. The room that's left over is
+// free.
+pub fn Rows.substitute(edit self, block: Block, smaller: Block) {
+  require smaller.fits_in(block)
+  claim @width == old @width and @height == old @height
+
+  for edit row in @rows { row.substitute(block, smaller) }
+  @used_height = u32(@rows.sum(row => Int(row.height)))
 }
 
 // Returns where each length starts, if they're laid out in order with the spare room shared evenly

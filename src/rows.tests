@@ -23,3 +23,15 @@ test "a block fits to the last millimeter, and no further" {
   expect wall.can_add_row(block_of(100, 20))
   expect not wall.can_add_row(each(block_of(101, 20), block_of(100, 21)))
 }
+
+test "a smaller block takes another's place, and frees the rest of it" {
+  var wall = Rows(100, 100)
+  wall.add_row(block_of(60, 70))
+  wall.add_to_row(0, block_of(40, 30))
+  wall.add_row(block_of(100, 30))
+  wall.substitute(block_of(60, 70), block_of(50, 20))
+  expect wall.blocks() == [block_of(50, 20), block_of(40, 30), block_of(100, 30)]
+  expect wall.growth(wall.rows[0], block_of(10, 30)) == 0
+  expect wall.can_add_row(block_of(100, 40))
+  expect not wall.can_add_row(block_of(100, 41))
+}
