@@ -10,11 +10,23 @@ import ./sizes { Frame, Frames, Gap, Wall }
 
 // A series is a single block, so it can only be placed whole.
 fn block_for(entry: Size, frames: Frames, gap: Gap) -> Block {
+  claim result.entry == entry and result.width == frames.sum(frame => frame.width_mm + gap)
+  claim every frame in frames { frame.height_mm + gap <= result.height }
+  claim any frame in frames { frame.height_mm + gap == result.height }
+
   tallest = frames.map(frame => Int(frame.height_mm)).max() else panic("an entry has a frame")
   Block { entry, width: u32(frames.sum(frame => frame.width_mm + gap)), height: u32(tallest + gap) }
 }
 
+spec fn holds(layout: [Rows], block: Block) -> Bool {
+  opaque
+  any wall in layout { wall.holds(block) }
+}
+
 fn empty_walls(walls: [Wall], gap: Gap) -> List<Rows> {
+  claim result.size == walls.size
+  claim every block: Block { not holds(result, block) }
+
   walls.map(wall => Rows(u32(wall.width_mm + gap), u32(wall.height_mm + gap)))
 }
 
@@ -36,6 +48,10 @@ fn best_row(layout: [Rows], block: Block) -> (Size, Size)? {
 
 // Returns false if there's no room. A new row goes on the wall that has the fewest.
 fn try_add(edit layout: [Rows], block: Block) -> Bool {
+  claim every other: Block {
+    holds(layout, other) == (holds(old layout, other) or (result and other == block))
+  }
+
   if best_row(layout, block) is some((wall_at, row_at)) {
     layout[wall_at].add_to_row(row_at, block)
     return true
@@ -48,8 +64,15 @@ fn try_add(edit layout: [Rows], block: Block) -> Bool {
 }
 
 fn try_pack(walls: [Wall], gap: Gap, blocks: [Block]) -> List<Rows>? {
+  claim if result is some(packed) { packed.size == walls.size }
+  claim if result is some(packed) {
+    every block: Block { holds(packed, block) == blocks.has(block) }
+  }
+
   var layout = empty_walls(walls, gap)
-  for block in blocks {
+  for at, block in blocks {
+    invariant every other: Block { holds(layout, other) == blocks[..at].has(other) }
+
     if not try_add(edit layout, block) { return none }
   }
 
@@ -58,16 +81,57 @@ fn try_pack(walls: [Wall], gap: Gap, blocks: [Block]) -> List<Rows>? {
 
 // Starts again from bare walls, with the tallest blocks first, or else with the widest.
 fn try_rearrange(walls: [Wall], gap: Gap, blocks: [Block]) -> List<Rows>? {
+  claim if result is some(packed) { packed.size == walls.size }
+  claim if result is some(packed) {
+    every block: Block { holds(packed, block) == blocks.has(block) }
+  }
+
   tallest_first = blocks.sorted_by(block => (-Int(block.height), -Int(block.width), block.entry))
   try_pack(walls, gap, tallest_first)
     else try_pack(walls, gap, tallest_first.sorted_by(block => -Int(block.width)))
 }
 
-fn blocks_in(layout: [Rows]) -> List<Block> { layout.flat_map(wall => wall.blocks()) }
+fn blocks_in(layout: [Rows]) -> List<Block> {
+  claim every block: Block { result.has(block) == holds(layout, block) }
+
+  layout.flat_map(wall => wall.blocks())
+}
+
+fn substitute(edit layout: [Rows], block: Block, smaller: Block) {
+  require smaller.fits_in(block)
+  proved require holds(layout, block)
+  claim every other: Block {
+    holds(layout, other) == (other == smaller or (holds(old layout, other) and other != block))
+  }
+
+  for edit wall in layout { wall.substitute(block, smaller) }
+}
 
 // Whether this block has a better right than the other to any place that the other could take.
 fn goes_before(block: Block, other: Block) -> Bool {
   block.entry < other.entry and block.fits_in(other)
+}
+
+spec fn is_in_order(blocks: [Block]) -> Bool {
+  every j in 0..blocks.size {
+    every i in 0..j { blocks[i].entry < blocks[j].entry }
+  }
+}
+
+// Whether any of the blocks that were passed over goes before this one.
+spec fn must_wait(block: Block, passed_over: [Block]) -> Bool {
+  any earlier in passed_over { goes_before(earlier, block) }
+}
+
+// Nothing hangs while a block that goes before it is passed over.
+spec fn is_fair(layout: [Rows], passed_over: [Block]) -> Bool {
+  every block: Block {
+    if holds(layout, block) { not must_wait(block, passed_over) }
+  }
+}
+
+spec fn was_considered(block: Block, layout: [Rows], passed_over: [Block]) -> Bool {
+  holds(layout, block) or passed_over.has(block)
 }
 
 // Adds a block where there's free space, unless one that was passed over goes before it.
@@ -77,7 +141,36 @@ fn try_add_in_turn(edit layout: [Rows], passed_over: [Block], block: Block) -> B
 
 // Offers the free space to the blocks that were passed over, in order.
 fn fill_spaces(edit layout: [Rows], edit passed_over: List<Block>) {
-  for block in replace(edit passed_over, []) {
+  proved require is_in_order(passed_over)
+  claim passed_over.size <= (old passed_over).size
+  claim is_in_order(passed_over) and every block in passed_over { (old passed_over).has(block) }
+  claim every block: Block {
+    was_considered(block, layout, passed_over) == was_considered(block, old layout, old passed_over)
+  }
+
+  claim every block: Block {
+    if holds(old layout, block) { holds(layout, block) }
+  }
+
+  claim every block: Block {
+    if holds(layout, block) and not holds(old layout, block) { not must_wait(block, passed_over) }
+  }
+
+  waiting = replace(edit passed_over, [])
+  for at, block in waiting {
+    invariant is_in_order(passed_over) and every other in passed_over { waiting[..at].has(other) }
+    invariant every other: Block {
+      was_considered(other, layout, passed_over) == was_considered(other, old layout, waiting[..at])
+    }
+
+    invariant every other: Block {
+      if holds(old layout, other) { holds(layout, other) }
+    }
+
+    invariant every other: Block {
+      if holds(layout, other) and not holds(old layout, other) { not must_wait(other, passed_over) }
+    }
+
     if not try_add_in_turn(edit layout, passed_over, block) { passed_over.push(block) }
   }
 }
@@ -91,7 +184,28 @@ fn consider(
   gap: Gap,
   block: Block,
 ) {
+  proved require layout.size == walls.size
+  proved require is_in_order(passed_over) and is_fair(layout, passed_over)
+  proved require every other: Block {
+    if was_considered(other, layout, passed_over) { other.entry < block.entry }
+  }
+
+  claim terminates
+  claim layout.size == walls.size
+  claim is_in_order(passed_over) and is_fair(layout, passed_over)
+  claim every other: Block {
+    was_considered(other, layout, passed_over)
+      == (other == block or was_considered(other, old layout, old passed_over))
+  }
+
   while not try_add_in_turn(edit layout, passed_over, block) {
+    decreases passed_over.size
+    invariant is_in_order(passed_over) and is_fair(layout, passed_over)
+    invariant every other: Block {
+      was_considered(other, layout, passed_over)
+        == was_considered(other, old layout, old passed_over)
+    }
+
     layout = try_rearrange(walls, gap, blocks_in(layout) + [block]) else {
       passed_over.push(block)
       return
@@ -101,15 +215,36 @@ fn consider(
     fill_spaces(edit layout, edit passed_over)
     at = passed_over.find_where(earlier => goes_before(earlier, block)) else return
     earlier = passed_over.remove(at)
-    for edit wall in layout { wall.substitute(block, earlier) }
+    substitute(edit layout, block, earlier)
     fill_spaces(edit layout, edit passed_over)
   }
 }
 
 // An entry that has been chosen may be moved to make room for a later one, but is never dropped.
 fn choose(walls: [Wall], gap: Gap, entries: [Frames]) -> List<Rows> {
+  claim result.size == walls.size
+  claim every block: Block {
+    if holds(result, block) {
+      block.entry < entries.size and block == block_for(block.entry, entries[block.entry], gap)
+    }
+  }
+
+  claim every later: Block {
+    every at in 0..entries.size {
+      if holds(result, later) and goes_before(block_for(at, entries[at], gap), later) {
+        holds(result, block_for(at, entries[at], gap))
+      }
+    }
+  }
+
   var layout = empty_walls(walls, gap), passed_over = List<Block>()
   for at, frames in entries {
+    invariant is_in_order(passed_over) and is_fair(layout, passed_over)
+    invariant every block: Block {
+      was_considered(block, layout, passed_over)
+        == (block.entry < at and block == block_for(block.entry, entries[block.entry], gap))
+    }
+
     consider(edit layout, edit passed_over, walls, gap, block_for(at, frames, gap))
   }
 
@@ -188,6 +323,15 @@ fn positions_in(spot: Spot, frames: Frames, gap: Gap) -> List<Position> {
 fn hang_wall(layout: Rows, wall: Wall, gap: Gap, entries: [Frames]) -> List<Hung> {
   require layout.width == wall.width_mm + gap, layout.height == wall.height_mm + gap
   claim is_sound(result, wall, gap, entries)
+  claim every one in result {
+    any block: Block { layout.holds(block) and block.entry == one.entry }
+  }
+
+  claim every block: Block {
+    if layout.holds(block) {
+      any one in result { one.entry == block.entry }
+    }
+  }
 
   layout.spots().map(spot => {
     entry = spot.block.entry
@@ -225,5 +369,33 @@ pub fn hang(walls: [Wall], gap: Gap, entries: [Frames]) -> List<List<Hung>> {
   }
 
   layout = choose(walls, gap, entries)
-  List.filled_by(walls.size, at => hang_wall(layout[at], walls[at], gap, entries))
+  hung = List.filled_by(walls.size, at => hang_wall(layout[at], walls[at], gap, entries))
+  prove every at in 0..layout.size {
+    every block: Block {
+      if layout[at].holds(block) {
+        any one in hung[at] { one.entry == block.entry }
+      }
+    }
+  }
+
+  prove every block: Block {
+    if holds(layout, block) { is_hung(hung, block.entry) }
+  }
+
+  prove every at in 0..entries.size {
+    if is_hung(hung, at) { holds(layout, block_for(at, entries[at], gap)) }
+  }
+
+  prove every later in 0..entries.size {
+    every earlier in 0..later {
+      if is_no_larger(entries[earlier], entries[later], gap) {
+        goes_before(
+          block_for(earlier, entries[earlier], gap),
+          block_for(later, entries[later], gap),
+        )
+      }
+    }
+  }
+
+  hung
 }

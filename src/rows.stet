@@ -20,8 +20,14 @@ pub type Rows {
   claim @used_height == @rows.sum(row => Int(row.height)) and @used_height <= @height
   claim every row in @rows { row.width <= @width }
 
+pub spec fn Rows.holds(self, block: Block) -> Bool {
+  opaque
+  any row in @rows { row.blocks.has(block) }
+}
+
 pub fn Rows.new(width: u32, height: u32) -> Rows {
   claim result.width == width and result.height == height
+  claim every block: Block { not result.holds(block) }
 
   Rows { width, height, rows: [], used_height: 0 }
 }
@@ -35,6 +41,7 @@ pub fn Rows.growth(self, row: Row, block: Block) -> u32? {
 pub fn Rows.add_to_row(edit self, at: Size, block: Block) {
   require at < @rows.size, @growth(@rows[at], block) is not none
   claim @width == old @width and @height == old @height
+  claim every other: Block { @holds(other) == ((old self).holds(other) or other == block) }
 
   edit row = @rows[at]
   height = max(row.height, block.height)
@@ -51,16 +58,27 @@ pub fn Rows.can_add_row(self, block: Block) -> Bool {
 pub fn Rows.add_row(edit self, block: Block) {
   require @can_add_row(block)
   claim @width == old @width and @height == old @height
+  claim every other: Block { @holds(other) == ((old self).holds(other) or other == block) }
 
   @rows.push(Row { blocks: [block], width: block.width, height: block.height })
   @used_height += block.height
 }
 
-pub fn Rows.blocks(self) -> List<Block> { @rows.flat_map(row => row.blocks) }
+pub fn Rows.blocks(self) -> List<Block> {
+  claim every block: Block { result.has(block) == @holds(block) }
+
+  @rows.flat_map(row => row.blocks)
+}
 
 // The row shrinks to fit what it then holds.
 fn Row.substitute(edit self, block: Block, smaller: Block) {
   require smaller.fits_in(block)
+  claim @width <= old @width and @height <= old @height
+  claim every other: Block {
+    @blocks.has(other)
+      == (((old @blocks).has(other) and other != block)
+        or ((old @blocks).has(block) and other == smaller))
+  }
 
   @blocks = @blocks.map(other => if other == block { smaller } else { other })
   @width = u32(@blocks.sum(other => Int(other.width)))
@@ -72,6 +90,11 @@ fn Row.substitute(edit self, block: Block, smaller: Block) {
 pub fn Rows.substitute(edit self, block: Block, smaller: Block) {
   require smaller.fits_in(block)
   claim @width == old @width and @height == old @height
+  claim every other: Block {
+    @holds(other)
+      == (((old self).holds(other) and other != block)
+        or ((old self).holds(block) and other == smaller))
+  }
 
   for edit row in @rows { row.substitute(block, smaller) }
   @used_height = u32(@rows.sum(row => Int(row.height)))
@@ -125,6 +148,7 @@ fn Row.spots(self, top: Int, room: Int) -> List<Spot> {
   proved require @width <= room
   claim every spot in result { spot.is_inside(top, room, top + @height) }
   claim are_apart(result)
+  claim result.map(spot => spot.block) == @blocks
 
   lefts = spread(@blocks.map(block => Int(block.width)), room)
   List.filled_by(@blocks.size, at => {
@@ -137,6 +161,9 @@ fn Row.spots(self, top: Int, room: Int) -> List<Spot> {
 pub fn Rows.spots(self) -> List<Spot> {
   claim every spot in result { spot.is_inside(0, @width, @height) }
   claim are_apart(result)
+  claim every block: Block {
+    @holds(block) == any spot in result { spot.block == block }
+  }
 
   tops = spread(@rows.map(row => Int(row.height)), @height)
   var spots = List<Spot>()
