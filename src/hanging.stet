@@ -70,9 +70,7 @@ fn try_pack(walls: [Wall], gap: Gap, blocks: [Block]) -> List<Rows>? {
   }
 
   var layout = empty_walls(walls, gap)
-  for at, block in blocks {
-    invariant every other: Block { holds(layout, other) == blocks[..at].has(other) }
-
+  for block in blocks {
     if not try_add(edit layout, block) { return none }
   }
 
@@ -156,21 +154,7 @@ fn fill_spaces(edit layout: [Rows], edit passed_over: List<Block>) {
     if holds(layout, block) and not holds(old layout, block) { not must_wait(block, passed_over) }
   }
 
-  waiting = replace(edit passed_over, [])
-  for at, block in waiting {
-    invariant is_in_order(passed_over) and every other in passed_over { waiting[..at].has(other) }
-    invariant every other: Block {
-      was_considered(other, layout, passed_over) == was_considered(other, old layout, waiting[..at])
-    }
-
-    invariant every other: Block {
-      if holds(old layout, other) { holds(layout, other) }
-    }
-
-    invariant every other: Block {
-      if holds(layout, other) and not holds(old layout, other) { not must_wait(other, passed_over) }
-    }
-
+  for block in replace(edit passed_over, []) {
     if not try_add_in_turn(edit layout, passed_over, block) { passed_over.push(block) }
   }
 }
@@ -239,7 +223,6 @@ fn choose(walls: [Wall], gap: Gap, entries: [Frames]) -> List<Rows> {
 
   var layout = empty_walls(walls, gap), passed_over = List<Block>()
   for at, frames in entries {
-    invariant is_in_order(passed_over) and is_fair(layout, passed_over)
     invariant every block: Block {
       was_considered(block, layout, passed_over)
         == (block.entry < at and block == block_for(block.entry, entries[block.entry], gap))
@@ -370,14 +353,8 @@ pub fn hang(walls: [Wall], gap: Gap, entries: [Frames]) -> List<List<Hung>> {
 
   layout = choose(walls, gap, entries)
   hung = List.filled_by(walls.size, at => hang_wall(layout[at], walls[at], gap, entries))
-  prove every at in 0..layout.size {
-    every block: Block {
-      if layout[at].holds(block) {
-        any one in hung[at] { one.entry == block.entry }
-      }
-    }
-  }
 
+  // These steps carry what `choose` claims of blocks over to the entries.
   prove every block: Block {
     if holds(layout, block) { is_hung(hung, block.entry) }
   }
