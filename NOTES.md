@@ -22,20 +22,22 @@ SPEC.md is a brief, and leaves these open. Each has the answer that the service 
 2. Nobody is told who made a print before closing, or ever who gave which grade.
 3. A print with a better middle grade ranks higher, and a better grade never lowers a print.
 4. Every member's best qualifying entry is considered before anyone's second.
-5. Frames never overlap or run off a wall.
-6. A series hangs complete on one wall, or is left out.
-7. Entries don't change once grading opens, and grades and the plan don't change after closing.
+5. No entry is left out for lack of room while one hangs that was considered after it, and is at
+   least as wide and at least as tall.
+6. Frames never overlap or run off a wall.
+7. A series hangs complete on one wall, or is left out.
+8. Entries don't change once grading opens, and grades and the plan don't change after closing.
 
 ## Other rules
 - A tie on the median: a print with more grades above it than below beats one without. Two such
   prints go by the larger share above, two others by the smaller share below, and then the other
   share decides. Of two middle grades, the median is the lower.
-- Entries are considered in rounds: everyone's best, then everyone's second, and so on. A member
-  whose best entry finds no room still waits for the next round.
+- A member whose best entry finds no room still waits for the next round.
 - Frames hang in rows and are never turned. A series hangs side by side in one row, in the order
   entered. Rows and entries are spread evenly over their wall.
-- An entry that has been chosen may be moved for a later one, but is never dropped for it. The search
-  tries a few arrangements and not all, so it can leave out an entry that a cleverer one would fit.
+- An entry that has been chosen may be moved for a later one, but is never dropped for it.
+- If a place would suit several earlier entries that were passed over, the first of them gets it. The
+  others are offered what's left of it, and then the later entry tries again.
 - An entry that's too large for every wall is refused. The organizer can change the settings until
   closing, so one that was accepted may still find no room.
 - A selection takes the prints with the fewest grades, then those dealt least often, and then goes by

@@ -43,6 +43,20 @@ The last call returns the plan. A position is measured from the wall's top left 
 Each of `left_out` has its prints' `numbers` and a `reason`: `too_few_grades`, `below_pass_grade` or
 `no_room`.
 
+## Who gets the room
+
+Entries are considered in rounds: everyone's best, then everyone's second, and so on, and down the
+ranking in each round. An entry's size is the width of its frames side by side, with the gaps between
+them, by the height of its tallest frame.
+
+An entry is never left out as `no_room` while a later one hangs that's at least as wide and at least
+as tall. Where there's such a place, the earlier entry gets it. That holds for single prints and
+series, within a round and between rounds. A later entry that's narrower or lower may still fill a
+space that an earlier one can't use.
+
+The search tries a few arrangements and not all, so it can leave out an entry that a cleverer
+arrangement would fit.
+
 ## Routes
 
 | Route | Who | What it does |
@@ -80,6 +94,8 @@ Proved:
   median always ranks higher, and raising a grade never lowers a print's standing.
 - Among the entries that qualify, every member's best is queued before anyone's second, and those
   best entries are queued in order of rank.
+- No entry in that queue is left off the walls while a later one hangs that's at least as wide and at
+  least as tall.
 - The positions for a wall keep its frames on that wall and at least the gap apart, and each entry
   there has all of its frames, in order and at their own sizes.
 
@@ -87,6 +103,7 @@ Checked at run time: that only the organizer changes a show, and that the space 
 chose for an entry is large enough for it. The last proof relies on that check.
 
 Only tested: that makers and grades stay secret, who may call each route, the dealing, counting the
-grades, the details of ties, which entries qualify and where a series ranks, which entries find room
-as the queue is worked through, that none hangs twice, copying the ranks, positions and names into
-the plan, and surviving crashes.
+grades, the details of ties, which entries qualify and where a series ranks, the order of the later
+rounds, that the search finds room at all, that a place goes to the earlier entry instead of staying
+empty, that none hangs twice, copying the ranks, positions, names and reasons into the plan, and
+surviving crashes.
