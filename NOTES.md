@@ -1,21 +1,7 @@
 # Notes
 
 ## Open questions
-SPEC.md is a brief, and leaves these open. Each has the answer that the service gives today.
-- **What makes an entry "qualifying"?** The organizer sets two marks for each show. Every print in
-  the entry needs enough grades (3 by default), and the entry's middle grade has to reach the pass
-  grade (fair by default).
-- **Where does a series rank?** Its prints are graded and ranked one by one, and the series stands
-  where its middle print does, or the lower of two middle ones. So one strong print can't carry a
-  weak series.
-- **How do the shares above and below settle a tie?** By majority judgment's usual gauge: the
-  larger share decides. What is still tied goes to the lower number, which was drawn by lot.
-- **Who is a member?** Anyone can make an account, but only those whom the organizer admits take
-  part. Otherwise a second account would let someone grade their own print.
-- **Whose names are given at the end?** Only those of the makers whose entries hang, and only on
-  those entries. Work that's left out stays unsigned.
-- **How much of the grading is published?** Each ranked print's median, and how many grades were
-  above and below it. With very few members, that can let someone work out another's grade.
+None.
 
 ## What must always hold
 1. Nobody grades their own print.
@@ -29,9 +15,19 @@ SPEC.md is a brief, and leaves these open. Each has the answer that the service 
 8. Entries don't change once grading opens, and grades and the plan don't change after closing.
 
 ## Other rules
-- A tie on the median: a print with more grades above it than below beats one without. Two such
-  prints go by the larger share above, two others by the smaller share below, and then the other
-  share decides. Of two middle grades, the median is the lower.
+- Anyone can make an account, but only those whom the organizer admits are members. Otherwise a
+  second account would let someone grade their own print.
+- An entry qualifies if each of its prints has the show's `min_grades`, and the entry's middle grade
+  reaches its `pass_grade`. The organizer sets both.
+- A series' prints are graded and ranked one by one, and the series stands where its middle print
+  does, or the lower of two middle ones. So one strong print can't carry a weak series.
+- A tie on the median goes by majority judgment's gauge: a print with more grades above it than below
+  beats one without. Two such prints go by the larger share above, two others by the smaller share
+  below, and then the other share decides. What's still tied goes to the lower number, which was
+  drawn by lot. Of two middle grades, the median is the lower.
+- The plan names a maker only on their entries that hang. Work that's left out stays unsigned.
+- The plan publishes each ranked print's median, and how many grades were above and below it, even
+  in a club so small that this can give a grade away.
 - A member whose best entry finds no room still waits for the next round.
 - Frames hang in rows and are never turned. A series hangs side by side in one row, in the order
   entered. Rows and entries are spread evenly over their wall.

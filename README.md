@@ -43,6 +43,10 @@ The last call returns the plan. A position is measured from the wall's top left 
 Each of `left_out` has its prints' `numbers` and a `reason`: `too_few_grades`, `below_pass_grade` or
 `no_room`.
 
+**In a very small club, the published counts can give away a member's grade.** The ranking has each
+print's median, and how many grades were above and below it. If only two members could have
+graded a print, for example, each can often tell from those what the other gave it.
+
 ## Who gets the room
 
 Entries are considered in rounds: everyone's best, then everyone's second, and so on, and down the
