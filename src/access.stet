@@ -162,7 +162,29 @@ pub fn State.progress(self, show_id: Str) -> Progress {
   Progress { prints: keys.size, short_of_grades }
 }
 
+spec fn State.ballots_giving(
+  self,
+  show_id: Str,
+  number: Int,
+  grade: Grade,
+) -> SpecMap<(Text, Text, Int), Ballot> {
+  @ballots.rows_with(it => it.word, (show_id, number, grade.name))
+}
+
 fn State.tally(self, show_id: Str, number: Int) -> Tally {
+  // The store stops counting at 2^50.
+  claim every grade: Grade {
+    result.counts[Int(grade)] == min(@ballots_giving(show_id, number, grade).size(), 1 << 50)
+  }
+
+  // The index finds every grade that the print was given in this show, and no others.
+  claim every grade: Grade {
+    every key: (Text, Text, Int) {
+      @ballots_giving(show_id, number, grade).has(key)
+        == (key.0 == show_id and key.2 == number and @ballots.row(key)?.grade == some(grade))
+    }
+  }
+
   var counts: [Size; 6] = [0; 6]
   for grade in Grade.all {
     counts[Int(grade)] = @ballots.count_by(it => it.word, (show_id, number, grade.name))
