@@ -33,6 +33,11 @@ pub fn rank(take prints: List<GradedPrint>) -> List<GradedPrint> {
 // A series stands where its middle print does, or the worse of two middle ones. The best rank is 1.
 pub fn middle_rank(ranks: [Int]) -> Int {
   require not ranks.is_empty()
+  claim ranks.has(result)
+
+  // More than half of the prints rank at least this high, and no more than half rank higher.
+  claim 2 * ranks.count(rank => rank <= result) > ranks.size
+  claim 2 * ranks.count(rank => rank < result) <= ranks.size
 
   ranks.sorted()[ranks.size / 2]
 }
@@ -43,6 +48,7 @@ pub data Candidate { entry: Size, maker: Text, rank: Int }
 // A member's best entry is in round 0, their second in round 1, and so on.
 fn round_of(candidate: Candidate, candidates: [Candidate]) -> Int {
   claim result >= 0 and (result == 0) == is_makers_best(candidate, candidates)
+  claim result == better_by_maker(candidate, candidates)
 
   candidates.count(other => other.rank < candidate.rank and other.maker == candidate.maker)
 }
@@ -54,10 +60,26 @@ spec fn is_makers_best(candidate: Candidate, candidates: [Candidate]) -> Bool {
   }
 }
 
+// How many of its maker's entries rank higher than this one.
+pub spec fn better_by_maker(candidate: Candidate, candidates: [Candidate]) -> Int {
+  opaque
+  candidates.count(other => other.maker == candidate.maker and other.rank < candidate.rank)
+}
+
+// Whether `first` is in an earlier round than `second`, or ranks no lower in the same round.
+pub spec fn is_due_first(first: Candidate, second: Candidate, candidates: [Candidate]) -> Bool {
+  (better, others_better) =
+    (better_by_maker(first, candidates), better_by_maker(second, candidates))
+  better < others_better or (better == others_better and first.rank <= second.rank)
+}
+
 // Returns the entries in the order that they're considered: round by round, and down the ranking in
 // each.
 pub fn in_turn(candidates: [Candidate]) -> List<Candidate> {
   claim is_permutation(result, candidates)
+  claim every later in 0..result.size {
+    every earlier in 0..later { is_due_first(result[earlier], result[later], candidates) }
+  }
 
   // Nobody's best entry waits for someone's second, or for a best entry that ranks lower.
   claim every later in 0..result.size {
