@@ -3,6 +3,7 @@
 // Here every frame and every wall is one gap wider and taller than it really is. Frames that touch
 // are then a gap apart, and a frame can still reach a wall's edge.
 import json { Json }
+import ./pairwise { counts_agree, sums_agree }
 import ./rows { Block, Rows, Spot }
 import ./sizes { Frame, Frames, Gap, Wall }
 
@@ -18,10 +19,16 @@ fn block_for(entry: Size, frames: Frames, gap: Gap) -> Block {
   Block { entry, width: u32(frames.sum(frame => frame.width_mm + gap)), height: u32(tallest + gap) }
 }
 
-spec fn holds(layout: [Rows], block: Block) -> Bool {
+// How many times this block is on the walls.
+spec fn copies(layout: [Rows], block: Block) -> Int {
   opaque
-  any wall in layout { wall.holds(block) }
+
+  claim result >= 0
+
+  layout.sum(wall => wall.copies(block))
 }
+
+spec fn holds(layout: [Rows], block: Block) -> Bool { copies(layout, block) > 0 }
 
 fn empty_walls(walls: [Wall], gap: Gap) -> List<Rows> {
   claim result.size == walls.size
@@ -49,7 +56,7 @@ fn best_row(layout: [Rows], block: Block) -> (Size, Size)? {
 // Returns false if there's no room. A new row goes on the wall that has the fewest.
 fn try_add(edit layout: [Rows], block: Block) -> Bool {
   claim every other: Block {
-    holds(layout, other) == (holds(old layout, other) or (result and other == block))
+    copies(layout, other) == copies(old layout, other) + Int(result and other == block)
   }
 
   if best_row(layout, block) is some((wall_at, row_at)) {
@@ -66,7 +73,7 @@ fn try_add(edit layout: [Rows], block: Block) -> Bool {
 fn try_pack(walls: [Wall], gap: Gap, blocks: [Block]) -> List<Rows>? {
   claim if result is some(packed) { packed.size == walls.size }
   claim if result is some(packed) {
-    every block: Block { holds(packed, block) == blocks.has(block) }
+    every block: Block { copies(packed, block) == blocks.count_of(block) }
   }
 
   var layout = empty_walls(walls, gap)
@@ -81,7 +88,7 @@ fn try_pack(walls: [Wall], gap: Gap, blocks: [Block]) -> List<Rows>? {
 fn try_rearrange(walls: [Wall], gap: Gap, blocks: [Block]) -> List<Rows>? {
   claim if result is some(packed) { packed.size == walls.size }
   claim if result is some(packed) {
-    every block: Block { holds(packed, block) == blocks.has(block) }
+    every block: Block { copies(packed, block) == blocks.count_of(block) }
   }
 
   tallest_first = blocks.sorted_by(block => (-Int(block.height), -Int(block.width), block.entry))
@@ -90,16 +97,16 @@ fn try_rearrange(walls: [Wall], gap: Gap, blocks: [Block]) -> List<Rows>? {
 }
 
 fn blocks_in(layout: [Rows]) -> List<Block> {
-  claim every block: Block { result.has(block) == holds(layout, block) }
+  claim every block: Block { result.count_of(block) == copies(layout, block) }
 
   layout.flat_map(wall => wall.blocks())
 }
 
 fn substitute(edit layout: [Rows], block: Block, smaller: Block) {
   require smaller.fits_in(block)
-  proved require holds(layout, block)
+  proved require copies(layout, block) == 1
   claim every other: Block {
-    holds(layout, other) == (other == smaller or (holds(old layout, other) and other != block))
+    copies(layout, other) == copies(old layout, other) - Int(other == block) + Int(other == smaller)
   }
 
   for edit wall in layout { wall.substitute(block, smaller) }
@@ -128,8 +135,8 @@ spec fn is_fair(layout: [Rows], passed_over: [Block]) -> Bool {
   }
 }
 
-spec fn was_considered(block: Block, layout: [Rows], passed_over: [Block]) -> Bool {
-  holds(layout, block) or passed_over.has(block)
+spec fn times_considered(block: Block, layout: [Rows], passed_over: [Block]) -> Int {
+  copies(layout, block) + passed_over.count_of(block)
 }
 
 // Adds a block where there's free space, unless one that was passed over goes before it.
@@ -143,7 +150,8 @@ fn fill_spaces(edit layout: [Rows], edit passed_over: List<Block>) {
   claim passed_over.size <= (old passed_over).size
   claim is_in_order(passed_over) and every block in passed_over { (old passed_over).has(block) }
   claim every block: Block {
-    was_considered(block, layout, passed_over) == was_considered(block, old layout, old passed_over)
+    times_considered(block, layout, passed_over)
+      == times_considered(block, old layout, old passed_over)
   }
 
   claim every block: Block {
@@ -171,23 +179,23 @@ fn consider(
   proved require layout.size == walls.size
   proved require is_in_order(passed_over) and is_fair(layout, passed_over)
   proved require every other: Block {
-    if was_considered(other, layout, passed_over) { other.entry < block.entry }
+    if times_considered(other, layout, passed_over) > 0 { other.entry < block.entry }
   }
 
   claim terminates
   claim layout.size == walls.size
   claim is_in_order(passed_over) and is_fair(layout, passed_over)
   claim every other: Block {
-    was_considered(other, layout, passed_over)
-      == (other == block or was_considered(other, old layout, old passed_over))
+    times_considered(other, layout, passed_over)
+      == times_considered(other, old layout, old passed_over) + Int(other == block)
   }
 
   while not try_add_in_turn(edit layout, passed_over, block) {
     decreases passed_over.size
     invariant is_in_order(passed_over) and is_fair(layout, passed_over)
     invariant every other: Block {
-      was_considered(other, layout, passed_over)
-        == was_considered(other, old layout, old passed_over)
+      times_considered(other, layout, passed_over)
+        == times_considered(other, old layout, old passed_over)
     }
 
     layout = try_rearrange(walls, gap, blocks_in(layout) + [block]) else {
@@ -204,12 +212,16 @@ fn consider(
   }
 }
 
+spec fn is_for_entry(block: Block, entries: [Frames], gap: Gap) -> Bool {
+  block.entry < entries.size and block == block_for(block.entry, entries[block.entry], gap)
+}
+
 // An entry that has been chosen may be moved to make room for a later one, but is never dropped.
 fn choose(walls: [Wall], gap: Gap, entries: [Frames]) -> List<Rows> {
   claim result.size == walls.size
   claim every block: Block {
     if holds(result, block) {
-      block.entry < entries.size and block == block_for(block.entry, entries[block.entry], gap)
+      is_for_entry(block, entries, gap) and copies(result, block) == 1
     }
   }
 
@@ -224,8 +236,8 @@ fn choose(walls: [Wall], gap: Gap, entries: [Frames]) -> List<Rows> {
   var layout = empty_walls(walls, gap), passed_over = List<Block>()
   for at, frames in entries {
     invariant every block: Block {
-      was_considered(block, layout, passed_over)
-        == (block.entry < at and block == block_for(block.entry, entries[block.entry], gap))
+      times_considered(block, layout, passed_over)
+        == Int(block.entry < at and block == block_for(block.entry, entries[block.entry], gap))
     }
 
     consider(edit layout, edit passed_over, walls, gap, block_for(at, frames, gap))
@@ -305,28 +317,38 @@ fn positions_in(spot: Spot, frames: Frames, gap: Gap) -> List<Position> {
 
 fn hang_wall(layout: Rows, wall: Wall, gap: Gap, entries: [Frames]) -> List<Hung> {
   require layout.width == wall.width_mm + gap, layout.height == wall.height_mm + gap
+  proved require every block: Block {
+    if layout.copies(block) > 0 { is_for_entry(block, entries, gap) }
+  }
+
   claim is_sound(result, wall, gap, entries)
-  claim every one in result {
-    any block: Block { layout.holds(block) and block.entry == one.entry }
+  claim every at in 0..entries.size {
+    result.count(one => one.entry == at) == layout.copies(block_for(at, entries[at], gap))
   }
 
-  claim every block: Block {
-    if layout.holds(block) {
-      any one in result { one.entry == block.entry }
-    }
-  }
-
-  layout.spots().map(spot => {
+  spots = layout.spots()
+  hung = spots.map(spot => {
     entry = spot.block.entry
     Hung { entry, positions: positions_in(spot, entries[entry], gap) }
   })
+
+  prove every spot in spots { layout.copies(spot.block) > 0 }
+  prove every at in 0..entries.size {
+    hung.count(one => one.entry == at)
+      == spots.count(spot => spot.block == block_for(at, entries[at], gap))
+  } by {
+    spec block = block_for(at, entries[at], gap)
+    counts_agree(hung, spots, one => one.entry == at, spot => spot.block == block)
+  }
+
+  hung
 }
 
-spec fn is_hung(hung: [List<Hung>], entry: Int) -> Bool {
-  any on_wall in hung {
-    any one in on_wall { one.entry == entry }
-  }
+pub spec fn times_hung(hung: [List<Hung>], entry: Int) -> Int {
+  hung.sum(on_wall => on_wall.count(one => one.entry == entry))
 }
+
+pub spec fn is_hung(hung: [List<Hung>], entry: Int) -> Bool { times_hung(hung, entry) > 0 }
 
 // An entry is as wide as its frames with the gaps between them, and as tall as its tallest frame.
 spec fn is_no_larger(frames: [Frame], other: [Frame], gap: Int) -> Bool {
@@ -342,6 +364,9 @@ pub fn hang(walls: [Wall], gap: Gap, entries: [Frames]) -> List<List<Hung>> {
   claim result.size == walls.size
   claim every at in 0..walls.size { is_sound(result[at], walls[at], gap, entries) }
 
+  // No entry hangs twice, on one wall or on two.
+  claim every at in 0..entries.size { times_hung(result, at) <= 1 }
+
   // No entry is left out while a later one hangs that's at least as wide and at least as tall.
   claim every later in 0..entries.size {
     every earlier in 0..later {
@@ -355,12 +380,16 @@ pub fn hang(walls: [Wall], gap: Gap, entries: [Frames]) -> List<List<Hung>> {
   hung = List.filled_by(walls.size, at => hang_wall(layout[at], walls[at], gap, entries))
 
   // These steps carry what `choose` claims of blocks over to the entries.
-  prove every block: Block {
-    if holds(layout, block) { is_hung(hung, block.entry) }
-  }
-
   prove every at in 0..entries.size {
-    if is_hung(hung, at) { holds(layout, block_for(at, entries[at], gap)) }
+    times_hung(hung, at) == copies(layout, block_for(at, entries[at], gap))
+  } by {
+    spec block = block_for(at, entries[at], gap)
+    sums_agree(
+      hung,
+      layout,
+      on_wall => on_wall.count(one => one.entry == at),
+      wall => wall.copies(block),
+    )
   }
 
   prove every later in 0..entries.size {

@@ -20,14 +20,18 @@ pub type Rows {
   claim @used_height == @rows.sum(row => Int(row.height)) and @used_height <= @height
   claim every row in @rows { row.width <= @width }
 
-pub spec fn Rows.holds(self, block: Block) -> Bool {
+// How many times this block is on the wall.
+pub spec fn Rows.copies(self, block: Block) -> Int {
   opaque
-  any row in @rows { row.blocks.has(block) }
+
+  claim result >= 0
+
+  @rows.sum(row => row.blocks.count_of(block))
 }
 
 pub fn Rows.new(width: u32, height: u32) -> Rows {
   claim result.width == width and result.height == height
-  claim every block: Block { not result.holds(block) }
+  claim every block: Block { result.copies(block) == 0 }
 
   Rows { width, height, rows: [], used_height: 0 }
 }
@@ -41,7 +45,9 @@ pub fn Rows.growth(self, row: Row, block: Block) -> u32? {
 pub fn Rows.add_to_row(edit self, at: Size, block: Block) {
   require at < @rows.size, @growth(@rows[at], block) is not none
   claim @width == old @width and @height == old @height
-  claim every other: Block { @holds(other) == ((old self).holds(other) or other == block) }
+  claim every other: Block {
+    @copies(other) == (old self).copies(other) + Int(other == block)
+  }
 
   edit row = @rows[at]
   height = max(row.height, block.height)
@@ -58,14 +64,16 @@ pub fn Rows.can_add_row(self, block: Block) -> Bool {
 pub fn Rows.add_row(edit self, block: Block) {
   require @can_add_row(block)
   claim @width == old @width and @height == old @height
-  claim every other: Block { @holds(other) == ((old self).holds(other) or other == block) }
+  claim every other: Block {
+    @copies(other) == (old self).copies(other) + Int(other == block)
+  }
 
   @rows.push(Row { blocks: [block], width: block.width, height: block.height })
   @used_height += block.height
 }
 
 pub fn Rows.blocks(self) -> List<Block> {
-  claim every block: Block { result.has(block) == @holds(block) }
+  claim every block: Block { result.count_of(block) == @copies(block) }
 
   @rows.flat_map(row => row.blocks)
 }
@@ -75,9 +83,9 @@ fn Row.substitute(edit self, block: Block, smaller: Block) {
   require smaller.fits_in(block)
   claim @width <= old @width and @height <= old @height
   claim every other: Block {
-    @blocks.has(other)
-      == (((old @blocks).has(other) and other != block)
-        or ((old @blocks).has(block) and other == smaller))
+    @blocks.count_of(other)
+      == (if other == block { 0 } else { (old @blocks).count_of(other) })
+        + (if other == smaller { (old @blocks).count_of(block) } else { 0 })
   }
 
   @blocks = @blocks.map(other => if other == block { smaller } else { other })
@@ -91,9 +99,9 @@ pub fn Rows.substitute(edit self, block: Block, smaller: Block) {
   require smaller.fits_in(block)
   claim @width == old @width and @height == old @height
   claim every other: Block {
-    @holds(other)
-      == (((old self).holds(other) and other != block)
-        or ((old self).holds(block) and other == smaller))
+    @copies(other)
+      == (if other == block { 0 } else { (old self).copies(other) })
+        + (if other == smaller { (old self).copies(block) } else { 0 })
   }
 
   for edit row in @rows { row.substitute(block, smaller) }
@@ -161,9 +169,7 @@ fn Row.spots(self, top: Int, room: Int) -> List<Spot> {
 pub fn Rows.spots(self) -> List<Spot> {
   claim every spot in result { spot.is_inside(0, @width, @height) }
   claim are_apart(result)
-  claim every block: Block {
-    @holds(block) == any spot in result { spot.block == block }
-  }
+  claim every block: Block { result.count(spot => spot.block == block) == @copies(block) }
 
   tops = spread(@rows.map(row => Int(row.height)), @height)
   var spots = List<Spot>()
