@@ -11,9 +11,8 @@ import ./sizes { Frame, Frames, Gap, Wall }
 
 // A series is a single block, so it can only be placed whole.
 fn block_for(entry: Size, frames: Frames, gap: Gap) -> Block {
-  claim result.entry == entry and result.width == frames.sum(frame => frame.width_mm + gap)
-  claim every frame in frames { frame.height_mm + gap <= result.height }
-  claim any frame in frames { frame.height_mm + gap == result.height }
+  claim result.entry == entry
+  claim result.width == width_of(frames, gap) + gap and result.height == height_of(frames) + gap
 
   tallest = frames.map(frame => Int(frame.height_mm)).max() else panic("an entry has a frame")
   Block { entry, width: u32(frames.sum(frame => frame.width_mm + gap)), height: u32(tallest + gap) }
@@ -30,8 +29,25 @@ spec fn copies(layout: [Rows], block: Block) -> Int {
 
 spec fn holds(layout: [Rows], block: Block) -> Bool { copies(layout, block) > 0 }
 
+spec fn has_space_for(layout: [Rows], block: Block) -> Bool {
+  opaque
+  any wall in layout { wall.has_space_for(block) }
+}
+
+spec fn is_layout_of(layout: [Rows], walls: [Wall], gap: Int) -> Bool {
+  layout.size == walls.size and every at in 0..walls.size {
+    layout[at].width == walls[at].width_mm + gap and layout[at].height == walls[at].height_mm + gap
+  }
+}
+
+spec fn has_same_walls(layout: [Rows], was: [Rows]) -> Bool {
+  layout.size == was.size and every at in 0..was.size {
+    layout[at].width == was[at].width and layout[at].height == was[at].height
+  }
+}
+
 fn empty_walls(walls: [Wall], gap: Gap) -> List<Rows> {
-  claim result.size == walls.size
+  claim is_layout_of(result, walls, gap)
   claim every block: Block { not holds(result, block) }
 
   walls.map(wall => Rows(u32(wall.width_mm + gap), u32(wall.height_mm + gap)))
@@ -39,9 +55,26 @@ fn empty_walls(walls: [Wall], gap: Gap) -> List<Rows> {
 
 // The wall and the row that would grow least by taking this block.
 fn best_row(layout: [Rows], block: Block) -> (Size, Size)? {
+  claim if result is none {
+    every wall in layout {
+      every row in wall.rows { wall.growth(row, block) is none }
+    }
+  }
+
   var best: (Size, Size)? = none, least_growth = Int.max_value()
   for wall_at, wall in layout {
+    invariant if best is none {
+      least_growth == Int.max_value() and every done in layout[..wall_at] {
+        every row in done.rows { done.growth(row, block) is none }
+      }
+    }
+
     for row_at, row in wall.rows {
+      invariant if best is none {
+        least_growth == Int.max_value()
+          and every done in wall.rows[..row_at] { wall.growth(done, block) is none }
+      }
+
       growth = wall.growth(row, block) else continue
       if growth == 0 { return (wall_at, row_at) }
       if growth < least_growth {
@@ -55,6 +88,12 @@ fn best_row(layout: [Rows], block: Block) -> (Size, Size)? {
 
 // Returns false if there's no room. A new row goes on the wall that has the fewest.
 fn try_add(edit layout: [Rows], block: Block) -> Bool {
+  claim has_same_walls(layout, old layout)
+  claim result or not has_space_for(layout, block)
+  claim every other: Block {
+    if has_space_for(layout, other) { has_space_for(old layout, other) }
+  }
+
   claim every other: Block {
     copies(layout, other) == copies(old layout, other) + Int(result and other == block)
   }
@@ -71,7 +110,7 @@ fn try_add(edit layout: [Rows], block: Block) -> Bool {
 }
 
 fn try_pack(walls: [Wall], gap: Gap, blocks: [Block]) -> List<Rows>? {
-  claim if result is some(packed) { packed.size == walls.size }
+  claim if result is some(packed) { is_layout_of(packed, walls, gap) }
   claim if result is some(packed) {
     every block: Block { copies(packed, block) == blocks.count_of(block) }
   }
@@ -86,7 +125,7 @@ fn try_pack(walls: [Wall], gap: Gap, blocks: [Block]) -> List<Rows>? {
 
 // Starts again from bare walls, with the tallest blocks first, or else with the widest.
 fn try_rearrange(walls: [Wall], gap: Gap, blocks: [Block]) -> List<Rows>? {
-  claim if result is some(packed) { packed.size == walls.size }
+  claim if result is some(packed) { is_layout_of(packed, walls, gap) }
   claim if result is some(packed) {
     every block: Block { copies(packed, block) == blocks.count_of(block) }
   }
@@ -105,6 +144,7 @@ fn blocks_in(layout: [Rows]) -> List<Block> {
 fn substitute(edit layout: [Rows], block: Block, smaller: Block) {
   require smaller.fits_in(block)
   proved require copies(layout, block) == 1
+  claim has_same_walls(layout, old layout)
   claim every other: Block {
     copies(layout, other) == copies(old layout, other) - Int(other == block) + Int(other == smaller)
   }
@@ -135,6 +175,11 @@ spec fn is_fair(layout: [Rows], passed_over: [Block]) -> Bool {
   }
 }
 
+// None of the blocks that were passed over would fit as the walls now are.
+spec fn is_full(layout: [Rows], passed_over: [Block]) -> Bool {
+  every block in passed_over { not has_space_for(layout, block) }
+}
+
 spec fn times_considered(block: Block, layout: [Rows], passed_over: [Block]) -> Int {
   copies(layout, block) + passed_over.count_of(block)
 }
@@ -147,6 +192,7 @@ fn try_add_in_turn(edit layout: [Rows], passed_over: [Block], block: Block) -> B
 // Offers the free space to the blocks that were passed over, in order.
 fn fill_spaces(edit layout: [Rows], edit passed_over: List<Block>) {
   proved require is_in_order(passed_over)
+  claim has_same_walls(layout, old layout) and is_full(layout, passed_over)
   claim passed_over.size <= (old passed_over).size
   claim is_in_order(passed_over) and every block in passed_over { (old passed_over).has(block) }
   claim every block: Block {
@@ -176,14 +222,14 @@ fn consider(
   gap: Gap,
   block: Block,
 ) {
-  proved require layout.size == walls.size
+  proved require is_layout_of(layout, walls, gap) and is_full(layout, passed_over)
   proved require is_in_order(passed_over) and is_fair(layout, passed_over)
   proved require every other: Block {
     if times_considered(other, layout, passed_over) > 0 { other.entry < block.entry }
   }
 
   claim terminates
-  claim layout.size == walls.size
+  claim is_layout_of(layout, walls, gap) and is_full(layout, passed_over)
   claim is_in_order(passed_over) and is_fair(layout, passed_over)
   claim every other: Block {
     times_considered(other, layout, passed_over)
@@ -192,6 +238,7 @@ fn consider(
 
   while not try_add_in_turn(edit layout, passed_over, block) {
     decreases passed_over.size
+    invariant is_layout_of(layout, walls, gap) and is_full(layout, passed_over)
     invariant is_in_order(passed_over) and is_fair(layout, passed_over)
     invariant every other: Block {
       times_considered(other, layout, passed_over)
@@ -218,7 +265,12 @@ spec fn is_for_entry(block: Block, entries: [Frames], gap: Gap) -> Bool {
 
 // An entry that has been chosen may be moved to make room for a later one, but is never dropped.
 fn choose(walls: [Wall], gap: Gap, entries: [Frames]) -> List<Rows> {
-  claim result.size == walls.size
+  claim is_layout_of(result, walls, gap)
+  claim every at in 0..entries.size {
+    holds(result, block_for(at, entries[at], gap))
+      or not has_space_for(result, block_for(at, entries[at], gap))
+  }
+
   claim every block: Block {
     if holds(result, block) {
       is_for_entry(block, entries, gap) and copies(result, block) == 1
@@ -235,6 +287,7 @@ fn choose(walls: [Wall], gap: Gap, entries: [Frames]) -> List<Rows> {
 
   var layout = empty_walls(walls, gap), passed_over = List<Block>()
   for at, frames in entries {
+    invariant is_layout_of(layout, walls, gap) and is_full(layout, passed_over)
     invariant every block: Block {
       times_considered(block, layout, passed_over)
         == Int(block.entry < at and block == block_for(block.entry, entries[block.entry], gap))
@@ -301,9 +354,35 @@ spec fn is_sound(hung: [Hung], wall: Wall, gap: Int, entries: [Frames]) -> Bool 
     }
 }
 
+// An entry is as wide as its frames with the gaps between them, and as tall as its tallest frame.
+pub spec fn width_of(frames: [Frame], gap: Int) -> Int {
+  frames.sum(frame => frame.width_mm + gap) - gap
+}
+
+pub spec fn height_of(frames: [Frame]) -> Int {
+  opaque
+
+  claim every frame in frames { frame.height_mm <= result }
+  claim frames.size == 0 or any frame in frames { frame.height_mm == result }
+
+  frames.map(frame => Int(frame.height_mm)).max() else 0
+}
+
+// Whether these frames would fit on the wall below its entries, even if each had a row to itself.
+pub spec fn fits_below(
+  frames: [Frame],
+  hung: [Hung],
+  wall: Wall,
+  gap: Int,
+  entries: [Frames],
+) -> Bool {
+  used = hung.sum(one => height_of(entries.get(one.entry) else []) + gap)
+  width_of(frames, gap) <= wall.width_mm and used + height_of(frames) <= wall.height_mm
+}
+
 fn positions_in(spot: Spot, frames: Frames, gap: Gap) -> List<Position> {
-  require frames.sum(frame => frame.width_mm + gap) <= spot.block.width
-  require frames.all(frame => frame.height_mm + gap <= spot.block.height)
+  proved require width_of(frames, gap) + gap <= spot.block.width
+  proved require height_of(frames) + gap <= spot.block.height
   claim is_complete(result, frames, gap)
   claim every position in result { position.is_in(spot, gap) }
 
@@ -316,7 +395,7 @@ fn positions_in(spot: Spot, frames: Frames, gap: Gap) -> List<Position> {
 }
 
 fn hang_wall(layout: Rows, wall: Wall, gap: Gap, entries: [Frames]) -> List<Hung> {
-  require layout.width == wall.width_mm + gap, layout.height == wall.height_mm + gap
+  proved require layout.width == wall.width_mm + gap and layout.height == wall.height_mm + gap
   proved require every block: Block {
     if layout.copies(block) > 0 { is_for_entry(block, entries, gap) }
   }
@@ -326,12 +405,24 @@ fn hang_wall(layout: Rows, wall: Wall, gap: Gap, entries: [Frames]) -> List<Hung
     result.count(one => one.entry == at) == layout.copies(block_for(at, entries[at], gap))
   }
 
+  claim every at in 0..entries.size {
+    if fits_below(entries[at], result, wall, gap, entries) {
+      layout.has_space_for(block_for(at, entries[at], gap))
+    }
+  }
+
   spots = layout.spots()
   hung = spots.map(spot => {
     entry = spot.block.entry
     Hung { entry, positions: positions_in(spot, entries[entry], gap) }
   })
 
+  proof sums_agree(
+    hung,
+    spots,
+    one => height_of(entries.get(one.entry) else []) + gap,
+    spot => Int(spot.block.height),
+  )
   prove every spot in spots { layout.copies(spot.block) > 0 }
   prove every at in 0..entries.size {
     hung.count(one => one.entry == at)
@@ -350,12 +441,8 @@ pub spec fn times_hung(hung: [List<Hung>], entry: Int) -> Int {
 
 pub spec fn is_hung(hung: [List<Hung>], entry: Int) -> Bool { times_hung(hung, entry) > 0 }
 
-// An entry is as wide as its frames with the gaps between them, and as tall as its tallest frame.
-spec fn is_no_larger(frames: [Frame], other: [Frame], gap: Int) -> Bool {
-  frames.sum(frame => frame.width_mm + gap) - gap <= other.sum(frame => frame.width_mm + gap) - gap
-    and every frame in frames {
-      any taller in other { frame.height_mm <= taller.height_mm }
-    }
+pub spec fn is_no_larger(frames: [Frame], other: [Frame], gap: Int) -> Bool {
+  width_of(frames, gap) <= width_of(other, gap) and height_of(frames) <= height_of(other)
 }
 
 // Considers the entries in order, and takes each one for which it finds room. Returns what hangs on
@@ -366,6 +453,14 @@ pub fn hang(walls: [Wall], gap: Gap, entries: [Frames]) -> List<List<Hung>> {
 
   // No entry hangs twice, on one wall or on two.
   claim every at in 0..entries.size { times_hung(result, at) <= 1 }
+
+  // An entry is only left out if every wall is too narrow for it, or too full.
+  claim every at in 0..entries.size {
+    every wall_at in 0..walls.size {
+      is_hung(result, at)
+        or not fits_below(entries[at], result[wall_at], walls[wall_at], gap, entries)
+    }
+  }
 
   // No entry is left out while a later one hangs that's at least as wide and at least as tall.
   claim every later in 0..entries.size {

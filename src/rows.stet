@@ -10,6 +10,7 @@ pub fn Block.fits_in(self, other: Block) -> Bool {
 pub type Row { blocks: List<Block>, pub readonly width: u32, pub readonly height: u32 }
   claim @width == @blocks.sum(block => Int(block.width))
   claim every block in @blocks { block.height <= @height }
+  claim @height <= @blocks.sum(block => Int(block.height))
 
 pub type Rows {
   pub readonly width: u32,
@@ -29,6 +30,22 @@ pub spec fn Rows.copies(self, block: Block) -> Int {
   @rows.sum(row => row.blocks.count_of(block))
 }
 
+// Whether this block would fit in a new row, or at the end of a row, which may grow taller for it.
+pub spec fn Rows.has_space_for(self, block: Block) -> Bool {
+  opaque
+  spare = @height - @rows.sum(row => Int(row.height))
+  (block.width <= @width and block.height <= spare) or any row in @rows {
+    row.width + block.width <= @width and block.height <= row.height + spare
+  }
+}
+
+// Whether this is a wall of the same size as `was`, with no space that `was` didn't have.
+pub spec fn Rows.is_no_emptier_than(self, was: Rows) -> Bool {
+  @width == was.width and @height == was.height and every block: Block {
+    if @has_space_for(block) { was.has_space_for(block) }
+  }
+}
+
 pub fn Rows.new(width: u32, height: u32) -> Rows {
   claim result.width == width and result.height == height
   claim every block: Block { result.copies(block) == 0 }
@@ -44,7 +61,7 @@ pub fn Rows.growth(self, row: Row, block: Block) -> u32? {
 
 pub fn Rows.add_to_row(edit self, at: Size, block: Block) {
   require at < @rows.size, @growth(@rows[at], block) is not none
-  claim @width == old @width and @height == old @height
+  claim @is_no_emptier_than(old self)
   claim every other: Block {
     @copies(other) == (old self).copies(other) + Int(other == block)
   }
@@ -63,7 +80,7 @@ pub fn Rows.can_add_row(self, block: Block) -> Bool {
 
 pub fn Rows.add_row(edit self, block: Block) {
   require @can_add_row(block)
-  claim @width == old @width and @height == old @height
+  claim @is_no_emptier_than(old self)
   claim every other: Block {
     @copies(other) == (old self).copies(other) + Int(other == block)
   }
@@ -157,6 +174,7 @@ fn Row.spots(self, top: Int, room: Int) -> List<Spot> {
   claim every spot in result { spot.is_inside(top, room, top + @height) }
   claim are_apart(result)
   claim result.map(spot => spot.block) == @blocks
+  claim result.sum(spot => Int(spot.block.height)) >= @height
 
   lefts = spread(@blocks.map(block => Int(block.width)), room)
   List.filled_by(@blocks.size, at => {
@@ -171,12 +189,23 @@ pub fn Rows.spots(self) -> List<Spot> {
   claim are_apart(result)
   claim every block: Block { result.count(spot => spot.block == block) == @copies(block) }
 
+  // There's space at least for whatever would fit below these blocks, if they were stacked.
+  claim every block: Block {
+    if block.width <= @width
+        and result.sum(spot => Int(spot.block.height)) + block.height <= @height {
+      @has_space_for(block)
+    }
+  }
+
   tops = spread(@rows.map(row => Int(row.height)), @height)
   var spots = List<Spot>()
   for at, row in @rows {
     invariant every spot in spots {
       spot.is_inside(0, @width, if at < tops.size { tops[at] } else { @height })
     }
+
+    invariant spots.sum(spot => Int(spot.block.height))
+      >= @rows[..at].sum(other => Int(other.height))
 
     spots.append(row.spots(tops[at], @width))
   }
