@@ -2,6 +2,8 @@
 //
 // Here every frame and every wall is one gap wider and taller than it really is. Frames that touch
 // are then a gap apart, and a frame can still reach a wall's edge.
+part never_dropped
+
 import json { Json }
 import ./pairwise { counts_agree, sums_agree }
 import ./rows { Block, Rows, Spot }
@@ -213,49 +215,61 @@ fn fill_spaces(edit layout: [Rows], edit passed_over: List<Block>) {
   }
 }
 
-// Hangs the next block, or passes it over. Rearranging can find it a place that would also suit an
-// earlier block that was passed over. That one then gets the place, and this one tries again.
-fn consider(
-  edit layout: List<Rows>,
-  edit passed_over: List<Block>,
-  walls: [Wall],
+// What has become of the first `considered` entries.
+type Choice {
+  walls: List<Wall>,
   gap: Gap,
-  block: Block,
-) {
-  proved require is_layout_of(layout, walls, gap) and is_full(layout, passed_over)
-  proved require is_in_order(passed_over) and is_fair(layout, passed_over)
-  proved require every other: Block {
-    if times_considered(other, layout, passed_over) > 0 { other.entry < block.entry }
+  layout: List<Rows>,
+  passed_over: List<Block> = [],
+  considered: Size = 0,
+}
+  claim is_layout_of(@layout, @walls, @gap) and is_full(@layout, @passed_over)
+  claim is_in_order(@passed_over) and is_fair(@layout, @passed_over)
+  claim every block: Block {
+    if times_considered(block, @layout, @passed_over) > 0 { block.entry < @considered }
   }
 
+// Hangs the next entry, or passes it over. Rearranging can find it a place that would also suit an
+// earlier one that was passed over. That one then gets the place, and this one tries again.
+fn Choice.consider(edit self, frames: Frames) {
   claim terminates
-  claim is_layout_of(layout, walls, gap) and is_full(layout, passed_over)
-  claim is_in_order(passed_over) and is_fair(layout, passed_over)
+  claim @considered == old @considered + 1
   claim every other: Block {
-    times_considered(other, layout, passed_over)
-      == times_considered(other, old layout, old passed_over) + Int(other == block)
+    times_considered(other, @layout, @passed_over)
+      == times_considered(other, old @layout, old @passed_over)
+        + Int(other == block_for(old @considered, frames, @gap))
   }
 
-  while not try_add_in_turn(edit layout, passed_over, block) {
-    decreases passed_over.size
-    invariant is_layout_of(layout, walls, gap) and is_full(layout, passed_over)
-    invariant is_in_order(passed_over) and is_fair(layout, passed_over)
+  claim every other: Block {
+    if holds(old @layout, other) { holds(@layout, other) }
+  }
+
+  block = block_for(@considered, frames, @gap)
+  @considered += 1
+  while not try_add_in_turn(edit @layout, @passed_over, block) {
+    decreases @passed_over.size
+    invariant is_layout_of(@layout, @walls, @gap) and is_full(@layout, @passed_over)
+    invariant is_in_order(@passed_over) and is_fair(@layout, @passed_over)
     invariant every other: Block {
-      times_considered(other, layout, passed_over)
-        == times_considered(other, old layout, old passed_over)
+      times_considered(other, @layout, @passed_over)
+        == times_considered(other, old @layout, old @passed_over)
     }
 
-    layout = try_rearrange(walls, gap, blocks_in(layout) + [block]) else {
-      passed_over.push(block)
+    invariant every other: Block {
+      if holds(old @layout, other) { holds(@layout, other) }
+    }
+
+    @layout = try_rearrange(@walls, @gap, blocks_in(@layout) + [block]) else {
+      @passed_over.push(block)
       return
     }
 
     // There may be room for both now.
-    fill_spaces(edit layout, edit passed_over)
-    at = passed_over.find_where(earlier => goes_before(earlier, block)) else return
-    earlier = passed_over.remove(at)
-    substitute(edit layout, block, earlier)
-    fill_spaces(edit layout, edit passed_over)
+    fill_spaces(edit @layout, edit @passed_over)
+    at = @passed_over.find_where(earlier => goes_before(earlier, block)) else return
+    earlier = @passed_over.remove(at)
+    substitute(edit @layout, block, earlier)
+    fill_spaces(edit @layout, edit @passed_over)
   }
 }
 
@@ -285,18 +299,18 @@ fn choose(walls: [Wall], gap: Gap, entries: [Frames]) -> List<Rows> {
     }
   }
 
-  var layout = empty_walls(walls, gap), passed_over = List<Block>()
+  var choice = Choice { walls, gap, layout: empty_walls(walls, gap) }
   for at, frames in entries {
-    invariant is_layout_of(layout, walls, gap) and is_full(layout, passed_over)
+    invariant choice.walls == walls and choice.gap == gap and choice.considered == at
     invariant every block: Block {
-      times_considered(block, layout, passed_over)
-        == Int(block.entry < at and block == block_for(block.entry, entries[block.entry], gap))
+      times_considered(block, choice.layout, choice.passed_over)
+        == Int(block.entry < at and is_for_entry(block, entries, gap))
     }
 
-    consider(edit layout, edit passed_over, walls, gap, block_for(at, frames, gap))
+    choice.consider(frames)
   }
 
-  layout
+  choice.layout
 }
 
 // ## Positions
@@ -469,6 +483,11 @@ pub fn hang(walls: [Wall], gap: Gap, entries: [Frames]) -> List<List<Hung>> {
         is_hung(result, earlier)
       }
     }
+  }
+
+  // What hangs is what was chosen. never_dropped.stet builds on this.
+  claim every at in 0..entries.size {
+    times_hung(result, at) == copies(choose(walls, gap, entries), block_for(at, entries[at], gap))
   }
 
   layout = choose(walls, gap, entries)
