@@ -18,12 +18,17 @@ pub data Standing is Json { median: Grade, above: Int, below: Int, total: Int }
   where total > 0 and above >= 0 and below >= 0
 
 // Of two middle grades this takes the lower, so that a majority always gave the median or better.
+pub spec fn Standing.is_of(self, tally: Tally) -> Bool {
+  @total == tally.counts.sum()
+    and @above == tally.counts[Int(@median) + 1..].sum()
+    and @below == tally.counts[..Int(@median)].sum()
+    and 2 * @below < @total
+    and 2 * @above <= @total
+}
+
 pub fn Tally.standing(self) -> Standing {
   require @total() > 0
-  claim result.total == @counts.sum()
-  claim result.above == @counts[Int(result.median) + 1..].sum()
-  claim result.below == @counts[..Int(result.median)].sum()
-  claim 2 * result.below < result.total and 2 * result.above <= result.total
+  claim result.is_of(self)
 
   total = @total()
   median = Grade.all.first_where(grade => 2 * @above(grade) <= total)

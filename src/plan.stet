@@ -1,4 +1,6 @@
 // Turns a show's grades into its hanging plan.
+part plan_spec
+
 import json { Json }
 import ./grades { Standing, Tally }
 import ./hanging { Hung, Position }
@@ -22,15 +24,32 @@ pub data RankedPrint { rank: Int, number: Int, standing: Standing }
 pub data LeftOut is Json { numbers: List<Int>, reason: Reason }
 pub type Reason = too_few_grades | below_pass_grade | no_room
 
+// The prints that have enough grades, in order of number.
+fn graded_prints(prints: [JudgedPrint], settings: Settings) -> List<GradedPrint> {
+  proved require prints.all_distinct(print => print.number)
+  claim ranking.is_by_number(result)
+  claim every print in prints {
+    if print.has_enough_grades(settings) {
+      any one in result { one.number == print.number }
+    }
+  }
+
+  claim every one in result { is_graded(one.number, one.standing, prints, settings) }
+
+  sorted = prints.sorted_by(print => print.number)
+  proof permutation_distinct(sorted, prints, print => print.number)
+  sorted
+    .filter(print => print.tally.total() >= settings.min_grades)
+    .map(print => GradedPrint { number: print.number, standing: print.tally.standing() })
+}
+
 // Ranks the prints that have enough grades. A complete tie goes to the lower number.
 fn rank_prints(entries: [JudgedEntry], settings: Settings) -> List<RankedPrint> {
-  prints = entries.flat_map(entry => entry.prints).sorted_by(print => print.number)
-  ranked = ranking.rank(
-    prints
-      .filter(print => print.tally.total() >= settings.min_grades)
-      .map(print => GradedPrint { number: print.number, standing: print.tally.standing() })
-  )
+  proved require has_distinct_numbers(entries)
+  claim lists_graded_prints(result, prints_of(entries), settings)
+  claim is_best_first(result)
 
+  ranked = ranking.rank(graded_prints(entries.flat_map(entry => entry.prints), settings))
   List.filled_by(ranked.size, at => {
     RankedPrint { rank: at + 1, number: ranked[at].number, standing: ranked[at].standing }
   })
@@ -68,7 +87,17 @@ fn JudgedEntry.signed(self, positions: [Position]) -> HungEntry {
   HungEntry { maker: @maker, title: @title, prints }
 }
 
+fn is_numbered_once(entries: [JudgedEntry]) -> Bool {
+  claim result == has_distinct_numbers(entries)
+
+  prints = entries.flat_map(entry => entry.prints)
+  Map.of(prints, print => (print.number, ())).size == prints.size
+}
+
 pub fn make(settings: Settings, entries: [JudgedEntry]) -> Plan {
+  require is_numbered_once(entries)
+  claim is_ranking_of(result.ranking, entries, settings)
+
   ranked = rank_prints(entries, settings)
   ranks = Map.of(ranked, print => (print.number, print.rank))
   var candidates = List<Candidate>(), left_out = List<LeftOut>()

@@ -3,12 +3,28 @@ import ./grades { Standing }
 
 pub data GradedPrint { number: Int, standing: Standing }
 
+pub spec fn is_by_number(prints: [GradedPrint]) -> Bool {
+  every j in 0..prints.size {
+    every i in 0..j { prints[i].number < prints[j].number }
+  }
+}
+
 // Returns the prints from best to worst. Those that tie stay in the order that they're given.
 pub fn rank(take prints: List<GradedPrint>) -> List<GradedPrint> {
   claim is_permutation(result, old prints)
   claim every later in 0..result.size {
     every earlier in 0..later {
       not result[later].standing.outranks(result[earlier].standing)
+    }
+  }
+
+  claim if is_by_number(old prints) { result.all_distinct(print => print.number) }
+  claim if is_by_number(old prints) {
+    every later in 0..result.size {
+      every earlier in 0..later {
+        result[earlier].standing.outranks(result[later].standing)
+          or result[earlier].number < result[later].number
+      }
     }
   }
 
