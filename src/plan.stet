@@ -4,7 +4,8 @@ part plan_spec
 import json { Json }
 import ./grades { Standing, Tally }
 import ./hanging { Hung, Position }
-import ./ranking { Candidate, GradedPrint }
+import ./pairwise { count_is_at_most }
+import ./ranking { Candidate, GradedPrint, is_in_turn }
 import ./setup { Settings }
 import ./sizes { Frames, Wall }
 
@@ -64,14 +65,62 @@ fn verdict(
   ranks: Map<Int, Int>,
   settings: Settings,
 ) -> Verdict {
+  proved require is_best_first(ranked)
+    and every print in entry.prints { print.is_listed_in(ranked, settings) }
+  proved require every number: Int { ranks.get(number) == rank_in(ranked, number) }
+  claim result.is_for(entry, ranked, settings)
+
   own_ranks = entry.prints.filter_map(print => ranks.get(print.number))
   if own_ranks.size < entry.prints.size { return :left_out(:too_few_grades) }
   rank = ranking.middle_rank(own_ranks)
+  prove own_ranks == entry.ranks_in(ranked)
+  proof middle_print_decides(entry, ranked, rank, settings)
   if settings.pass_grade.is_above(ranked[rank - 1].standing.median) {
     return :left_out(:below_pass_grade)
   }
 
   :qualifies(rank)
+}
+
+fn judge(entries: [JudgedEntry], ranked: [RankedPrint], settings: Settings) -> List<Verdict> {
+  proved require has_distinct_numbers(entries) and is_ranking_of(ranked, entries, settings)
+  claim result.size == entries.size
+  claim every at, entry in entries { result[at].is_for(entry, ranked, settings) }
+
+  ranks = Map.of(ranked, print => (print.number, print.rank))
+  prove every number: Int { ranks.get(number) == rank_in(ranked, number) }
+  prove every print in prints_of(entries) { print.is_listed_in(ranked, settings) }
+  entries.map(entry => verdict(entry, ranked, ranks, settings))
+}
+
+// The entries that qualify, in the order that they're considered.
+fn queue_of(entries: [JudgedEntry], verdicts: [Verdict]) -> List<Candidate> {
+  proved require verdicts.size == entries.size
+  claim every one in result {
+    one.entry < entries.size
+      and one.maker == entries[one.entry].maker
+      and verdicts[one.entry] == :qualifies(one.rank)
+  }
+
+  claim every at, verdict in verdicts {
+    result.count(one => one.entry == at) == Int(verdict is :qualifies(_))
+  }
+
+  claim is_in_turn(result)
+
+  var candidates = List<Candidate>()
+  for at, entry in entries {
+    invariant every other in 0..entries.size {
+      candidates.count(one => one.entry == other)
+        == Int(other < at and verdicts[other] is :qualifies(_))
+    }
+
+    if verdicts[at] is :qualifies(rank) {
+      candidates.push(Candidate { entry: at, maker: entry.maker, rank })
+    }
+  }
+
+  ranking.in_turn(candidates)
 }
 
 fn JudgedEntry.left_out(self, reason: Reason) -> LeftOut {
@@ -99,16 +148,13 @@ pub fn make(settings: Settings, entries: [JudgedEntry]) -> Plan {
   claim is_ranking_of(result.ranking, entries, settings)
 
   ranked = rank_prints(entries, settings)
-  ranks = Map.of(ranked, print => (print.number, print.rank))
-  var candidates = List<Candidate>(), left_out = List<LeftOut>()
+  verdicts = judge(entries, ranked, settings)
+  var left_out = List<LeftOut>()
   for at, entry in entries {
-    match verdict(entry, ranked, ranks, settings) {
-      :qualifies(rank) => candidates.push(Candidate { entry: at, maker: entry.maker, rank })
-      :left_out(reason) => left_out.push(entry.left_out(reason))
-    }
+    if verdicts[at] is :left_out(reason) { left_out.push(entry.left_out(reason)) }
   }
 
-  queue = ranking.in_turn(candidates).map(candidate => entries[candidate.entry])
+  queue = queue_of(entries, verdicts).map(candidate => entries[candidate.entry])
   hung = hanging.hang(settings.walls, settings.gap_mm, queue.map(entry => entry.frames))
   walls = List.filled_by(hung.size, at => {
     signed = hung[at].map(one => queue[one.entry].signed(one.positions))

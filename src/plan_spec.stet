@@ -59,3 +59,102 @@ spec fn is_best_first(ranked: [RankedPrint]) -> Bool {
 spec fn is_ranking_of(ranked: [RankedPrint], entries: [JudgedEntry], settings: Settings) -> Bool {
   lists_graded_prints(ranked, prints_of(entries), settings) and is_best_first(ranked)
 }
+
+// ## Who qualifies
+
+spec fn rank_in(ranked: [RankedPrint], number: Int) -> Int? {
+  opaque
+
+  claim (result is none) == every one in ranked { one.number != number }
+  claim if result is some(rank) {
+    1 <= rank <= ranked.size and ranked[rank - 1].number == number
+  }
+
+  at = try ranked.find_where(one => one.number == number)
+  at + 1
+}
+
+spec fn JudgedPrint.is_listed_in(self, ranked: [RankedPrint], settings: Settings) -> Bool {
+  match rank_in(ranked, @number) {
+    none => not @has_enough_grades(settings)
+    some(rank) => @has_enough_grades(settings) and ranked[rank - 1].standing.is_of(@tally)
+  }
+}
+
+spec fn JudgedEntry.ranks_in(self, ranked: [RankedPrint]) -> [Int] {
+  @prints.map(print => rank_in(ranked, print.number) else 0)
+}
+
+// Fewer than half of its grades are below the pass grade.
+spec fn JudgedPrint.passes(self, settings: Settings) -> Bool {
+  opaque
+  2 * @tally.counts[..Int(settings.pass_grade)].sum() < @tally.counts.sum()
+}
+
+// Why an entry doesn't qualify, if it doesn't. This goes by its own grades, and not by the ranking.
+spec fn JudgedEntry.fault(self, settings: Settings) -> Reason? {
+  opaque
+  if any print in @prints { not print.has_enough_grades(settings) } { return :too_few_grades }
+  if 2 * @prints.count(print => print.passes(settings)) <= @prints.size { return :below_pass_grade }
+  none
+}
+
+spec fn Verdict.is_for(
+  self,
+  entry: JudgedEntry,
+  ranked: [RankedPrint],
+  settings: Settings,
+) -> Bool {
+  match self {
+    :qualifies(rank) =>
+      entry.fault(settings) is none and ranking.is_middle(rank, entry.ranks_in(ranked))
+    :left_out(reason) => entry.fault(settings) == reason
+  }
+}
+
+proof fn median_decides(print: JudgedPrint, standing: Standing, settings: Settings) {
+  require standing.is_of(print.tally)
+  claim print.passes(settings) == (Int(standing.median) >= Int(settings.pass_grade)) by {
+    cases standing.median
+    cases settings.pass_grade
+  }
+}
+
+// The middle print of a series passes exactly when most of its prints do.
+proof fn middle_print_decides(
+  entry: JudgedEntry,
+  ranked: [RankedPrint],
+  middle: Int,
+  settings: Settings,
+) {
+  require is_best_first(ranked), ranking.is_middle(middle, entry.ranks_in(ranked))
+  require every print in entry.prints {
+    print.is_listed_in(ranked, settings) and print.has_enough_grades(settings)
+  }
+
+  claim 1 <= middle <= ranked.size
+  claim (Int(ranked[middle - 1].standing.median) >= Int(settings.pass_grade))
+    == (2 * entry.prints.count(print => print.passes(settings)) > entry.prints.size)
+
+  prove 1 <= middle <= ranked.size
+  prove every print in entry.prints {
+    print.passes(settings)
+      == (Int(ranked[(rank_in(ranked, print.number) else 0) - 1].standing.median)
+        >= Int(settings.pass_grade))
+  } by {
+    median_decides(print, ranked[(rank_in(ranked, print.number) else 0) - 1].standing, settings)
+  }
+
+  prove every j in 0..ranked.size {
+    every i in 0..j {
+      Int(ranked[i].standing.median) >= Int(ranked[j].standing.median)
+    }
+  }
+
+  ranks = entry.ranks_in(ranked)
+  if Int(ranked[middle - 1].standing.median) >= Int(settings.pass_grade) {
+    count_is_at_most(ranks, entry.prints, rank => rank <= middle, print => print.passes(settings))
+  } else {
+    count_is_at_most(entry.prints, ranks, print => print.passes(settings), rank => rank < middle)
+  }
+}

@@ -47,13 +47,15 @@ pub fn rank(take prints: List<GradedPrint>) -> List<GradedPrint> {
 }
 
 // A series stands where its middle print does, or the worse of two middle ones. The best rank is 1.
+pub spec fn is_middle(middle: Int, ranks: [Int]) -> Bool {
+  ranks.has(middle)
+    and 2 * ranks.count(rank => rank <= middle) > ranks.size
+    and 2 * ranks.count(rank => rank < middle) <= ranks.size
+}
+
 pub fn middle_rank(ranks: [Int]) -> Int {
   require not ranks.is_empty()
-  claim ranks.has(result)
-
-  // More than half of the prints rank at least this high, and no more than half rank higher.
-  claim 2 * ranks.count(rank => rank <= result) > ranks.size
-  claim 2 * ranks.count(rank => rank < result) <= ranks.size
+  claim is_middle(result, ranks)
 
   ranks.sorted()[ranks.size / 2]
 }
@@ -89,13 +91,18 @@ pub spec fn is_due_first(first: Candidate, second: Candidate, candidates: [Candi
   better < others_better or (better == others_better and first.rank <= second.rank)
 }
 
+pub spec fn is_in_turn(queue: [Candidate]) -> Bool {
+  opaque
+  every later in 0..queue.size {
+    every earlier in 0..later { is_due_first(queue[earlier], queue[later], queue) }
+  }
+}
+
 // Returns the entries in the order that they're considered: round by round, and down the ranking in
 // each.
 pub fn in_turn(candidates: [Candidate]) -> List<Candidate> {
   claim is_permutation(result, candidates)
-  claim every later in 0..result.size {
-    every earlier in 0..later { is_due_first(result[earlier], result[later], candidates) }
-  }
+  claim is_in_turn(result)
 
   // Nobody's best entry waits for someone's second, or for a best entry that ranks lower.
   claim every later in 0..result.size {
