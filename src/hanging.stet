@@ -340,20 +340,22 @@ spec fn Position.is_in(self, spot: Spot, gap: Int) -> Bool {
     and @top_mm + @height_mm + gap <= spot.top + spot.block.height
 }
 
-// Whether every frame is there at its own size, from left to right.
-spec fn is_complete(positions: [Position], frames: [Frame], gap: Int) -> Bool {
-  positions.size == frames.size
-    and every i in 0..frames.size {
-      positions[i].width_mm == frames[i].width_mm and positions[i].height_mm == frames[i].height_mm
-    }
-    and every j in 0..frames.size {
-      every i in 0..j {
-        positions[i].left_mm + positions[i].width_mm + gap <= positions[j].left_mm
-      }
-    }
+pub spec fn has_sizes_of(positions: [Position], frames: [Frame]) -> Bool {
+  positions.size == frames.size and every i in 0..frames.size {
+    positions[i].width_mm == frames[i].width_mm and positions[i].height_mm == frames[i].height_mm
+  }
 }
 
-spec fn is_sound(hung: [Hung], wall: Wall, gap: Int, entries: [Frames]) -> Bool {
+// Whether every frame is there at its own size, from left to right.
+spec fn is_complete(positions: [Position], frames: [Frame], gap: Int) -> Bool {
+  has_sizes_of(positions, frames) and every j in 0..frames.size {
+    every i in 0..j {
+      positions[i].left_mm + positions[i].width_mm + gap <= positions[j].left_mm
+    }
+  }
+}
+
+pub spec fn is_sound(hung: [Hung], wall: Wall, gap: Int, entries: [Frames]) -> Bool {
   every one in hung {
     one.entry < entries.size
       and is_complete(one.positions, entries[one.entry], gap)

@@ -7,7 +7,7 @@ import ./hanging { Hung, Position }
 import ./pairwise { count_is_at_most }
 import ./ranking { Candidate, GradedPrint, is_in_turn }
 import ./setup { Settings }
-import ./sizes { Frames, Wall }
+import ./sizes { Frames, Gap, Wall }
 
 pub data JudgedPrint { number: Int, tally: Tally }
 
@@ -123,17 +123,52 @@ fn queue_of(entries: [JudgedEntry], verdicts: [Verdict]) -> List<Candidate> {
   ranking.in_turn(candidates)
 }
 
-fn JudgedEntry.left_out(self, reason: Reason) -> LeftOut {
-  LeftOut { numbers: @prints.map(print => print.number), reason }
-}
+fn JudgedEntry.numbers(self) -> List<Int> { @prints.map(print => print.number) }
+fn HungEntry.numbers(self) -> List<Int> { @prints.map(print => print.number) }
+
+fn JudgedEntry.left_out(self, reason: Reason) -> LeftOut { LeftOut { numbers: @numbers(), reason } }
 
 fn JudgedEntry.signed(self, positions: [Position]) -> HungEntry {
+  proved require hanging.has_sizes_of(positions, @frames)
+  claim result.is_signed(self) and result.positions() == positions
+
   prints = List.filled_by(@prints.size, at => HungPrint {
     number: @prints[at].number,
     position: positions[at],
   })
 
   HungEntry { maker: @maker, title: @title, prints }
+}
+
+fn signed_wall(wall: Wall, hung: [Hung], queued: [JudgedEntry], gap: Gap) -> WallPlan {
+  proved require hanging.is_sound(hung, wall, gap, frames_of(queued))
+  claim result.wall == wall and result.shows(hung, queued)
+  claim result.keeps_frames_apart()
+
+  WallPlan { wall, entries: hung.map(one => queued[one.entry].signed(one.positions)) }
+}
+
+fn fill_walls(settings: Settings, queued: [JudgedEntry]) -> List<WallPlan> {
+  claim result.map(one => one.wall) == settings.walls
+  claim every at, wall in result {
+    wall.shows(
+      hanging.hang(settings.walls, settings.gap_mm, queued.map(entry => entry.frames))[at],
+      queued,
+    )
+  }
+
+  claim every wall in result { wall.keeps_frames_apart() }
+  claim every wall in result {
+    every one in wall.entries {
+      any entry in queued { one.is_signed(entry) }
+    }
+  }
+
+  hung = hanging.hang(settings.walls, settings.gap_mm, queued.map(entry => entry.frames))
+  List.filled_by(
+    hung.size,
+    at => signed_wall(settings.walls[at], hung[at], queued, settings.gap_mm),
+  )
 }
 
 fn is_numbered_once(entries: [JudgedEntry]) -> Bool {
@@ -147,6 +182,22 @@ pub fn make(settings: Settings, entries: [JudgedEntry]) -> Plan {
   require is_numbered_once(entries)
   claim is_ranking_of(result.ranking, entries, settings)
 
+  // The walls are what `hang` makes of the entries that qualify, taken in turn.
+  claim any queue: List<Candidate> {
+    is_queue_of(queue, entries, result.ranking, settings)
+      and result.walls == fill_walls(settings, queue.map(one => entries[one.entry]))
+  }
+
+  claim result.walls.map(one => one.wall) == settings.walls
+  claim every wall in result.walls { wall.keeps_frames_apart() }
+
+  // Whatever hangs is a whole entry that qualifies, under its own maker's name.
+  claim every wall in result.walls {
+    every one in wall.entries {
+      any entry in entries { entry.fault(settings) is none and one.is_signed(entry) }
+    }
+  }
+
   ranked = rank_prints(entries, settings)
   verdicts = judge(entries, ranked, settings)
   var left_out = List<LeftOut>()
@@ -154,16 +205,14 @@ pub fn make(settings: Settings, entries: [JudgedEntry]) -> Plan {
     if verdicts[at] is :left_out(reason) { left_out.push(entry.left_out(reason)) }
   }
 
-  queue = queue_of(entries, verdicts).map(candidate => entries[candidate.entry])
-  hung = hanging.hang(settings.walls, settings.gap_mm, queue.map(entry => entry.frames))
-  walls = List.filled_by(hung.size, at => {
-    signed = hung[at].map(one => queue[one.entry].signed(one.positions))
-    WallPlan { wall: settings.walls[at], entries: signed }
-  })
+  queue = queue_of(entries, verdicts)
+  queued = queue.map(one => entries[one.entry])
+  walls = fill_walls(settings, queued)
+  prove is_queue_of(queue, entries, ranked, settings)
 
-  chosen = Set.of(hung.flat_map(on_wall => on_wall.map(one => one.entry)))
-  for at, entry in queue {
-    if not chosen.has(at) { left_out.push(entry.left_out(:no_room)) }
+  chosen = Set.of(walls.flat_map(wall => wall.entries).map(one => one.numbers()))
+  for entry in queued {
+    if not chosen.has(entry.numbers()) { left_out.push(entry.left_out(:no_room)) }
   }
 
   // Any other order would hint at who entered what.

@@ -158,3 +158,65 @@ proof fn middle_print_decides(
     count_is_at_most(entry.prints, ranks, print => print.passes(settings), rank => rank < middle)
   }
 }
+
+// The queue has each entry that qualifies once, under its own maker and rank, and has nothing else.
+spec fn is_queue_of(
+  queue: [Candidate],
+  entries: [JudgedEntry],
+  ranked: [RankedPrint],
+  settings: Settings,
+) -> Bool {
+  is_in_turn(queue)
+    and every one in queue {
+      one.entry < entries.size
+        and one.maker == entries[one.entry].maker
+        and ranking.is_middle(one.rank, entries[one.entry].ranks_in(ranked))
+    }
+    and every at, entry in entries {
+      queue.count(one => one.entry == at) == Int(entry.fault(settings) is none)
+    }
+}
+
+// ## The walls
+
+spec fn frames_of(entries: [JudgedEntry]) -> [Frames] { entries.map(entry => entry.frames) }
+
+spec fn HungEntry.positions(self) -> [Position] { @prints.map(print => print.position) }
+
+// Whether this is that entry, with all of its prints in order and in frames of their own sizes.
+spec fn HungEntry.is_signed(self, entry: JudgedEntry) -> Bool {
+  opaque
+  @maker == entry.maker
+    and @title == entry.title
+    and @prints.map(print => print.number) == entry.prints.map(print => print.number)
+    and hanging.has_sizes_of(@positions(), entry.frames)
+}
+
+// Whether this wall has just the entries that `hang` put on it, where it put them.
+spec fn WallPlan.shows(self, hung: [Hung], queued: [JudgedEntry]) -> Bool {
+  opaque
+  @entries.size == hung.size and every at, one in hung {
+    one.entry < queued.size
+      and @entries[at].is_signed(queued[one.entry])
+      and @entries[at].positions() == one.positions
+  }
+}
+
+spec fn overlap(a: Position, b: Position) -> Bool {
+  max(a.left_mm, b.left_mm) < min(a.left_mm + a.width_mm, b.left_mm + b.width_mm)
+    and max(a.top_mm, b.top_mm) < min(a.top_mm + a.height_mm, b.top_mm + b.height_mm)
+}
+
+// No frame runs off this wall, or overlaps another of the same entry or of any other.
+spec fn WallPlan.keeps_frames_apart(self) -> Bool {
+  opaque
+  every at, entry in @entries {
+    every i, a in entry.positions() {
+      0 <= a.left_mm <= @wall.width_mm - a.width_mm
+        and 0 <= a.top_mm <= @wall.height_mm - a.height_mm
+        and every other_at, other in @entries {
+          every j, b in other.positions() { (other_at == at and j == i) or not overlap(a, b) }
+        }
+    }
+  }
+}
