@@ -4,7 +4,7 @@ part plan_spec
 import json { Json }
 import ./grades { Standing, Tally }
 import ./hanging { Hung, Position }
-import ./pairwise { count_is_at_most }
+import ./pairwise { count_is_at_most, counts_agree, sums_agree }
 import ./ranking { Candidate, GradedPrint, is_in_turn }
 import ./setup { Settings }
 import ./sizes { Frames, Gap, Wall }
@@ -123,11 +123,6 @@ fn queue_of(entries: [JudgedEntry], verdicts: [Verdict]) -> List<Candidate> {
   ranking.in_turn(candidates)
 }
 
-fn JudgedEntry.numbers(self) -> List<Int> { @prints.map(print => print.number) }
-fn HungEntry.numbers(self) -> List<Int> { @prints.map(print => print.number) }
-
-fn JudgedEntry.left_out(self, reason: Reason) -> LeftOut { LeftOut { numbers: @numbers(), reason } }
-
 fn JudgedEntry.signed(self, positions: [Position]) -> HungEntry {
   proved require hanging.has_sizes_of(positions, @frames)
   claim result.is_signed(self) and result.positions() == positions
@@ -149,6 +144,8 @@ fn signed_wall(wall: Wall, hung: [Hung], queued: [JudgedEntry], gap: Gap) -> Wal
 }
 
 fn fill_walls(settings: Settings, queued: [JudgedEntry]) -> List<WallPlan> {
+  proved require queued.all_distinct(entry => entry.numbers())
+  claim every entry in queued { times_on_walls(result, entry.numbers()) <= 1 }
   claim result.map(one => one.wall) == settings.walls
   claim every at, wall in result {
     wall.shows(
@@ -165,10 +162,55 @@ fn fill_walls(settings: Settings, queued: [JudgedEntry]) -> List<WallPlan> {
   }
 
   hung = hanging.hang(settings.walls, settings.gap_mm, queued.map(entry => entry.frames))
-  List.filled_by(
-    hung.size,
-    at => signed_wall(settings.walls[at], hung[at], queued, settings.gap_mm),
-  )
+  walls = List.filled_by(hung.size, at => {
+    signed_wall(settings.walls[at], hung[at], queued, settings.gap_mm)
+  })
+
+  prove every at, entry in queued {
+    times_on_walls(walls, entry.numbers()) == hanging.times_hung(hung, at)
+  } by {
+    shown_as_often(walls, hung, queued, at)
+  }
+
+  walls
+}
+
+fn left_out_of(entries: [JudgedEntry], verdicts: [Verdict], walls: [WallPlan]) -> List<LeftOut> {
+  proved require verdicts.size == entries.size and entries.all_distinct(entry => entry.numbers())
+  claim every entry in entries {
+    times_left_out(result, entry.numbers()) == Int(times_on_walls(walls, entry.numbers()) == 0)
+  }
+
+  claim every one in result {
+    any at, entry in entries {
+      one.numbers == entry.numbers()
+        and one.reason == (if verdicts[at] is :left_out(reason) { reason } else { :no_room })
+    }
+  }
+
+  claim is_by_first_number(result)
+
+  hung =
+    Set.of(walls.flat_map(wall => wall.entries).map(one => one.prints.map(print => print.number)))
+  prove every entry in entries {
+    hung.has(entry.numbers()) == (times_on_walls(walls, entry.numbers()) > 0)
+  }
+
+  var left_out = List<LeftOut>()
+  for at, entry in entries {
+    invariant every i, other in entries {
+      times_left_out(left_out, other.numbers()) == Int(i < at and not hung.has(other.numbers()))
+    }
+
+    numbers = entry.prints.map(print => print.number)
+    if hung.has(numbers) { continue }
+    reason: Reason = if verdicts[at] is :left_out(fault) { fault } else { :no_room }
+    left_out.push(LeftOut { numbers, reason })
+  }
+
+  // Any other order would hint at who entered what.
+  left_out.sort_by(entry => entry.numbers[0])
+  left_out
 }
 
 fn is_numbered_once(entries: [JudgedEntry]) -> Bool {
@@ -198,24 +240,27 @@ pub fn make(settings: Settings, entries: [JudgedEntry]) -> Plan {
     }
   }
 
+  // Each entry either hangs or is left out, once, and for the right reason.
+  claim every entry in entries {
+    times_on_walls(result.walls, entry.numbers()) + times_left_out(result.left_out, entry.numbers())
+      == 1
+  }
+
+  claim every one in result.left_out {
+    any entry in entries {
+      one.numbers == entry.numbers() and one.reason == (entry.fault(settings) else :no_room)
+    }
+  }
+
+  claim is_by_first_number(result.left_out)
+
   ranked = rank_prints(entries, settings)
   verdicts = judge(entries, ranked, settings)
-  var left_out = List<LeftOut>()
-  for at, entry in entries {
-    if verdicts[at] is :left_out(reason) { left_out.push(entry.left_out(reason)) }
-  }
-
   queue = queue_of(entries, verdicts)
-  queued = queue.map(one => entries[one.entry])
-  walls = fill_walls(settings, queued)
   prove is_queue_of(queue, entries, ranked, settings)
+  proof entries_are_distinct(entries)
+  proof queued_are_distinct(queue, entries, ranked, settings)
 
-  chosen = Set.of(walls.flat_map(wall => wall.entries).map(one => one.numbers()))
-  for entry in queued {
-    if not chosen.has(entry.numbers()) { left_out.push(entry.left_out(:no_room)) }
-  }
-
-  // Any other order would hint at who entered what.
-  left_out.sort_by(entry => entry.numbers[0])
-  Plan { walls, ranking: ranked, left_out }
+  walls = fill_walls(settings, queue.map(one => entries[one.entry]))
+  Plan { left_out: left_out_of(entries, verdicts, walls), walls, ranking: ranked }
 }

@@ -181,6 +181,8 @@ spec fn is_queue_of(
 
 spec fn frames_of(entries: [JudgedEntry]) -> [Frames] { entries.map(entry => entry.frames) }
 
+spec fn JudgedEntry.numbers(self) -> [Int] { @prints.map(print => print.number) }
+spec fn HungEntry.numbers(self) -> [Int] { @prints.map(print => print.number) }
 spec fn HungEntry.positions(self) -> [Position] { @prints.map(print => print.position) }
 
 // Whether this is that entry, with all of its prints in order and in frames of their own sizes.
@@ -188,7 +190,7 @@ spec fn HungEntry.is_signed(self, entry: JudgedEntry) -> Bool {
   opaque
   @maker == entry.maker
     and @title == entry.title
-    and @prints.map(print => print.number) == entry.prints.map(print => print.number)
+    and @numbers() == entry.numbers()
     and hanging.has_sizes_of(@positions(), entry.frames)
 }
 
@@ -219,4 +221,79 @@ spec fn WallPlan.keeps_frames_apart(self) -> Bool {
         }
     }
   }
+}
+
+// ## Each entry once
+
+spec fn times_on_walls(walls: [WallPlan], numbers: [Int]) -> Int {
+  opaque
+
+  claim result >= 0
+  claim (result > 0) == any wall in walls {
+    any one in wall.entries { one.numbers() == numbers }
+  }
+
+  walls.sum(wall => wall.entries.count(one => one.numbers() == numbers))
+}
+
+spec fn times_left_out(left_out: [LeftOut], numbers: [Int]) -> Int {
+  left_out.count(one => one.numbers == numbers)
+}
+
+spec fn is_by_first_number(left_out: [LeftOut]) -> Bool {
+  every j in 0..left_out.size {
+    every i in 0..j {
+      (left_out[i].numbers.first() else 0) <= (left_out[j].numbers.first() else 0)
+    }
+  }
+}
+
+proof fn entries_are_distinct(entries: [JudgedEntry]) {
+  require has_distinct_numbers(entries)
+  decreases entries.size
+  claim entries.all_distinct(entry => entry.numbers())
+
+  if entries.last() is some(last) {
+    earlier = entries[..entries.size - 1]
+    prove prints_of(entries) == prints_of(earlier) + last.prints
+    prove has_distinct_numbers(earlier)
+    entries_are_distinct(earlier)
+    prove prints_of(entries)[prints_of(earlier).size] == last.prints[0]
+    prove every print in prints_of(earlier) { print.number != last.prints[0].number }
+    prove every entry in earlier { entry.prints[0].number != last.prints[0].number }
+    prove every entry in earlier { entry.numbers()[0] != last.numbers()[0] }
+  }
+}
+
+proof fn queued_are_distinct(
+  queue: [Candidate],
+  entries: [JudgedEntry],
+  ranked: [RankedPrint],
+  settings: Settings,
+) {
+  require entries.all_distinct(entry => entry.numbers()),
+    is_queue_of(queue, entries, ranked, settings)
+  claim queue.map(one => entries[one.entry]).all_distinct(entry => entry.numbers())
+
+  prove queue.all_distinct(one => one.entry)
+}
+
+proof fn shown_as_often(walls: [WallPlan], hung: [List<Hung>], queued: [JudgedEntry], at: Size) {
+  require at < queued.size, queued.all_distinct(entry => entry.numbers())
+  require walls.size == hung.size, every i, wall in walls { wall.shows(hung[i], queued) }
+  claim times_on_walls(walls, queued[at].numbers()) == hanging.times_hung(hung, at)
+
+  numbers = queued[at].numbers()
+  prove every i, wall in walls {
+    wall.entries.count(one => one.numbers() == numbers) == hung[i].count(one => one.entry == at)
+  } by {
+    counts_agree(wall.entries, hung[i], one => one.numbers() == numbers, one => one.entry == at)
+  }
+
+  sums_agree(
+    walls,
+    hung,
+    wall => wall.entries.count(one => one.numbers() == numbers),
+    on_wall => on_wall.count(one => one.entry == at),
+  )
 }
