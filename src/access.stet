@@ -63,6 +63,23 @@ pub data OwnEntry is Json { id: Text, title: Name, frames: Frames, numbers: List
 
 // The oldest comes first.
 pub fn State.own_entries(self, member: Member, show_id: Str) -> List<OwnEntry> {
+  claim if succeeds {
+    every own in result {
+      @entries.row((show_id, own.id)) is some(entry)
+        and entry.maker == member.caller.id
+        and entry.title == own.title
+        and entry.frames == own.frames
+    }
+  }
+
+  claim if succeeds {
+    every id: Text {
+      if @entries.row((show_id, id))?.maker == some(member.caller.id) {
+        any own in result { own.id == id }
+      }
+    }
+  }
+
   _ = @show(show_id)
   rows = @entries.all_with_key(it => it.maker, (show_id, member.caller.id)).to_list()
   rows.map((((_, id), entry)) => {
@@ -105,6 +122,21 @@ pub DealtPrint is Json { writes_null = true }
 
 // Every print that the member has been dealt, in order of number.
 pub fn State.selection(self, member: Member, show_id: Str) -> List<DealtPrint> {
+  claim if succeeds {
+    every dealt in result {
+      @ballots.row((show_id, member.caller.id, dealt.number)) is some(own)
+        and own.grade == dealt.grade
+    }
+  }
+
+  claim if succeeds {
+    every number: Int {
+      if @ballots.row((show_id, member.caller.id, number)) is not none {
+        any dealt in result { dealt.number == number }
+      }
+    }
+  }
+
   _ = @show(show_id)
   rows = @ballots.all().under((show_id, member.caller.id)).to_list()
   rows.map((((_, _, number), ballot)) => DealtPrint { number, grade: ballot.grade })
@@ -226,6 +258,9 @@ pub fn State.publish(edit self, show_id: Str, take made: Plan) {
 }
 
 pub fn State.plan(self, show_id: Str) -> Plan {
+  claim succeeds == (@shows.row(show_id)?.phase == some(:closed))
+  claim if succeeds { @plans.row(show_id) == some(result) }
+
   _ = @show_in(show_id, :closed)
   @plans.get(show_id) else panic("closing saves a plan")
 }

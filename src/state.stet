@@ -1,6 +1,6 @@
 // The stored data, and the rules that every change has to follow. access.stet says who may see and
 // do what.
-part access
+part access, secrecy
 
 import error
 import json { Json }
