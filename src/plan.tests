@@ -1,17 +1,12 @@
 import random
 import ./grades { Grade }
+import ./plain { print_with }
 import ./sizes { Frame, Length }
 
 // One wall with room for `slots` frames in a row.
 fn settings_for(slots: Int) -> Settings {
   walls: setup.Walls = [Wall { name: "North", width_mm: 450 * slots - 50, height_mm: 500 }]
   Settings { title: "Spring", walls, min_grades: 2 }
-}
-
-fn print_with(number: Int, given: [Grade]) -> JudgedPrint {
-  var counts: [Size; 6] = [0; 6]
-  for grade in given { counts[Int(grade)] += 1 }
-  JudgedPrint { number, tally: Tally { counts } }
 }
 
 fn agreed(number: Int, grade: Grade) -> JudgedPrint { print_with(number, [grade, grade]) }
@@ -78,7 +73,9 @@ fn hung_titles(rooms: [(Length, Length)], entered: [(Str, Grade, List<Frame>)]) 
     JudgedEntry { maker, title: "{maker} {grade}", frames, prints }
   })
 
-  plan = make(Settings { title: "Spring", walls, min_grades: 1 }, entries)
+  settings = Settings { title: "Spring", walls, min_grades: 1 }
+  plan = make(settings, entries)
+  expect plan == plain.make(settings, entries)
   no_room = plan.left_out.filter(entry => entry.reason == :no_room)
   expect (hung_numbers(plan) + no_room.flat_map(entry => entry.numbers)).sorted()
     == entries.flat_map(entry => entry.prints.map(print => print.number))
@@ -146,43 +143,13 @@ test "a later entry that's lower fills a space that an earlier one can't use" {
   ) == ["ann outstanding", "cat very_good"]
 }
 
-// ## A plain version, for frames of one size on one wall
+// ## Against the plain version
 
-// Sorts from best to worst. It works on the grades themselves, with shares in sixtieths.
-fn plain_key(print: JudgedPrint) -> (Int, Int, Int, Int) {
-  given = [0, 1, 2, 3, 4, 5].flat_map(grade => List.filled(print.tally.counts[grade], grade))
-  median = given[(given.size - 1) / 2]
-  above = 60 * given.count(grade => grade > median) / given.size
-  below = 60 * given.count(grade => grade < median) / given.size
-  if above > below {
-    (-median, -above, below, print.number)
-  } else {
-    (-median, below, -above, print.number)
-  }
-}
-
-fn plain_entry_key(entry: JudgedEntry) -> (Int, Int, Int, Int) {
-  entry.prints.map(plain_key).sorted()[entry.prints.size / 2]
-}
-
+// With frames of one size on one wall, there's only one right answer, however the search works.
 fn plain_selection(entries: [JudgedEntry], slots: Int) -> List<Int> {
-  var waiting = entries.filter(entry => {
-    entry.prints.all(print => print.tally.counts.sum() >= 2) and -plain_entry_key(entry).0 >= 1
-  })
-
-  waiting.sort_by(plain_entry_key)
   var hung = List<Int>()
-  while not waiting.is_empty() {
-    var has_had_turn = Set<Text>()
-    for entry in replace(edit waiting, []) {
-      if has_had_turn.has(entry.maker) {
-        waiting.push(entry)
-        continue
-      }
-
-      has_had_turn.add(entry.maker)
-      if hung.size + entry.prints.size <= slots { hung += entry.prints.map(print => print.number) }
-    }
+  for entry in plain.queue_of(entries, settings_for(slots)) {
+    if hung.size + entry.prints.size <= slots { hung += entry.prints.map(print => print.number) }
   }
 
   hung
@@ -214,4 +181,55 @@ test "the plan matches the plain version, and accounts for every print once" (
   expect hung_numbers(plan) == plain_selection(entries, slots)
   expect (hung_numbers(plan) + plan.left_out.flat_map(entry => entry.numbers)).sorted()
     == entered.sorted()
+}
+
+// 30 entries of five members, on up to four walls. Sizes are in steps of `step` mm. A coarse step
+// gives many ties and exact fits, and a fine one gives odd margins.
+fn mixed_show(seed: Int, step: Int) -> (Settings, List<JudgedEntry>) {
+  var rng = random.new(seed)
+  walls: setup.Walls = List.filled_by(1 + rng.below(4), at => Wall {
+    name: "Wall {at}",
+    width_mm: 900 + step * rng.below(1500 / step),
+    height_mm: 600 + step * rng.below(1000 / step),
+  })
+
+  settings = Settings {
+    title: "Spring",
+    walls,
+    gap_mm: 50 * rng.below(3),
+    min_grades: 1 + rng.below(2),
+    pass_grade: Grade.all[rng.below(3)],
+  }
+
+  var numbers = List.filled_by(120, at => at + 1)
+  rng.shuffle(edit numbers)
+  entries = List.filled_by(30, at => {
+    frames = List.filled_by(if rng.below(4) == 0 { 2 + rng.below(3) } else { 1 }, _ => {
+      frame(200 + step * rng.below(800 / step), 200 + step * rng.below(800 / step))
+    })
+
+    prints = List.filled_by(frames.size, i => {
+      print_with(
+        numbers[4 * at + i],
+        List.filled_by(1 + rng.below(6), _ => Grade.all[rng.below(6)]),
+      )
+    })
+
+    JudgedEntry { maker: "member {rng.below(5)}", title: "Entry {at}", frames, prints }
+  })
+
+  (settings, entries)
+}
+
+test "with mixed frames on several walls, the whole plan matches the plain version" {
+  // It takes about this many shows to reach the rare ways of giving a place to an earlier entry.
+  (settings, entries) = mixed_show(each(0..1000), each(1, 100))
+  expect make(settings, entries) == plain.make(settings, entries)
+}
+
+test "two prints can't share a number" {
+  expect not is_numbered_once([
+    entry_by("ann", [agreed(1, :good)]),
+    entry_by("bo", [agreed(1, :fair)]),
+  ])
 }
