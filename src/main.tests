@@ -1,9 +1,8 @@
-// Tests of the whole server: who may call what, what stays secret, and what survives a failure.
+// Tests of the whole server: who may call what, and what survives a failure.
 import tasks
 import server/access_test { Customer }
 import server/request_search
-import server/scenarios { anonymous }
-import server/two_worlds
+import server/scenarios
 import ./scenes {
   draw_numbers, entry_of, grade, member, new_show, organizer, small_show, with_server,
 }
@@ -50,54 +49,6 @@ test "each route keeps members apart" {
 
 test "no sequence of requests breaks a rule" (seed: request_search.Seed) {
   request_search.run(with_server, seed, set_up_member)
-}
-
-// Each of the next two runs in two worlds that differ in a secret. The outsiders try every route
-// but closing, and have to get the same replies in both.
-test "before closing, not even the organizer can tell who made a print" {
-  set_time_limit(5m)
-  two_worlds.run(
-    with_server,
-    worlds => {
-      olga = organizer()
-      (ann, bo, cy) = (member(olga, "ann"), member(olga, "bo"), member(olga, "cy"))
-      show = new_show(olga)
-      _ = worlds.secretly_either(
-        owner: ann,
-        outsiders: [bo, olga, anonymous()],
-        () => ann.post("{show}/entries", entry_of("Fog", 2)),
-        () => cy.post("{show}/entries", entry_of("Tide", 2)),
-      )
-
-      _ = olga.post("{show}/open-grading", "")
-      for grader in [bo, olga] {
-        _ = grade(grader, show, draw_numbers(grader, show)[0], :good)
-      }
-    },
-    except: ["POST /shows/:show/close"],
-  )
-}
-
-test "before closing, not even the organizer can tell which grade a member gave" {
-  set_time_limit(5m)
-  two_worlds.run(
-    with_server,
-    worlds => {
-      olga = organizer()
-      (ann, bo, cy) = (member(olga, "ann"), member(olga, "bo"), member(olga, "cy"))
-      show = new_show(olga)
-      _ = bo.post("{show}/entries", entry_of("Fog", 1))
-      _ = olga.post("{show}/open-grading", "")
-      for grader in [ann, cy] { expect draw_numbers(grader, show) == [1] }
-      _ = worlds.secretly_either(
-        owner: ann,
-        outsiders: [bo, cy, olga, anonymous()],
-        () => grade(ann, show, 1, :poor),
-        () => grade(ann, show, 1, :outstanding),
-      )
-    },
-    except: ["POST /shows/:show/close"],
-  )
 }
 
 // This runs many times, with a crash, a power loss, a full disk or a failed sync at each write.

@@ -233,3 +233,29 @@ test "two prints can't share a number" {
     entry_by("bo", [agreed(1, :fair)]),
   ])
 }
+
+// ## Secrecy
+
+test "the plan doesn't tell in what order the entries came" (seed: Int) {
+  (settings, entries) = mixed_show(seed, 100)
+  var shuffled = copy entries, rng = random.new(seed)
+  rng.shuffle(edit shuffled)
+  expect make(settings, shuffled) == make(settings, entries)
+}
+
+// The maker of an entry that qualifies decides its round, so only its title can be changed here.
+test "the plan doesn't tell what's left out by its title, or who made work that didn't qualify" (
+  seed: Int,
+) {
+  (settings, entries) = mixed_show(seed, 100)
+  plan = make(settings, entries)
+  disguised = entries.map(entry => {
+    match plan.left_out.first_where(one => one.numbers[0] == entry.prints[0].number)?.reason {
+      none => entry
+      some(:no_room) => JudgedEntry { ..entry, title: "Other" }
+      some(_) => JudgedEntry { ..entry, title: "Other", maker: "member 0" }
+    }
+  })
+
+  expect make(settings, disguised) == plan
+}
