@@ -1,11 +1,17 @@
+import json
+import random
 import tasks
 import server/scenarios { kill, start, TestClient }
 import ./grades { Grade }
-import ./plan { HungEntry, LeftOut }
+import ./plain
+import ./plan { HungEntry, JudgedEntry, LeftOut, Plan }
 import ./scenes {
   draw_numbers, entry_of, grade, list_at, member, new_show, numbers_of, organizer, small_show,
   with_server,
 }
+import ./setup { Settings }
+import ./sizes { Frame, Wall }
+import ./state { OwnEntry }
 
 with scenarios
 
@@ -142,6 +148,83 @@ test "of two closings at once, one makes the plan, and a repeat by its key gets 
     expect replies.map(reply => reply.status()).sorted() == [200, 409]
     for at, reply in replies {
       expect olga.with_header("idempotency-key", "key-{at}").post(path, "").body == reply.body
+    }
+  })
+}
+
+// ## Against the plain version
+
+// What the members were told of a show, and the grades that they gave, under each print's number.
+data ShowModel {
+  path: Text,
+  entries: List<(Text, OwnEntry)> = [],
+  given: Map<Int, List<Grade>> = Map(),
+}
+
+const names = ["olga", "ann", "bo", "cy"]
+
+fn some_entry(edit rng: random.Rng, title: Str) -> Text {
+  frames = List.filled_by(1 + rng.below(3), _ => {
+    Frame { width_mm: 200 + rng.below(300), height_mm: 200 + rng.below(400) }
+  })
+
+  json.object().put("title", title).put("frames", frames).finish()
+}
+
+// The member leaves some prints ungraded, and changes their mind about some.
+fn ShowModel.grade_some(edit self, grader: TestClient, edit rng: random.Rng) {
+  for number in draw_numbers(grader, @path) {
+    words = List.filled_by(rng.below(4), _ => Grade.all[rng.below(6)])
+    for word in words { expect grade(grader, @path, number, word).status() == 204 }
+    if words.last() is some(word) { @given.get_or_insert(number, []).push(word) }
+  }
+}
+
+fn ShowModel.plain_plan(self, settings: Settings) -> Plan {
+  entries = @entries.map(((maker, own)) => {
+    prints = own.numbers.map(number => plain.print_with(number, @given.get(number) else []))
+    JudgedEntry { maker, title: own.title, frames: own.frames, prints }
+  })
+
+  plain.make(settings, entries)
+}
+
+// Both shows use the same numbers, and their settings change before they close.
+test "each of two shows at once gets the plain version's plan for its own grades" (seed: Int) {
+  with_server(() => {
+    var rng = random.new(seed)
+    olga = organizer()
+    members = [olga, member(olga, names[1]), member(olga, names[2]), member(olga, names[3])]
+    var shows =
+      List.filled_by(2, _ => ShowModel { path: new_show(olga, small_show.replace("1300", "1600")) })
+    for at in 0..14 {
+      (maker, path) = (members[rng.below(4)], shows[at % 2].path)
+      id = maker.post("{path}/entries", some_entry(edit rng, "Entry {at}")).text_at("id")
+      if at == 5 { expect maker.delete("{path}/entries/{id}").status() == 204 }
+    }
+
+    for edit show in shows {
+      _ = olga.post("{show.path}/open-grading", "")
+      for at, maker in members {
+        own = list_at<OwnEntry>(maker.get("{show.path}/entries"), "entries")
+        show.entries += own.map(entry => (copy names[at], entry))
+        show.grade_some(maker, edit rng)
+      }
+    }
+
+    // A dismissed member's entries and grades still count.
+    expect olga.delete("/members/{olga.get("/accounts").text_at("accounts.3.id")}").status() == 204
+    for show in shows {
+      walls: setup.Walls = [
+        Wall { name: "North", width_mm: 1300, height_mm: 900 },
+        Wall { name: "South", width_mm: 700, height_mm: 600 },
+      ]
+
+      settings = Settings { title: "Autumn", walls, gap_mm: 30, min_grades: 1 + rng.below(2) }
+      expect olga.put(show.path, json.encode(settings)).status() == 200
+      expected = json.encode(show.plain_plan(settings))
+      expect olga.post("{show.path}/close?force=true", "").body == expected
+      expect members[1].get("{show.path}/plan").body == expected
     }
   })
 }

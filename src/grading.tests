@@ -86,3 +86,13 @@ test "a print that someone drew and never graded goes out again first" {
     expect draw_numbers(cy, show) == abandoned
   })
 }
+
+// Of the 220 ways to choose 3 prints from 12, five shows would hardly all get the same by lot.
+test "where prints need grades equally, a selection goes by lot" {
+  with_server(() => {
+    olga = organizer()
+    ann = member(olga, "ann")
+    drawn = List.filled_by(5, _ => draw_numbers(ann, open_show(olga, [olga, olga, olga, olga], 3)))
+    expect Set.of(drawn).size > 1
+  })
+}
