@@ -104,3 +104,22 @@ test "a plan is made once, at closing" {
 
   expect not is_allowed("olga", each(Phase.all), state => state.plans.put("s", empty))
 }
+
+// ## What the tests of the server leave open
+
+test "while a show is counting, its settings are refused and it has no plan yet" {
+  var state = sample_state(:counting)
+  settings = show_in(:counting).settings
+  expect state.replace_settings("s", settings) fails error.Error { status: 409, .. }
+  expect state.plan("s") fails error.Error { status: 409, .. }
+}
+
+test "a series' numbers go with its frames from left to right, whatever the lot gave them" {
+  var state = State {}
+  for number, frame in [2, 0, 1] {
+    state.prints.insert(("s", number + 1), Print { entry_id: "a", frame })
+  }
+
+  state.prints.insert(("s", 4), Print { entry_id: "b", frame: 0 })
+  expect state.numbers_of("a") == [2, 3, 1]
+}
