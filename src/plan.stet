@@ -82,6 +82,7 @@ fn verdict(
   :qualifies(rank)
 }
 
+// Returns a verdict for each entry.
 fn judge(entries: [JudgedEntry], ranked: [RankedPrint], settings: Settings) -> List<Verdict> {
   proved require has_distinct_numbers(entries) and is_ranking_of(ranked, entries, settings)
   claim result.size == entries.size
@@ -143,6 +144,7 @@ fn signed_wall(wall: Wall, hung: [Hung], queued: [JudgedEntry], gap: Gap) -> Wal
   WallPlan { wall, entries: hung.map(one => queued[one.entry].signed(one.positions)) }
 }
 
+// Hangs the queue, and puts each entry's numbers, title and maker on its positions.
 fn fill_walls(settings: Settings, queued: [JudgedEntry]) -> List<WallPlan> {
   proved require queued.all_distinct(entry => entry.numbers())
   claim every entry in queued { times_on_walls(result, entry.numbers()) <= 1 }
@@ -175,6 +177,7 @@ fn fill_walls(settings: Settings, queued: [JudgedEntry]) -> List<WallPlan> {
   walls
 }
 
+// The entries that aren't on these walls. One that qualified is there for lack of room.
 fn left_out_of(entries: [JudgedEntry], verdicts: [Verdict], walls: [WallPlan]) -> List<LeftOut> {
   proved require verdicts.size == entries.size and entries.all_distinct(entry => entry.numbers())
   claim every entry in entries {

@@ -1,4 +1,5 @@
-// The terms in which plan.stet claims what a plan holds. Nothing here runs.
+// The terms in which plan.stet claims what a plan holds, and the lemmas for its proofs. Nothing
+// here runs.
 part of plan
 
 spec fn prints_of(entries: [JudgedEntry]) -> [JudgedPrint] {

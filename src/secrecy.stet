@@ -29,6 +29,12 @@ pub fn grade_is_hidden(
     outcome(() => state.plan(show)),
   )
   state.ballots.put(key, Ballot { grade: other_grade })
+
+  // Without this step, the proof takes a long search.
+  prove every number: Int {
+    state.grade_count(show, number) == (old state).grade_count(show, number)
+  }
+
   after = (
     outcome(() => state.own_entries(viewer, show)),
     outcome(() => state.progress(show)),
