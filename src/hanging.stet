@@ -72,11 +72,6 @@ fn best_row(layout: [Rows], block: Block) -> (Size, Size)? {
     }
 
     for row_at, row in wall.rows {
-      invariant if best is none {
-        least_growth == Int.max_value()
-          and every done in wall.rows[..row_at] { wall.growth(done, block) is none }
-      }
-
       growth = wall.growth(row, block) else continue
       if growth == 0 { return (wall_at, row_at) }
       if growth < least_growth {
@@ -301,7 +296,6 @@ fn choose(walls: [Wall], gap: Gap, entries: [Frames]) -> List<Rows> {
 
   var choice = Choice { walls, gap, layout: empty_walls(walls, gap) }
   for at, frames in entries {
-    invariant choice.walls == walls and choice.gap == gap and choice.considered == at
     invariant every block: Block {
       times_considered(block, choice.layout, choice.passed_over)
         == Int(block.entry < at and is_for_entry(block, entries, gap))
@@ -495,7 +489,7 @@ pub fn hang(walls: [Wall], gap: Gap, entries: [Frames]) -> List<List<Hung>> {
   layout = choose(walls, gap, entries)
   hung = List.filled_by(walls.size, at => hang_wall(layout[at], walls[at], gap, entries))
 
-  // These steps carry what `choose` claims of blocks over to the entries.
+  // This carries what `choose` claims of blocks over to the entries.
   prove every at in 0..entries.size {
     times_hung(hung, at) == copies(layout, block_for(at, entries[at], gap))
   } by {
@@ -506,17 +500,6 @@ pub fn hang(walls: [Wall], gap: Gap, entries: [Frames]) -> List<List<Hung>> {
       on_wall => on_wall.count(one => one.entry == at),
       wall => wall.copies(block),
     )
-  }
-
-  prove every later in 0..entries.size {
-    every earlier in 0..later {
-      if is_no_larger(entries[earlier], entries[later], gap) {
-        goes_before(
-          block_for(earlier, entries[earlier], gap),
-          block_for(later, entries[later], gap),
-        )
-      }
-    }
   }
 
   hung

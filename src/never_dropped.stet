@@ -16,20 +16,11 @@ pub proof fn chosen_is_never_dropped(
     is_hung(hang(walls, gap, entries), at)
   }
 
-  run_ends(walls, gap, entries[..count])
-  run_ends(walls, gap, entries)
   runs_agree(walls, gap, entries, count, count)
   run_grows(walls, gap, entries, count, entries.size, block_for(at, entries[at], gap))
 }
 
-// These three follow the loop in `choose`, where `after(n)` is its state after n entries.
-
-proof fn run_ends(walls: [Wall], gap: Gap, entries: [Frames]) {
-  claim if choose(walls, gap, entries) returns layout {
-    choose.given(walls, gap, entries).reaches(entries.size)
-      and identical(layout, choose.given(walls, gap, entries).after(entries.size).choice.layout)
-  }
-}
+// These two follow the loop in `choose`, where `after(n)` is its state after n entries.
 
 // The state after n entries doesn't depend on those that follow.
 proof fn runs_agree(walls: [Wall], gap: Gap, entries: [Frames], count: Size, n: Size) {

@@ -73,7 +73,6 @@ fn verdict(
   own_ranks = entry.prints.filter_map(print => ranks.get(print.number))
   if own_ranks.size < entry.prints.size { return :left_out(:too_few_grades) }
   rank = ranking.middle_rank(own_ranks)
-  prove own_ranks == entry.ranks_in(ranked)
   proof middle_print_decides(entry, ranked, rank, settings)
   if settings.pass_grade.is_above(ranked[rank - 1].standing.median) {
     return :left_out(:below_pass_grade)
@@ -262,7 +261,6 @@ pub fn make(settings: Settings, entries: [JudgedEntry]) -> Plan {
   queue = queue_of(entries, verdicts)
   prove is_queue_of(queue, entries, ranked, settings)
   proof entries_are_distinct(entries)
-  proof queued_are_distinct(queue, entries, ranked, settings)
 
   walls = fill_walls(settings, queue.map(one => entries[one.entry]))
   Plan { left_out: left_out_of(entries, verdicts, walls), walls, ranking: ranked }

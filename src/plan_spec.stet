@@ -113,14 +113,6 @@ spec fn Verdict.is_for(
   }
 }
 
-proof fn median_decides(print: JudgedPrint, standing: Standing, settings: Settings) {
-  require standing.is_of(print.tally)
-  claim print.passes(settings) == (Int(standing.median) >= Int(settings.pass_grade)) by {
-    cases standing.median
-    cases settings.pass_grade
-  }
-}
-
 // The middle print of a series passes exactly when most of its prints do.
 proof fn middle_print_decides(
   entry: JudgedEntry,
@@ -136,21 +128,6 @@ proof fn middle_print_decides(
   claim 1 <= middle <= ranked.size
   claim (Int(ranked[middle - 1].standing.median) >= Int(settings.pass_grade))
     == (2 * entry.prints.count(print => print.passes(settings)) > entry.prints.size)
-
-  prove 1 <= middle <= ranked.size
-  prove every print in entry.prints {
-    print.passes(settings)
-      == (Int(ranked[(rank_in(ranked, print.number) else 0) - 1].standing.median)
-        >= Int(settings.pass_grade))
-  } by {
-    median_decides(print, ranked[(rank_in(ranked, print.number) else 0) - 1].standing, settings)
-  }
-
-  prove every j in 0..ranked.size {
-    every i in 0..j {
-      Int(ranked[i].standing.median) >= Int(ranked[j].standing.median)
-    }
-  }
 
   ranks = entry.ranks_in(ranked)
   if Int(ranked[middle - 1].standing.median) >= Int(settings.pass_grade) {
@@ -256,27 +233,9 @@ proof fn entries_are_distinct(entries: [JudgedEntry]) {
 
   if entries.last() is some(last) {
     earlier = entries[..entries.size - 1]
-    prove prints_of(entries) == prints_of(earlier) + last.prints
-    prove has_distinct_numbers(earlier)
     entries_are_distinct(earlier)
     prove prints_of(entries)[prints_of(earlier).size] == last.prints[0]
-    prove every print in prints_of(earlier) { print.number != last.prints[0].number }
-    prove every entry in earlier { entry.prints[0].number != last.prints[0].number }
-    prove every entry in earlier { entry.numbers()[0] != last.numbers()[0] }
   }
-}
-
-proof fn queued_are_distinct(
-  queue: [Candidate],
-  entries: [JudgedEntry],
-  ranked: [RankedPrint],
-  settings: Settings,
-) {
-  require entries.all_distinct(entry => entry.numbers()),
-    is_queue_of(queue, entries, ranked, settings)
-  claim queue.map(one => entries[one.entry]).all_distinct(entry => entry.numbers())
-
-  prove queue.all_distinct(one => one.entry)
 }
 
 proof fn shown_as_often(walls: [WallPlan], hung: [List<Hung>], queued: [JudgedEntry], at: Size) {
@@ -287,14 +246,5 @@ proof fn shown_as_often(walls: [WallPlan], hung: [List<Hung>], queued: [JudgedEn
   numbers = queued[at].numbers()
   prove every i, wall in walls {
     wall.entries.count(one => one.numbers() == numbers) == hung[i].count(one => one.entry == at)
-  } by {
-    counts_agree(wall.entries, hung[i], one => one.numbers() == numbers, one => one.entry == at)
   }
-
-  sums_agree(
-    walls,
-    hung,
-    wall => wall.entries.count(one => one.numbers() == numbers),
-    on_wall => on_wall.count(one => one.entry == at),
-  )
 }

@@ -39,6 +39,7 @@ pub fn rank(take prints: List<GradedPrint>) -> List<GradedPrint> {
       }
     }
   } by {
+    // That's what this lemma says.
     grades.outranking_is_an_order(a.standing, b.standing, c.standing)
   }
 
