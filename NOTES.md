@@ -1,18 +1,22 @@
 # Notes
 
 ## Open questions
-None.
+- Should the ranking leave out the prints that don't hang? Their ranks and the order of the rounds
+  can hint at who made one that found no room, as README.md warns. For now they're published.
 
 ## What must always hold
 1. Nobody grades their own print.
-2. Nobody is told who made a print before closing, or ever who gave which grade.
+2. Nobody is told who made a print before closing, or ever who gave which grade or who made work
+   that's left out.
 3. A print with a better middle grade ranks higher, and a better grade never lowers a print.
-4. Every member's best qualifying entry is considered before anyone's second.
+4. Every member's best qualifying entry is considered before anyone's second. An entry that has
+   been chosen may be moved for a later one, but is never dropped for it.
 5. No entry is left out for lack of room while one hangs that was considered after it, and is at
    least as wide and at least as tall.
 6. Frames never overlap or run off a wall.
 7. A series hangs complete on one wall, or is left out.
 8. Entries don't change once grading opens, and grades and the plan don't change after closing.
+9. Each entry either hangs or is left out, once.
 
 ## Other rules
 - Anyone can make an account, but only those whom the organizer admits are members. Otherwise a
@@ -25,13 +29,12 @@ None.
   beats one without. Two such prints go by the larger share above, two others by the smaller share
   below, and then the other share decides. What's still tied goes to the lower number, which was
   drawn by lot. Of two middle grades, the median is the lower.
-- The plan names a maker only on their entries that hang. Work that's left out stays unsigned.
+- The plan has makers and titles only on the entries that hang. It lists the others by number.
 - The plan publishes each ranked print's median, and how many grades were above and below it, even
   in a club so small that this can give a grade away.
 - A member whose best entry finds no room still waits for the next round.
 - Frames hang in rows and are never turned. A series hangs side by side in one row, in the order
   entered. Rows and entries are spread evenly over their wall.
-- An entry that has been chosen may be moved for a later one, but is never dropped for it.
 - If a place would suit several earlier entries that were passed over, the first of them gets it. The
   others are offered what's left of it, and then the later entry tries again.
 - An entry that's too large for every wall is refused. The organizer can change the settings until

@@ -47,6 +47,10 @@ Each of `left_out` has its prints' `numbers` and a `reason`: `too_few_grades`, `
 print's median, and how many grades were above and below it. If only two members could have
 graded a print, for example, each can often tell from those what the other gave it.
 
+**The plan can hint at who made work that found no room.** If a print is left out while one of the
+same size hangs that ranks lower, it must have been in a later round. So its maker has an entry that
+ranks higher still, and if just one member does, that gives them away.
+
 ## Who gets the room
 
 Entries are considered in rounds: everyone's best, then everyone's second, and so on, and down the
@@ -90,24 +94,56 @@ finer rules.
 
 ## What's checked
 
-Proved:
-- No route deals a member a print that their account entered, or saves their grade for one.
+### Proved
+Of every route:
+- None deals a member a print that their account entered, or saves their grade for one.
 - Only its maker changes an entry, and only until grading opens. Only its giver changes a grade, and
   only until closing. Numbers and plans never change, and a show never goes back a phase.
-- From a print's counts of grades, the median and the counts above and below it are right. A better
-  median always ranks higher, and raising a grade never lowers a print's standing.
-- Among the entries that qualify, every member's best is queued before anyone's second, and those
-  best entries are queued in order of rank.
-- No entry in that queue is left off the walls while a later one hangs that's at least as wide and at
-  least as tall.
-- The positions for a wall keep its frames on that wall and at least the gap apart, and each entry
-  there has all of its frames, in order and at their own sizes.
 
-Checked at run time: that only the organizer changes a show, and that the space which the search
-chose for an entry is large enough for it. The last proof relies on that check.
+Of the grades:
+- A print's counts of grades are those of its own ballots in that show, and of all of them.
+- From those counts, the median and the counts above and below it are right. A better median always
+  ranks higher, and raising a grade never lowers a print's standing.
 
-Only tested: that makers and grades stay secret, who may call each route, the dealing, counting the
-grades, the details of ties, which entries qualify and where a series ranks, the order of the later
-rounds, that the search finds room at all, that a place goes to the earlier entry instead of staying
-empty, that none hangs twice, copying the ranks, positions, names and reasons into the plan, and
-surviving crashes.
+Of the plan that's made from a show's settings and its counted entries:
+- The ranking has each print with enough grades once, at its own standing, from best to worst. A
+  complete tie goes to the lower number.
+- An entry qualifies exactly when all of its prints have enough grades, and more than half of them
+  reach the pass grade. A series ranks where its middle print does.
+- Each entry that qualifies is queued once: everyone's best, then everyone's second, and so on, and
+  down the ranking in each round. The walls are filled from that queue.
+- An entry that would hang if the queue ended with it still hangs, whatever follows it. None is left
+  off the walls while a later one hangs that's at least as wide and at least as tall.
+- An entry in the queue is only left out if no wall could take it below the entries there, even
+  with each of those in a row of its own. So no wall that it fits stays bare.
+- Each entry either hangs or is left out, once, and one that's left out has the right reason.
+- Frames stay on their wall and at least the gap apart. An entry hangs on one wall with all of its
+  frames, in order and at their own sizes, under its own numbers, title and maker.
+
+Of secrecy:
+- A member's list of entries has just their own, and their selection has just their own grades.
+- Changing which grade someone gave makes no difference to anyone's list of entries, the progress or
+  a saved plan. Changing an entry's maker or title makes none to a selection that's been dealt, the
+  progress or a saved plan. That includes their refusals. Only a closed show's plan is given out.
+- If two graders swap their grades for a print, the counts that the plan is made from stay the same.
+
+### Where the proofs stop
+- They say nothing of a call that panics, and they take the store's library at its word.
+- The proofs of the plan begin with the counted entries. Gathering those from the tables, with their
+  numbers and makers' names, is only tested, and so is saving and sending the plan that was made.
+- The proofs of secrecy are about the functions that those four GET routes call. They trust each
+  route to pass the real caller, and don't cover writes, other routes or timing. They don't stop
+  anyone from reasoning about what a plan publishes: see the two warnings above.
+- "Best to worst" uses the code's own comparison. How the shares settle a tie is only tested.
+
+### Checked at run time
+That only the organizer changes a show, and that no two prints in a plan share a number. The proofs
+of the plan rely on the second check.
+
+### Only tested
+- That no route gives away a maker or a grade before closing, or after it who gave which grade or
+  who made work that's left out. These tests compare every route's replies in two worlds.
+- How well the search packs the walls, that a place goes to the earlier entry instead of staying
+  empty, and the even spacing. The whole plan is compared with a plain version, on 2,000 drawn shows
+  with mixed frames and walls, and through the server. That version follows the same search.
+- Who may call each route, the numbering and the dealing, the limits, races, and surviving crashes.
