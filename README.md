@@ -47,7 +47,7 @@ Each of `left_out` has its prints' `numbers` and a `reason`: `too_few_grades`, `
 print's median, and how many grades were above and below it. If only two members could have
 graded a print, for example, each can often tell from those what the other gave it.
 
-**The plan can hint at who made work that found no room.** If a print is left out while one of the
+**The plan can hint at who made work that found no room.** If a print finds no room while one of the
 same size hangs that ranks lower, it must have been in a later round. So its maker has an entry that
 ranks higher still, and if just one member does, that gives them away.
 
