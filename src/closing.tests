@@ -152,6 +152,19 @@ test "of two closings at once, one makes the plan, and a repeat by its key gets 
   })
 }
 
+test "a closing that's refused for its key leaves the grading open" {
+  with_server(() => {
+    olga = organizer()
+    ann = member(olga, "ann")
+    (first, second) = (one_print_show(olga, ann), one_print_show(olga, ann))
+    keyed = olga.with_header("idempotency-key", "close")
+    expect keyed.post("{first}/close?force=true", "").status() == 200
+    expect keyed.post("{second}/close?force=true", "").text_at("error") == "key_reused"
+    expect ann.get(second).text_at("phase") == "grading"
+    expect grade(ann, second, 1, :good).status() == 204
+  })
+}
+
 // ## Against the plain version
 
 // What the members were told of a show, and the grades that they gave, under each print's number.
