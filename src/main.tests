@@ -2,10 +2,11 @@
 import tasks
 import server/access_test { Customer }
 import server/request_search
-import server/scenarios
+import server/scenarios { StoredRow, TestClient, stored_rows }
 import ./scenes {
   draw_numbers, entry_of, grade, member, new_show, organizer, small_show, with_server,
 }
+import ./state { Phase }
 
 with scenarios
 
@@ -49,6 +50,54 @@ test "each route keeps members apart" {
 
 test "no sequence of requests breaks a rule" (seed: request_search.Seed) {
   request_search.run(with_server, seed, set_up_member)
+}
+
+// Each write that a show has, as a method, a path and a body. The show is a new one in this phase,
+// where Ann has an entry and, once grading opens, a print to grade.
+fn writes_to_new_show(olga: TestClient, ann: TestClient, phase: Phase) -> List<(Text, Text, Text)> {
+  show = new_show(olga)
+  _ = olga.post("{show}/entries", entry_of("Fog", 1))
+  id = ann.post("{show}/entries", entry_of("Tide", 1)).text_at("id")
+  if phase != :entering { _ = olga.post("{show}/open-grading", "") }
+  number = if phase == :entering { 1 } else { draw_numbers(ann, show)[0] }
+  if phase == :closed { _ = olga.post("{show}/close?force=true", "") }
+  [
+    ("POST", "/shows", small_show),
+    ("PUT", copy show, small_show.replace("Spring", "Autumn")),
+    ("POST", "{show}/entries", entry_of("Gate", 1)),
+    ("DELETE", "{show}/entries/{id}", ""),
+    ("POST", "{show}/open-grading", ""),
+    ("POST", "{show}/selection", ""),
+    ("PUT", "{show}/selection/{number}", `{"grade":"good"}`),
+    ("POST", "{show}/close", ""),
+    ("POST", "{show}/close?force=true", ""),
+  ]
+}
+
+fn rows_of_shows() -> List<StoredRow> {
+  ["shows", "entries", "prints", "ballots", "plans"].flat_map(table => stored_rows(table))
+}
+
+// The blank key arrives as an empty one, which a test's client wouldn't send.
+test "a write that's refused changes nothing, whoever sends it and whatever its key" {
+  (phase, key) = (each(Phase.entering, Phase.grading, Phase.closed), each("new", "used", " "))
+  with_server(() => {
+    olga = organizer()
+    ann = member(olga, "ann")
+    spare = new_show(olga)
+    for caller in [olga, ann] {
+      used = caller.with_header("idempotency-key", "used")
+      expect used.post("{spare}/entries", entry_of("Fog", 1)).status() == 201
+      for at in 0..writes_to_new_show(olga, ann, phase).size {
+        (method, path, body) = writes_to_new_show(olga, ann, phase)[at]
+        sender = caller.with_header("idempotency-key", if key == "new" { "new-{at}" } else { key })
+        before = rows_of_shows()
+        status = sender.call(method, path, body).status()
+        if key != "new" { expect 400 <= status < 500 }
+        if status >= 400 { expect rows_of_shows() == before }
+      }
+    }
+  })
 }
 
 // This runs many times, with a crash, a power loss, a full disk or a failed sync at each write.
