@@ -17,6 +17,7 @@
 7. A series hangs complete on one wall, or is left out.
 8. Entries don't change once grading opens, and grades and the plan don't change after closing.
 9. Each entry either hangs or is left out, once.
+10. A write that's refused changes nothing in any show.
 
 ## Other rules
 - Anyone can make an account, but only those whom the organizer admits are members. Otherwise a
@@ -47,4 +48,7 @@
   most 1,000 mm, and a title has 1 to 80 characters.
 - Grading can't open with no entries.
 - A show's phases are `entering`, `grading`, `counting` and `closed`. If a closing is cut off, the
-  show stays in `counting`, with its grades final, until the organizer closes it again.
+  show stays in `counting`, with its grades final, until the organizer closes it again. It's also
+  cut off, with a 401, if the organizer's session ends while the plan is being made.
+- Closings that overlap all get the same plan, and so does a repeat by its `Idempotency-Key`
+  within a day. Any other closing of a closed show is refused.

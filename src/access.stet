@@ -226,9 +226,9 @@ fn State.tally(self, show_id: Str, number: Int) -> Tally {
 }
 
 // This can't be undone, so it has to be forced while a print would lose out for lack of grades. It
-// does nothing if grading has already ended, so a closing that was cut off can be sent again.
+// does nothing while the show is counting, so a closing that was cut off can be sent again.
 pub fn State.end_grading(edit self, show_id: Str, is_forced: Bool) {
-  if @show(show_id).phase is :counting | :closed { return }
+  if @is_in(show_id, :counting) { return }
   show = @show_in(show_id, :grading)
   short = @progress(show_id).short_of_grades
   if short > 0 and not is_forced {
@@ -251,7 +251,9 @@ pub fn State.make_plan(self, show_id: Str, accounts: Members) -> Plan {
   plan.make(show.settings, entries)
 }
 
+// Closings that overlap make the same plan, and the first saves it.
 pub fn State.publish(edit self, show_id: Str, take made: Plan) {
+  if @is_in(show_id, :closed) { return }
   show = @show_in(show_id, :counting)
   @plans.insert(show_id, made)
   @shows.put(show_id, Show { ..show, phase: :closed })

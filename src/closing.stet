@@ -1,5 +1,5 @@
 // The routes that close a show and give out its plan.
-import server/http { Request, Response, Staff }
+import server/http { Request, Staff }
 import server/verbs { Verbs }
 import ./plan { Plan }
 import ./state { database, Member, Progress }
@@ -16,15 +16,19 @@ fn progress(_: Member, request: Request, show: Str) -> Progress {
 
 data Closing is http.Query { force: Bool = false }
 
-// A large show's plan takes too long to make inside a change, so it's made between two.
-fn close(organizer: Staff<Text>, request: Request, show: Str, closing: Closing) -> Response {
-  database.change(organizer, (state, _) => state.end_grading(show, closing.force))
+// A large show's plan takes too long to make inside a change, so it's made between two. The first
+// is the request's `write`, since that checks the idempotency key, and a refusal has to come before
+// grading ends. A repeat skips it, and goes on to finish the closing or to get the saved plan.
+fn close(organizer: Staff<Text>, request: Request, show: Str, closing: Closing) -> Plan {
+  _ = database.write(request, organizer, (state, _) => {
+    state.end_grading(show, closing.force)
+    http.empty(204)
+  })
+
   accounts = database.members()
   made = database.read(request, state => state.make_plan(show, accounts))
-  database.write(request, organizer, (state, _) => {
-    state.publish(show, made)
-    http.json_of(200, made)
-  })
+  database.change(organizer, (state, _) => state.publish(show, made))
+  made
 }
 
 fn get_plan(_: Member, request: Request, show: Str) -> Plan {

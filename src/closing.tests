@@ -134,10 +134,12 @@ test "a grade that races the closing is either counted or refused" {
   })
 }
 
-test "of two closings at once, one makes the plan, and a repeat by its key gets the same reply" {
+// The second is only refused if the first has already finished.
+test "two closings at once give one plan, and a repeat by its key gets the same reply" {
   with_server(() => {
     olga = organizer()
-    path = "{one_print_show(olga, member(olga, "ann"))}/close?force=true"
+    show = one_print_show(olga, member(olga, "ann"))
+    path = "{show}/close?force=true"
     replies = simulate(
       only: [],
       () => tasks.map_index(
@@ -145,10 +147,28 @@ test "of two closings at once, one makes the plan, and a repeat by its key gets 
         at => olga.with_header("idempotency-key", "key-{at}").post(path, ""),
       ),
     )
-    expect replies.map(reply => reply.status()).sorted() == [200, 409]
+    expect replies.any(reply => reply.status() == 200)
     for at, reply in replies {
+      if reply.status() == 200 {
+        expect reply.body == olga.get("{show}/plan").body
+      } else {
+        expect reply.text_at("error") == "wrong_phase"
+      }
+
       expect olga.with_header("idempotency-key", "key-{at}").post(path, "").body == reply.body
     }
+  })
+}
+
+test "whatever cuts a closing off, a repeat by its key finishes it and gets the plan" {
+  with_server(() => {
+    olga = organizer()
+    show = one_print_show(olga, member(olga, "ann"))
+    keyed = olga.with_header("idempotency-key", "close")
+    _ = simulate(() => keyed.post("{show}/close?force=true", ""))
+    repeated = keyed.post("{show}/close?force=true", "")
+    expect repeated.status() == 200
+    expect repeated.body == olga.get("{show}/plan").body
   })
 }
 
