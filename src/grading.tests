@@ -1,3 +1,4 @@
+import random
 import tasks
 import server/scenarios { TestClient }
 import ./scenes {
@@ -94,5 +95,50 @@ test "where prints need grades equally, a selection goes by lot" {
     ann = member(olga, "ann")
     drawn = List.filled_by(5, _ => draw_numbers(ann, open_show(olga, [olga, olga, olga, olga], 3)))
     expect Set.of(drawn).size > 1
+  })
+}
+
+// ## Any order of drawing and grading
+
+// A print that was dealt, by the grader's index and its number.
+data Card { grader: Int, number: Int, is_graded: Bool = false }
+
+// The print with the lowest has the most need of a grader.
+fn attention(cards: [Card], number: Int) -> (Int, Int) {
+  own = cards.filter(card => card.number == number)
+  (own.count(card => card.is_graded), own.size)
+}
+
+test "each selection is as large as it can be, and has the prints that need grades most" (
+  seed: Int,
+) {
+  with_server(() => {
+    var rng = random.new(seed)
+    olga = organizer()
+    graders = [olga, member(olga, "ann"), member(olga, "bo"), member(olga, "cy")]
+    size = 1 + rng.below(4)
+    show = open_show(olga, graders[1..], size)
+    var cards = List<Card>()
+    for _ in 0..40 {
+      grader = rng.below(graders.size)
+      client = graders[grader]
+      held = cards.filter(card => card.grader == grader).map(card => card.number).sorted()
+      drawn = draw_numbers(client, show)
+      if edit cards.first_where(card => card.grader == grader and not card.is_graded)
+          is some(card) {
+        expect drawn == held
+        expect grade(client, show, card.number, Grade.all[rng.below(6)]).status() == 204
+        card.is_graded = true
+        continue
+      }
+
+      barred = held + numbers_of(client, show)
+      allowed = List.filled_by(9, at => at + 1).filter(number => not barred.has(number))
+      dealt = allowed.filter(number => drawn.has(number))
+      expect drawn == (held + dealt).sorted()
+      expect dealt.map(number => attention(cards, number)).sorted()
+        == allowed.map(number => attention(cards, number)).sorted().first_items(size)
+      cards += dealt.map(number => Card { grader, number })
+    }
   })
 }

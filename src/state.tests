@@ -123,3 +123,17 @@ test "a series' numbers go with its frames from left to right, whatever the lot 
   state.prints.insert(("s", 4), Print { entry_id: "b", frame: 0 })
   expect state.numbers_of("a") == [2, 3, 1]
 }
+
+// If some orders never came up, the numbers would hint at who entered first, or at what's a series.
+test "the lot can give a print and a series of two their numbers in any order" {
+  var entered = sample_state(:entering)
+  single = entry_by("bo")
+  entered.entries.insert(("s", "b"), Entry { ..single, frames: single.frames + single.frames })
+  orders = List.filled_by(200, _ => {
+    var opened = copy entered
+    opened.open_grading("s")
+    opened.numbers_of("a") + opened.numbers_of("b")
+  })
+
+  expect Set.of(orders).size == 6
+}
