@@ -1,8 +1,23 @@
 # Notes
 
 ## Open questions
+- Should selections go purely by lot? Today the prints that need grades most go first, which covers
+  them evenly but can give a maker away before closing, as README.md warns. A pure lot would stop
+  that, but would leave more prints short of grades.
+- Should a print stop going first once enough members hold it? Today one with no grade goes to
+  everyone who draws, until someone grades it. With 30 members, 90 prints and the default settings,
+  if 7 grade early and the rest draw together, 6 prints get over 20 grades and about 26 fall short
+  of 3. Members can draw again. Counting held prints as graded would spread them evenly, but would
+  be slower to rescue a selection that's been abandoned.
+- Should the ranking leave out each print's number of grades? It can show who made work that's left
+  out, as README.md warns. For now it's published.
 - Should the ranking leave out the prints that don't hang? Their ranks and the order of the rounds
   can hint at who made one that found no room, as README.md warns. For now they're published.
+- Should the search try harder? It missed room for a further entry, even in rows, in 35 of 600 small
+  trial shows. README.md has an example. A full search would suit small shows, but not the largest.
+- What should a member do who forgets their password? Nothing changes or resets one. If the organizer
+  admits a second account, it can be dealt the first one's prints, and gets its own turn in each
+  round. The organizer also has only a name to go by, and "Ann Lee" with a Cyrillic A is another name.
 
 ## What must always hold
 1. Nobody grades their own print.
@@ -17,7 +32,7 @@
 7. A series hangs complete on one wall, or is left out.
 8. Entries don't change once grading opens, and grades and the plan don't change after closing.
 9. Each entry either hangs or is left out, once.
-10. A write that's refused changes nothing in any show.
+10. A write that's refused changes nothing in any show, unless it's a closing that was cut off.
 
 ## Other rules
 - Anyone can make an account, but only those whom the organizer admits are members. Otherwise a

@@ -51,6 +51,12 @@ graded a print, for example, each can often tell from those what the other gave 
 same size hangs that ranks lower, it must have been in a later round. So its maker has an entry that
 ranks higher still, and if just one member does, that gives them away.
 
+**How often a print was dealt or graded can give away its maker,** since nobody gets their own. If
+Ann is the first to draw and goes through all the others' prints, the next member's selection
+includes hers. An organizer who knows that can set `selection_size` so as to draw just those, before
+closing. And if everyone but Ann grades all that they can, her prints have a `total` one higher than
+the rest in the ranking, even those that are left out.
+
 ## Who gets the room
 
 Entries are considered in rounds: everyone's best, then everyone's second, and so on, and down the
@@ -63,7 +69,9 @@ series, within a round and between rounds. A later entry that's narrower or lowe
 space that an earlier one can't use.
 
 The search tries a few arrangements and not all, so it can leave out an entry that a cleverer
-arrangement would fit.
+arrangement would fit. On walls of 1000 × 1000 and 2300 × 1000, for example, it leaves out the last of
+500 × 700, 1050 × 500, 700 × 500 and 500 × 700, though all four would hang with the third on the small
+wall. Nor does it ever put two small frames one above the other beside a tall one.
 
 ## Routes
 
@@ -132,8 +140,9 @@ Of secrecy:
 - The proofs of the plan begin with the counted entries. Gathering those from the tables, with their
   numbers and makers' names, is only tested, and so is saving and sending the plan that was made.
 - The proofs of secrecy are about the functions that those four GET routes call. They trust each
-  route to pass the real caller, and don't cover writes, other routes or timing. They don't stop
-  anyone from reasoning about what a plan publishes: see the two warnings above.
+  route to pass the real caller, and don't cover writes, other routes or timing. Nor do they cover
+  the `numbers` on a member's own entries, or which prints are dealt. They don't stop anyone from
+  reasoning about a selection or a plan: see the three warnings above.
 - "Best to worst" uses the code's own comparison. How the shares settle a tie is only tested.
 
 ### Checked at run time
@@ -141,9 +150,11 @@ That only the organizer changes a show, and that no two prints in a plan share a
 of the plan rely on the second check.
 
 ### Only tested
-- That no route gives away a maker or a grade before closing, or after it who gave which grade or
-  who made work that's left out. These tests compare every route's replies in two worlds.
+- That no route tells a maker or a grade before closing, or after it who gave which grade or who
+  made work that's left out. These tests compare every route's replies in two worlds. The secret
+  maker never draws a selection in them, so they leave out what the dealing gives away.
 - How well the search packs the walls, that a place goes to the earlier entry instead of staying
   empty, and the even spacing. The whole plan is compared with a plain version, on 2,000 drawn shows
   with mixed frames and walls, and through the server. That version follows the same search.
-- Who may call each route, the numbering and the dealing, the limits, races, and surviving crashes.
+- Who may call each route, that a refused write changes nothing, the numbering and the dealing, the
+  limits, races, and surviving crashes.
