@@ -2,7 +2,8 @@ import random
 import tasks
 import server/scenarios { TestClient }
 import ./scenes {
-  draw_numbers, entry_of, grade, member, new_show, numbers_of, organizer, small_show, with_server,
+  draw_numbers, entry_of, grade, member, new_show, numbers_of, organizer, small_show,
+  small_show_with, with_server,
 }
 
 with scenarios
@@ -95,6 +96,67 @@ test "where prints need grades equally, a selection goes by lot" {
     ann = member(olga, "ann")
     drawn = List.filled_by(5, _ => draw_numbers(ann, open_show(olga, [olga, olga, olga, olga], 3)))
     expect Set.of(drawn).size > 1
+  })
+}
+
+// ## Prints that are held, but not yet graded
+
+fn grade_all(client: TestClient, show: Str, numbers: [Int]) {
+  for number in numbers { expect grade(client, show, number, :good).status() == 204 }
+}
+
+// Each maker enters this many single prints, and grading opens.
+fn open_singles(olga: TestClient, settings: Str, makers: [TestClient], count: Int) -> Text {
+  show = new_show(olga, settings)
+  for maker in makers {
+    for _ in 0..count {
+      expect maker.post("{show}/entries", entry_of("Fog", 1)).status() == 201
+    }
+  }
+
+  expect olga.post("{show}/open-grading", "").status() == 200
+  show
+}
+
+test "if six members grade early and 24 then draw together, every print gets 3 to 5 grades" {
+  with_server(() => {
+    olga = organizer()
+    club = List.filled_by(30, at => member(olga, "member{at}"))
+    show = open_singles(olga, small_show, club, 3)
+    for early in club[..6] { grade_all(early, show, draw_numbers(early, show)) }
+    drawn = club[6..].map(late => draw_numbers(late, show))
+    for at, late in club[6..] { grade_all(late, show, drawn[at]) }
+
+    expect olga.get("{show}/progress").body == `{"prints":90,"short_of_grades":0}`
+    closed = olga.post("{show}/close", "")
+    expect closed.int_at("ranking.size") == 90
+    for at in 0..90 {
+      expect 3 <= closed.int_at("ranking.{at}.standing.total") <= 5
+    }
+  })
+}
+
+test "of the prints that need grades, the least dealt goes first, and then the least graded" {
+  with_server(() => {
+    olga = organizer()
+    (ann, bob) = (member(olga, "ann"), member(olga, "bob"))
+    show = open_singles(olga, small_show_with(selection_size: 1, min_grades: 2), [ann], 2)
+    a = draw_numbers(bob, show)
+    b = numbers_of(ann, show).filter(number => not a.has(number))
+    grade_all(bob, show, a)
+    expect ["cat", "dan", "eve"].map(name => draw_numbers(member(olga, name), show)) == [b, b, a]
+  })
+}
+
+test "an abandoned print goes before one that has enough grades, however often it was dealt" {
+  with_server(() => {
+    olga = organizer()
+    (ann, bob, cat) = (member(olga, "ann"), member(olga, "bob"), member(olga, "cat"))
+    show = open_singles(olga, small_show_with(selection_size: 1, min_grades: 1), [ann], 2)
+    (a, b) = (draw_numbers(bob, show), draw_numbers(cat, show))
+    expect a != b
+    grade_all(cat, show, b)
+    expect ["dan", "eve"].map(name => draw_numbers(member(olga, name), show)) == [a, a]
   })
 }
 

@@ -34,6 +34,11 @@ pub fn organizer() -> TestClient { log_in("olga") }
 pub const small_show =
   `{"title":"Spring","walls":[{"name":"North","width_mm":1300,"height_mm":600}]}`
 
+pub fn small_show_with(selection_size: Int, min_grades: Int) -> Text {
+  counts = "\"selection_size\":{selection_size},\"min_grades\":{min_grades}"
+  small_show.replace(`"walls"`, counts + `,"walls"`)
+}
+
 // Returns the new show's path.
 pub fn new_show(olga: TestClient, settings: Str = small_show) -> Text {
   "/shows/{olga.post("/shows", settings).text_at("id")}"
