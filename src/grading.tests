@@ -9,8 +9,8 @@ import ./scenes {
 with scenarios
 
 // Each maker enters three prints, and grading opens with selections of `size`.
-fn open_show(olga: TestClient, makers: [TestClient], size: Int) -> Text {
-  show = new_show(olga, small_show.replace(`"walls"`, "\"selection_size\":{size},\"walls\""))
+fn open_show(olga: TestClient, makers: [TestClient], size: Int, min_grades: Int = 3) -> Text {
+  show = new_show(olga, small_show_with(size, min_grades))
   for maker in makers { _ = maker.post("{show}/entries", entry_of("Fog", 3)) }
   expect olga.post("{show}/open-grading", "").status() == 200
   show
@@ -166,9 +166,10 @@ test "an abandoned print goes before one that has enough grades, however often i
 data Card { grader: Int, number: Int, is_graded: Bool = false }
 
 // The print with the lowest has the most need of a grader.
-fn attention(cards: [Card], number: Int) -> (Int, Int) {
+fn attention(cards: [Card], number: Int, min_grades: Int) -> (Int, Int, Int) {
   own = cards.filter(card => card.number == number)
-  (own.count(card => card.is_graded), own.size)
+  grades = own.count(card => card.is_graded)
+  (if grades < min_grades { 0 } else { 1 }, own.size, grades)
 }
 
 test "each selection is as large as it can be, and has the prints that need grades most" (
@@ -177,11 +178,11 @@ test "each selection is as large as it can be, and has the prints that need grad
   with_server(() => {
     var rng = random.new(seed)
     olga = organizer()
-    graders = [olga, member(olga, "ann"), member(olga, "bo"), member(olga, "cy")]
-    size = 1 + rng.below(4)
-    show = open_show(olga, graders[1..], size)
+    graders = List.filled_by(10, at => if at == 0 { olga } else { member(olga, "member{at}") })
+    (size, min_grades) = (1 + rng.below(4), 1 + rng.below(3))
+    show = open_show(olga, graders[1..4], size, min_grades)
     var cards = List<Card>()
-    for _ in 0..40 {
+    for _ in 0..100 {
       grader = rng.below(graders.size)
       client = graders[grader]
       held = cards.filter(card => card.grader == grader).map(card => card.number).sorted()
@@ -198,9 +199,35 @@ test "each selection is as large as it can be, and has the prints that need grad
       allowed = List.filled_by(9, at => at + 1).filter(number => not barred.has(number))
       dealt = allowed.filter(number => drawn.has(number))
       expect drawn == (held + dealt).sorted()
-      expect dealt.map(number => attention(cards, number)).sorted()
-        == allowed.map(number => attention(cards, number)).sorted().first_items(size)
+      expect dealt.map(number => attention(cards, number, min_grades)).sorted()
+        == allowed.map(number => attention(cards, number, min_grades)).sorted().first_items(size)
       cards += dealt.map(number => Card { grader, number })
     }
+  })
+}
+
+// Each member draws once, and there are only just enough of them. After each draw, any of those who
+// hold prints may grade them.
+test "if the club gives enough grades in all, no print goes short, whenever each member grades" (
+  seed: Int,
+) {
+  with_server(() => {
+    var rng = random.new(seed)
+    olga = organizer()
+    (prints, min_grades) = (2 + rng.below(5), 1 + rng.below(3))
+    size = 1 + rng.below(prints)
+    show = open_singles(olga, small_show_with(size, min_grades), [olga], prints)
+    var holding = List<(TestClient, List<Int>)>()
+    for at in 0..(prints * min_grades).ceil_div(size) {
+      client = member(olga, "member{at}")
+      holding.push((client, draw_numbers(client, show)))
+      while not holding.is_empty() and rng.below(3) == 0 {
+        (grader, numbers) = holding.remove(rng.below(holding.size))
+        grade_all(grader, show, numbers)
+      }
+    }
+
+    for (grader, numbers) in holding { grade_all(grader, show, numbers) }
+    expect olga.get("{show}/progress").int_at("short_of_grades") == 0
   })
 }
