@@ -4,11 +4,6 @@
 - Should selections go purely by lot? Today the prints that need grades most go first, which covers
   them evenly but can give a maker away before closing, as README.md warns. A pure lot would stop
   that, but would leave more prints short of grades.
-- Should a print stop going first once enough members hold it? Today one with no grade goes to
-  everyone who draws, until someone grades it. With 30 members, 90 prints and the default settings,
-  if 7 grade early and the rest draw together, 6 prints get over 20 grades and about 26 fall short
-  of 3. Members can draw again. Counting held prints as graded would spread them evenly, but would
-  be slower to rescue a selection that's been abandoned.
 - Should the ranking leave out each print's number of grades? It can show who made work that's left
   out, as README.md warns. For now it's published.
 - Should the ranking leave out the prints that don't hang? Their ranks and the order of the rounds
@@ -33,6 +28,8 @@
 8. Entries don't change once grading opens, and grades and the plan don't change after closing.
 9. Each entry either hangs or is left out, once.
 10. A write that's refused changes nothing in any show, unless it's a closing that was cut off.
+11. Nobody is dealt a print while one that they could be dealt, and that comes earlier in the order
+    of dealing, is passed over.
 
 ## Other rules
 - Anyone can make an account, but only those whom the organizer admits are members. Otherwise a
@@ -55,7 +52,8 @@
   others are offered what's left of it, and then the later entry tries again.
 - An entry that's too large for every wall is refused. The organizer can change the settings until
   closing, so one that was accepted may still find no room.
-- A selection takes the prints with the fewest grades, then those dealt least often, and then goes by
+- The order of dealing puts the prints with fewer than `min_grades` grades before the others. Then
+  come those dealt least often, graded or not, then those with the fewest grades, and then it goes by
   lot. A member is never dealt the same print twice.
 - The organizer is also a member, and sees no more of makers or grades than the others do.
 - A dismissed member loses access, but their entries and grades still count. Accounts aren't deleted.

@@ -108,6 +108,11 @@ Of every route:
 - Only its maker changes an entry, and only until grading opens. Only its giver changes a grade, and
   only until closing. Numbers and plans never change, and a show never goes back a phase.
 
+Of the dealing:
+- Nobody is dealt a print while one that they could be dealt is passed over that comes earlier in the
+  order in NOTES.md. That goes by the store's counts of how often each was dealt and graded. Those
+  counts, the size of a selection and the lot are only tested.
+
 Of the grades:
 - A print's counts of grades are those of its own ballots in that show, and of all of them.
 - From those counts, the median and the counts above and below it are right. A better median always
@@ -156,5 +161,5 @@ of the plan rely on the second check.
 - How well the search packs the walls, that a place goes to the earlier entry instead of staying
   empty, and the even spacing. The whole plan is compared with a plain version, on 2,000 drawn shows
   with mixed frames and walls, and through the server. That version follows the same search.
-- Who may call each route, that a refused write changes nothing, the numbering and the dealing, the
+- Who may call each route, that a refused write changes nothing, the numbering, the
   limits, races, and surviving crashes.

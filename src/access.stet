@@ -177,8 +177,13 @@ fn State.in_dealing_order(self, grader: Str, show_id: Str, min_grades: Int) -> L
     number => @may_grade(grader, show_id, number) and not @ballots.has((show_id, grader, number))
   )
   prove every number: Int { numbers.has(number) == @is_open_to(grader, show_id, number) }
+  numbers.sort_by(_ => draw_lot())
+  prove every number: Int { numbers.has(number) == @is_open_to(grader, show_id, number) }
+
+  // The sort is stable, so ties stay as the lot put them.
   numbers.sort_by(number => {
-    (@grade_count(show_id, number), @dealt_count(show_id, number), draw_lot())
+    grades = @grade_count(show_id, number)
+    (grades >= min_grades, @dealt_count(show_id, number), grades)
   })
 
   numbers
