@@ -99,6 +99,18 @@ test "where prints need grades equally, a selection goes by lot" {
   })
 }
 
+// Ann's are the only three prints that haven't been dealt.
+test "the organizer can't shrink a selection to draw just the first grader's prints" {
+  with_server(() => {
+    olga = organizer()
+    makers = ["ann", "bo", "cy", "di", "ed"].map(name => member(olga, name))
+    show = open_show(olga, makers, 12)
+    expect draw_numbers(makers[0], show).size == 12
+    _ = olga.put(show, small_show_with(selection_size: 3, min_grades: 3))
+    expect draw_numbers(olga, show).size == 12
+  })
+}
+
 // ## Prints that are held, but not yet graded
 
 fn grade_all(client: TestClient, show: Str, numbers: [Int]) {

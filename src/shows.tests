@@ -1,5 +1,5 @@
 import server/scenarios { anonymous }
-import ./scenes { organizer, member, new_show, small_show, with_server }
+import ./scenes { entry_of, organizer, member, new_show, small_show, small_show_with, with_server }
 
 with scenarios
 
@@ -37,5 +37,27 @@ test "members see the shows, newest first, with their latest settings" {
       == "Spring"
     expect ann.get("/shows/none").status() == 404
     expect olga.put("/shows/none", small_show).status() == 404
+  })
+}
+
+test "the size of a selection is fixed once grading opens, and the other settings aren't" {
+  with_server(() => {
+    olga = organizer()
+    show = new_show(olga)
+    five = small_show_with(selection_size: 5, min_grades: 3)
+    expect olga.put(show, five).int_at("settings.selection_size") == 5
+    _ = olga.post("{show}/entries", entry_of("Fog", 1))
+    expect olga.post("{show}/open-grading", "").status() == 200
+
+    before = olga.get(show).body
+    for resized in [small_show_with(selection_size: 3, min_grades: 3), small_show] {
+      refused = olga.put(show, resized.replace("Spring", "Autumn"))
+      expect refused.status() == 409 and refused.text_at("error") == "wrong_phase"
+      expect olga.get(show).body == before
+    }
+
+    two_walls = five.replace("}]", `},{"name":"South","width_mm":900,"height_mm":600}]`)
+    expect olga.put(show, two_walls).status() == 200
+    expect olga.get(show).int_at("settings.walls.size") == 2
   })
 }
