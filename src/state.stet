@@ -96,6 +96,16 @@ pub State is saved_state.Stored {
     kept_goes_forward = tx.keeps_rule("a show only goes forward", goes_forward)
     proved require kept_goes_forward
 
+    sized_in_time = shows.all_changes(before.shows, (_, was, now) => {
+      was is none
+        or was?.phase == :entering
+        or was?.settings.selection_size == now?.settings.selection_size
+    })
+
+    kept_sized_in_time =
+      tx.keeps_rule("a selection's size is fixed once grading opens", sized_in_time)
+    proved require kept_sized_in_time
+
     own_entries = entries.all_old_rows(before.entries, entry => entry.maker == tx.user_id)
       and entries.all_new_values(before.entries, entry => entry.maker, id => id == tx.user_id)
     kept_own_entries = tx.keeps_rule("only its maker changes an entry", own_entries)

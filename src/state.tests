@@ -65,6 +65,18 @@ test "a show only goes forward" {
   })
 }
 
+test "a selection's size is fixed once grading opens" {
+  (was, now) = each(
+    (Phase.entering, Phase.entering),
+    (Phase.grading, Phase.grading),
+    (Phase.grading, Phase.counting),
+    (Phase.counting, Phase.closed),
+  )
+  var resized = show_in(now)
+  resized.settings.selection_size = each(11, 13)
+  expect is_allowed("olga", was, state => state.shows.put("s", resized)) == (was == :entering)
+}
+
 test "prints are numbered once, as grading opens" {
   print = Print { entry_id: "a", frame: 0 }
   expect is_allowed("olga", :entering, state => {
