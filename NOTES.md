@@ -30,6 +30,7 @@
 10. A write that's refused changes nothing in any show, unless it's a closing that was cut off.
 11. Nobody is dealt a print while one that they could be dealt, and that comes earlier in the order
     of dealing, is passed over.
+12. A show's `selection_size` doesn't change once grading opens.
 
 ## Other rules
 - Anyone can make an account, but only those whom the organizer admits are members. Otherwise a
@@ -50,7 +51,7 @@
   entered. Rows and entries are spread evenly over their wall.
 - If a place would suit several earlier entries that were passed over, the first of them gets it. The
   others are offered what's left of it, and then the later entry tries again.
-- An entry that's too large for every wall is refused. The organizer can change the settings until
+- An entry that's too large for every wall is refused. The organizer can change the walls until
   closing, so one that was accepted may still find no room.
 - The order of dealing puts the prints with fewer than `min_grades` grades before the others. Then
   come those dealt least often, graded or not, then those with the fewest grades, and then it goes by

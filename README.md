@@ -53,9 +53,10 @@ ranks higher still, and if just one member does, that gives them away.
 
 **How often a print was dealt or graded can give away its maker,** since nobody gets their own. If
 Ann is the first to draw and goes through all the others' prints, the next member's selection
-includes hers. An organizer who knows that can set `selection_size` so as to draw just those, before
-closing. And if everyone but Ann grades all that they can, her prints have a `total` one higher than
-the rest in the ranking, even those that are left out.
+includes hers, and if `selection_size` is no more than she entered, it's hers alone. The organizer
+can't change that size once grading opens, but chooses it before, and can still change `min_grades`,
+which affects what's dealt first. And if everyone but Ann grades all that they can, her prints have a
+`total` one higher than the rest in the ranking, even those that are left out.
 
 ## Who gets the room
 
@@ -96,9 +97,10 @@ wall. Nor does it ever put two small frames one above the other beside a tall on
 
 The grades are `poor`, `fair`, `good`, `very_good`, `excellent` and `outstanding`. A show's settings
 are its `title` and 1 to 50 `walls`, and optionally `gap_mm` between frames (50), `selection_size`
-(12), `min_grades` for each print (3) and `pass_grade` (fair). The two lists of accounts and shows
-come in pages: pass `next` as `?from=`. A refusal is `{"error":…,"message":…}`. NOTES.md has the
-finer rules.
+(12), `min_grades` for each print (3) and `pass_grade` (fair). They can change until closing, except
+that once grading opens, another `selection_size` gets 409 `wrong_phase`. Leaving it out means 12, so
+send it again if yours is different. The two lists of accounts and shows come in pages: pass `next`
+as `?from=`. A refusal is `{"error":…,"message":…}`. NOTES.md has the finer rules.
 
 ## What's checked
 
@@ -107,6 +109,7 @@ Of every route:
 - None deals a member a print that their account entered, or saves their grade for one.
 - Only its maker changes an entry, and only until grading opens. Only its giver changes a grade, and
   only until closing. Numbers and plans never change, and a show never goes back a phase.
+- None changes a show's `selection_size` once grading has opened.
 
 Of the dealing:
 - Nobody is dealt a print while one that they could be dealt is passed over that comes earlier in the

@@ -18,12 +18,17 @@ fn State.show_in(self, id: Str, phase: Phase) -> Show {
 }
 
 pub fn State.replace_settings(edit self, id: Str, settings: Settings) {
-  phase = @show(id).phase
-  if phase is :counting | :closed {
+  show = @show(id)
+  if show.phase is :counting | :closed {
     fail error.conflict("grading has ended", code: "wrong_phase")
   }
 
-  @shows.put(id, Show { settings, phase })
+  // The organizer could otherwise size a selection to hold just one member's prints.
+  if show.phase is :grading and settings.selection_size != show.settings.selection_size {
+    fail error.conflict("selection_size can't change once grading opens", code: "wrong_phase")
+  }
+
+  @shows.put(id, Show { ..show, settings })
 }
 
 // ## Entries
