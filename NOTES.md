@@ -1,21 +1,12 @@
 # Notes
 
 ## Open questions
-- Should selections go purely by lot? Today the prints that need grades most go first, which covers
-  them evenly but can give a maker away before closing, as README.md warns. A pure lot would stop
-  that, but would leave more prints short of grades.
-- Should the ranking leave out each print's number of grades? It can show who made work that's left
-  out, as README.md warns. For now it's published.
-- Should the ranking leave out the prints that don't hang? Their ranks and the order of the rounds
-  can hint at who made one that found no room, as README.md warns. For now they're published.
-- Should the search try harder? It missed room for a further entry, even in rows, in 35 of 600 small
-  trial shows. README.md has an example. A full search would suit small shows, but not the largest.
-- What should a member do who forgets their password? Nothing changes or resets one. If the organizer
-  admits a second account, it can be dealt the first one's prints, and gets its own turn in each
-  round. The organizer also has only a name to go by, and "Ann Lee" with a Cyrillic A is another name.
+- What should the organizer do who forgets their own password? They get no reset code. Starting the
+  server with a new `ORGANIZER_NAME` adds another organizer, but that account can be dealt the first
+  one's prints. For now one organizer can't get a code for another either.
 
 ## What must always hold
-1. Nobody grades their own print.
+1. Nobody grades their own print, before or after a reset of their password.
 2. Nobody is told who made a print before closing, or ever who gave which grade or who made work
    that's left out.
 3. A print with a better middle grade ranks higher, and a better grade never lowers a print.
@@ -31,10 +22,16 @@
 11. Nobody is dealt a print while one that they could be dealt, and that comes earlier in the order
     of dealing, is passed over.
 12. A show's `selection_size` doesn't change once grading opens.
+13. A password changes only by that account's live code, and a reset changes nothing in any show.
 
 ## Other rules
 - Anyone can make an account, but only those whom the organizer admits are members. Otherwise a
   second account would let someone grade their own print.
+- A reset code works once, for 24 hours, and a newer one for that account ends it. Nothing else does,
+  so it outlasts a login or a dismissal. A reset ends the account's sessions, and admits nobody.
+- `/reset` checks the code before the password, so a request with both wrong gets 401 `bad_code`.
+- If a reset is cut off, the password may have changed with no token sent. The code is then used up,
+  and the member logs in with the new password.
 - An entry qualifies if each of its prints has the show's `min_grades`, and the entry's middle grade
   reaches its `pass_grade`. The organizer sets both.
 - A series' prints are graded and ranked one by one, and the series stands where its middle print
