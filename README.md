@@ -82,6 +82,7 @@ wall. Nor does it ever put two small frames one above the other beside a tall on
 | `POST /logout` | any account | Ends the session |
 | `GET /accounts` | organizer | Lists the accounts |
 | `PUT`, `DELETE /members/:id` | organizer | Admits or dismisses an account |
+| `POST /members/:id/reset` | organizer | Returns a `code` for another account's forgotten password |
 | `POST /shows`, `PUT /shows/:show` | organizer | Creates a show, or replaces its settings |
 | `GET /shows`, `/shows/:show` | member | The shows, with their settings and `phase` |
 | `POST /shows/:show/entries` | member | Enters a `title` with 1 to 10 `frames`. Several are a series |

@@ -328,3 +328,10 @@ pub fn State.plan(self, show_id: Str) -> Plan {
   _ = @show_in(show_id, :closed)
   @plans.get(show_id) else panic("closing saves a plan")
 }
+
+// ## Reset codes
+
+// An account has one row, so this ends its earlier code.
+pub fn State.issue_code(edit self, tx: Tx, account_id: Str, hash: [u8; 32]) {
+  @reset_codes.put(account_id, ResetCode { hash, issued: tx.now })
+}

@@ -13,11 +13,13 @@ import ./accounts
 import ./closing
 import ./entries
 import ./grading
+import ./reset
 import ./shows
 import ./state { database, organizer_role }
 
 fn add_routes(edit router: http.Router<Text>) {
   accounts.add_routes(edit router)
+  reset.add_routes(edit router)
   shows.add_routes(edit router)
   entries.add_routes(edit router)
   grading.add_routes(edit router)

@@ -61,6 +61,15 @@ pub BallotIndexes is store.Indexes<(Text, Text, Int), Ballot> {
   }
 }
 
+// An account's latest code for choosing a new password. The code itself is never saved.
+pub data ResetCode { hash: [u8; 32], issued: Moment }
+
+pub data ResetCodeIndexes { hash: store.Index<[u8; 32]> }
+
+pub ResetCodeIndexes is store.Indexes<Text, ResetCode> {
+  fn add_keys(edit self, _account: Text, code: ResetCode) { @hash.add_unique(code.hash) }
+}
+
 pub type State {
   pub shows: store.Table<Text, Show> = store.Table(),
 
@@ -75,6 +84,9 @@ pub type State {
 
   // By show.
   plans: store.Table<Text, Plan> = store.Table(),
+
+  // By account.
+  reset_codes: store.Table<Text, ResetCode, store.InMemory, ResetCodeIndexes> = store.Table(),
 }
 
 pub State is store.Tables
@@ -86,7 +98,7 @@ pub State is saved_state.Stored {
 
   fn rules(before: State, after: State, edit tx: Tx) {
     // A new table won't compile until it's listed here.
-    State { shows, entries, prints, ballots, plans } = after
+    State { shows, entries, prints, ballots, plans, reset_codes } = after
 
     by_organizer = shows.all_changes(before.shows, (_, _, _) => tx.role >= organizer_role)
     tx.guard_rule("only the organizer runs a show", by_organizer)
@@ -145,6 +157,12 @@ pub State is saved_state.Stored {
 
     kept_planned_once = tx.keeps_rule("a plan is made once, at closing", planned_once)
     proved require kept_planned_once
+
+    issued_by_organizer = reset_codes.all_changes(before.reset_codes, (_, _, now) => {
+      now is none or tx.role >= organizer_role
+    })
+
+    tx.guard_rule("only the organizer issues a reset code", issued_by_organizer)
   }
 }
 

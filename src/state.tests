@@ -117,6 +117,15 @@ test "a plan is made once, at closing" {
   expect not is_allowed("olga", each(Phase.all), state => state.plans.put("s", empty))
 }
 
+fn add_code(edit state: State) {
+  state.reset_codes.put("ann", ResetCode { hash: [7; 32], issued: Moment.epoch() })
+}
+
+test "only the organizer issues a reset code" {
+  expect is_allowed("olga", :grading, add_code)
+  expect not is_allowed(each("ann", "bo", ""), :grading, add_code)
+}
+
 // ## What the tests of the server leave open
 
 test "while a show is counting, its settings are refused and it has no plan yet" {
