@@ -30,6 +30,7 @@
 - A reset code works once, for 24 hours, and a newer one for that account ends it. Nothing else does,
   so it outlasts a login or a dismissal. A reset ends the account's sessions, and admits nobody.
 - `/reset` checks the code before the password, so a request with both wrong gets 401 `bad_code`.
+  A NUL in either gets 400, though `/join` takes a password that has one.
 - If a reset is cut off, the password may have changed with no token sent. The code is then used up,
   and the member logs in with the new password.
 - An entry qualifies if each of its prints has the show's `min_grades`, and the entry's middle grade

@@ -58,6 +58,21 @@ can't change that size once grading opens, but chooses it before, and can still 
 which affects what's dealt first. And if everyone but Ann grades all that they can, her prints have a
 `total` one higher than the rest in the ranking, even those that are left out.
 
+## Accounts and forgotten passwords
+
+**Admit one account for each person, and check its id with that person.** Names can look alike: "Ann
+Lee" with a Cyrillic A is another name. `/join` and `/login` show people their `id`. Someone who has
+two accounts can be dealt their own prints, and gets two turns in each round.
+
+So a member who forgets their password keeps their account. Get a code from
+`POST /members/:id/reset`, and hand it to them in person. They send it to `POST /reset` with a new
+password, which ends the old one and all of their sessions. Until then, the old one still works. A
+code works once, for 24 hours, and a newer one for that account ends it. Any other gets 401
+`bad_code`. A dismissed member stays dismissed.
+
+**The organizer could use a code themselves,** and so see that member's entries and grades, and act
+as them. The member would notice, since their password would stop working.
+
 ## Who gets the room
 
 Entries are considered in rounds: everyone's best, then everyone's second, and so on, and down the
@@ -83,6 +98,7 @@ wall. Nor does it ever put two small frames one above the other beside a tall on
 | `GET /accounts` | organizer | Lists the accounts |
 | `PUT`, `DELETE /members/:id` | organizer | Admits or dismisses an account |
 | `POST /members/:id/reset` | organizer | Returns a `code` for another account's forgotten password |
+| `POST /reset` | anyone | Takes the `code` and a new `password`, and replies as `/login` does |
 | `POST /shows`, `PUT /shows/:show` | organizer | Creates a show, or replaces its settings |
 | `GET /shows`, `/shows/:show` | member | The shows, with their settings and `phase` |
 | `POST /shows/:show/entries` | member | Enters a `title` with 1 to 10 `frames`. Several are a series |

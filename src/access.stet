@@ -331,7 +331,26 @@ pub fn State.plan(self, show_id: Str) -> Plan {
 
 // ## Reset codes
 
+const code_lifetime = 24h
+
 // An account has one row, so this ends its earlier code.
 pub fn State.issue_code(edit self, tx: Tx, account_id: Str, hash: [u8; 32]) {
   @reset_codes.put(account_id, ResetCode { hash, issued: tx.now })
+}
+
+// Fails unless the code is live.
+pub fn State.account_of_code(self, hash: [u8; 32], now: Moment) -> Text {
+  if @reset_codes.find(it => it.hash, hash) is some((account_id, code))
+      and now - code.issued <= code_lifetime {
+    return account_id
+  }
+
+  fail error.new(401, "that code is wrong, or no longer works", code: "bad_code")
+}
+
+// Gives the code's account a new password, which ends its sessions.
+pub fn State.use_code(edit self, edit tx: Tx, hash: [u8; 32], password: members.PasswordHash) {
+  account_id = @account_of_code(hash, tx.now)
+  @reset_codes.remove(account_id)
+  members.set_password(edit tx, account_id, password, members.allowed_by_app(), database)
 }

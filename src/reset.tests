@@ -1,5 +1,11 @@
-import server/scenarios { TestClient, anonymous, count_files_containing }
-import ./scenes { log_in, member, organizer, sign_up, with_server }
+import json
+import server/scenarios {
+  Reply, TestClient, anonymous, as_user, count_files_containing, kill, start, wait,
+}
+import ./scenes {
+  draw_numbers, entry_of, grade, log_in, member, new_show, numbers_of, organizer, sign_up,
+  with_server,
+}
 
 with scenarios
 
@@ -49,5 +55,159 @@ test "a code is long and new each time, and is neither saved nor shown again" {
     expect codes[0] != codes[1]
     for code in codes { expect code.size >= 32 and count_files_containing(code) == 0 }
     expect keyed.post("/members/{id}/reset", "").text_at("error") == "already_done"
+  })
+}
+
+// ## Using a code
+
+fn reset_with(code: Str, password: Str) -> Reply {
+  anonymous().post("/reset", json.object().put("code", code).put("password", password).finish())
+}
+
+fn login_body(name: Str, password: Str) -> Text {
+  json.object().put("name", name).put("password", password).finish()
+}
+
+fn login_status(name: Str, password: Str) -> Int {
+  anonymous().post("/login", login_body(name, password)).status()
+}
+
+fn is_bad_code(reply: Reply) -> Bool {
+  reply.status() == 401 and reply.text_at("error") == "bad_code"
+}
+
+test "after a restart and a reset, a member has the same account, and isn't dealt their own" {
+  with_server(() => {
+    olga = organizer()
+    ((ann, id), bob) = (admitted(olga, "ann"), member(olga, "bob"))
+    show = new_show(olga)
+    for maker in [ann, ann, bob, bob] { _ = maker.post("{show}/entries", entry_of("Fog", 1)) }
+    _ = olga.post("{show}/open-grading", "")
+    dealt = draw_numbers(ann, show)
+    expect dealt == numbers_of(bob, show).sorted()
+    _ = grade(ann, show, dealt[0], :good)
+
+    code = code_for(olga, id)
+    paths = ["{show}/entries", "{show}/selection"]
+    before = paths.map(path => ann.get(path).body)
+    kill()
+    start([])
+
+    reply = reset_with(code, "a new password")
+    expect reply.status() == 200 and reply.text_at("id") == id
+    expect ann.get("/shows").status() == 401 and login_status("ann", "ann password") == 401
+    login = anonymous().post("/login", login_body("ann", "a new password"))
+    expect reply.body.replace(reply.text_at("token"), login.text_at("token")) == login.body
+
+    back = as_user("ann").with_login(reply)
+    expect paths.map(path => back.get(path).body) == before
+    expect numbers_of(back, show).size == 2
+    expect back.get("{show}/selection").text_at("prints.0.grade") == "good"
+    expect grade(back, show, dealt[1], :fair).status() == 204
+    expect draw_numbers(back, show) == dealt
+    for own in numbers_of(back, show) { expect grade(back, show, own, :good).status() == 404 }
+  })
+}
+
+test "only the newest code works, and only once, and a refused password doesn't use it up" {
+  with_server(() => {
+    olga = organizer()
+    (_, id) = admitted(olga, "bob")
+    (first, second) = (code_for(olga, id), code_for(olga, id))
+    for wrong in [first, "", second[1..]] {
+      expect is_bad_code(reset_with(wrong, "a new password"))
+    }
+
+    expect is_bad_code(reset_with(first, "x"))
+    expect reset_with(second, "x").status() == 400
+    expect reset_with(second, "a new password").status() == 200
+    expect is_bad_code(reset_with(second, "a third password"))
+    expect login_status("bob", "a new password") == 200
+  })
+}
+
+test "a code works for 24 hours" {
+  with_server(() => {
+    olga = organizer()
+    codes = ["ann", "bob"].map(name => code_for(olga, admitted(olga, name).1))
+    wait(24h - 1m)
+    expect reset_with(codes[0], "a new password").status() == 200
+    wait(61s)
+    expect is_bad_code(reset_with(codes[1], "a new password"))
+    expect login_status("bob", "bob password") == 200
+  })
+}
+
+test "a reset admits nobody" {
+  with_server(() => {
+    olga = organizer()
+    ((_, dismissed), (_, stranger)) = (admitted(olga, "cat"), sign_up("dan"))
+    expect olga.delete("/members/{dismissed}").status() == 204
+    for id in [dismissed, stranger] {
+      reply = reset_with(code_for(olga, id), "a new password")
+      expect reply.status() == 200
+      expect as_user("back").with_login(reply).get("/shows").status() == 403
+    }
+  })
+}
+
+// A password that passes gets /join as far as finding that the name is taken.
+test "a reset takes the passwords that a sign-up takes, and refuses the others in the same words" {
+  with_server(() => {
+    olga = organizer()
+    name = "Änne Strasse"
+    id = anonymous().post("/join", login_body(name, "a long password")).text_at("id")
+    passwords = [
+      "",
+      "7 chars",
+      "8 chars!",
+      "password",
+      "        ",
+      "y".repeat(4_096),
+      "y".repeat(4_097),
+      name,
+      " änne STRASSE ",
+      "A\u{308}nne Strasse",
+      "Änne Straße",
+      "Änne  Strasse",
+      "Anne Strasse",
+    ]
+
+    bodies = passwords.map(password => login_body(name, password))
+    for body in bodies
+        + ["\{\"name\":\"{name}\"}", "\{\"name\":\"{name}\",\"password\":12345678}"] {
+      joined = anonymous().post("/join", body)
+      reply = anonymous().post("/reset", "\{\"code\":\"{code_for(olga, id)}\",{body[1..]}")
+      if joined.status() == 409 {
+        expect reply.status() == 200
+        expect anonymous().post("/login", body).status() == 200
+      } else {
+        expect (reply.status(), reply.body) == (400, joined.body)
+      }
+    }
+  })
+}
+
+// /join would take this one, but the library won't give out a field's text if it has a NUL.
+test "a password with a NUL is refused, and doesn't use up the code" {
+  with_server(() => {
+    code = code_for(organizer(), sign_up("ann").1)
+    expect reset_with(code, "with a \u{0} in it").status() == 400
+    expect reset_with(code, "a new password").status() == 200
+  })
+}
+
+// Wrong guesses slow down the logins for a name, and a reset ends with one.
+test "a member who has been guessing their password can reset it by a form, with any key" {
+  key = each("used", " ")
+  with_server(() => {
+    olga = organizer()
+    (_, id) = admitted(olga, "ann")
+    for _ in 0..35 { expect login_status("ann", "was it this one") == 401 }
+    keyed = anonymous().with_header("idempotency-key", key).with_timeout(60s)
+    for password in ["a+new+password", "a+third+password"] {
+      reply = keyed.post("/reset", "code={code_for(olga, id)}&password={password}", :form)
+      expect as_user("ann").with_login(reply).get("/shows").status() == 200
+    }
   })
 }
