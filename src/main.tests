@@ -2,18 +2,20 @@
 import tasks
 import server/access_test { Customer }
 import server/request_search
-import server/scenarios { StoredRow, TestClient, stored_rows }
+import server/scenarios { TestClient, as_user }
 import ./scenes {
-  draw_numbers, entry_of, grade, member, new_show, organizer, small_show, with_server,
+  admitted, code_for, reset_with, rows_of_shows, draw_numbers, entry_of, grade, member, new_show,
+  organizer, small_show, with_server,
 }
 import ./state { Phase }
 
 with scenarios
 
-// A member who takes part in a show of each phase.
+// A member who has reset their password, and takes part in a show of each phase.
 fn set_up_member(name: Str) -> Customer {
   olga = organizer()
-  client = member(olga, name)
+  (_, id) = admitted(olga, name)
+  client = as_user(name).with_login(reset_with(code_for(olga, id), "{name} password again"))
   (entering, being_graded, closed) = (new_show(olga), new_show(olga), new_show(olga))
   for show in [entering, being_graded] {
     _ = client.post("{show}/entries", entry_of("{name} at dusk", 2))
@@ -39,12 +41,14 @@ fn set_up_member(name: Str) -> Customer {
 test "each route keeps members apart" {
   set_time_limit(5m)
 
-  // The shows, their progress and their plans belong to the whole darkroom.
+  // The shows, their progress and their plans belong to the whole darkroom. A reset code works for
+  // whoever has it.
   access_test.run(with_server, set_up_member, [
     :shared("GET /shows"),
     :shared("GET /shows/:show/progress"),
     :shared("GET /shows/:show/plan"),
     :shared_input("/shows/*", "show"),
+    :shared_input("POST /reset", "code"),
   ])
 }
 
@@ -72,10 +76,6 @@ fn writes_to_new_show(olga: TestClient, ann: TestClient, phase: Phase) -> List<(
     ("POST", "{show}/close", ""),
     ("POST", "{show}/close?force=true", ""),
   ]
-}
-
-fn rows_of_shows() -> List<StoredRow> {
-  ["shows", "entries", "prints", "ballots", "plans"].flat_map(table => stored_rows(table))
 }
 
 // The blank key arrives as an empty one, which a test's client wouldn't send.

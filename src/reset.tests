@@ -1,26 +1,15 @@
 import json
+import random
+import tasks
 import server/scenarios {
   Reply, TestClient, anonymous, as_user, count_files_containing, kill, start, wait,
 }
 import ./scenes {
-  draw_numbers, entry_of, grade, log_in, member, new_show, numbers_of, organizer, sign_up,
-  with_server,
+  admitted, code_for, reset_with, rows_of_shows, draw_numbers, entry_of, grade, log_in, member,
+  new_show, numbers_of, organizer, sign_up, with_server,
 }
 
 with scenarios
-
-// Returns the member, and their account's id.
-fn admitted(olga: TestClient, name: Str) -> (TestClient, Text) {
-  (client, id) = sign_up(name)
-  expect olga.put("/members/{id}", "").status() == 204
-  (client, id)
-}
-
-fn code_for(olga: TestClient, id: Str) -> Text {
-  issued = olga.post("/members/{id}/reset", "")
-  expect issued.status() == 200
-  issued.text_at("code")
-}
 
 test "only the organizer gets a code, and only for another account that exists" {
   with_server(() => {
@@ -59,10 +48,6 @@ test "a code is long and new each time, and is neither saved nor shown again" {
 }
 
 // ## Using a code
-
-fn reset_with(code: Str, password: Str) -> Reply {
-  anonymous().post("/reset", json.object().put("code", code).put("password", password).finish())
-}
 
 fn login_body(name: Str, password: Str) -> Text {
   json.object().put("name", name).put("password", password).finish()
@@ -208,6 +193,97 @@ test "a member who has been guessing their password can reset it by a form, with
     for password in ["a+new+password", "a+third+password"] {
       reply = keyed.post("/reset", "code={code_for(olga, id)}&password={password}", :form)
       expect as_user("ann").with_login(reply).get("/shows").status() == 200
+    }
+  })
+}
+
+// ## Races, failures and any order of calls
+
+test "of two resets at once with one code, just one sets the password" {
+  with_server(() => {
+    olga = organizer()
+    code = code_for(olga, admitted(olga, "ann").1)
+    replies =
+      simulate(only: [], () => tasks.map_index(2, at => reset_with(code, "new password {at}")))
+    expect replies.count(reply => reply.status() == 200) == 1 and replies.count(is_bad_code) == 1
+    for at, reply in replies {
+      expect login_status("ann", "new password {at}") == reply.status()
+    }
+  })
+}
+
+test "whatever fails, a reset either happens whole or leaves the code to try again" {
+  with_server(() => {
+    olga = organizer()
+    (ann, id) = admitted(olga, "ann")
+    code = code_for(olga, id)
+    reply = simulate(() => reset_with(code, "a new password"))
+    is_reset = login_status("ann", "a new password") == 200
+    if reply.end is :status(200) { expect is_reset }
+
+    old_status = if is_reset { 401 } else { 200 }
+    expect ann.get("/shows").status() == old_status
+    expect login_status("ann", "ann password") == old_status
+    expect reset_with(code, "a third password").status() == old_status
+  })
+}
+
+// What should work for one account. `code` is its live one, with its age in hours.
+data Access { name: Text, id: Text, password: Text, session: TestClient, code: (Text, Int)? = none }
+
+test "a password changes only by its account's live code, and no show changes" (seed: Int) {
+  with_server(() => {
+    var rng = random.new(seed)
+    olga = organizer()
+    show = new_show(olga)
+    var people = ["ann", "bob"].map(name => {
+      (session, id) = admitted(olga, name)
+      _ = session.post("{show}/entries", entry_of("Fog", 2))
+      Access { name, id, password: "{name} password", session }
+    })
+
+    _ = olga.post("{show}/open-grading", "")
+    for person in people {
+      _ = grade(person.session, show, draw_numbers(person.session, show)[0], :good)
+    }
+
+    rows = rows_of_shows()
+    var issued: List<Text> = ["never issued"]
+    for step in 0..20 {
+      match rng.below(6) {
+        0 | 1 => {
+          edit person = people[rng.below(2)]
+          code = code_for(olga, person.id)
+          person.code = (copy code, 0)
+          issued.push(code)
+        }
+        2 => {
+          wait(13h)
+          for edit person in people {
+            if person.code is some((code, age)) {
+              person.code = if age + 13 > 24 { none } else { (copy code, age + 13) }
+            }
+          }
+        }
+        else => {
+          code = issued[issued.size - 1 - rng.below(min(issued.size, 3))]
+          reply = reset_with(code, "new password {step}")
+          if edit people.first_where(it => it.code?.0 == some(code)) is some(person) {
+            expect reply.text_at("id") == person.id and person.session.get(show).status() == 401
+            session = as_user(person.name).with_login(reply)
+            person = Access { ..person, password: "new password {step}", session, code: none }
+          } else {
+            expect is_bad_code(reply)
+          }
+        }
+      }
+
+      for person in people {
+        expect person.session.get(show).status() == 200
+        if step % 2 == 1 { expect login_status(person.name, person.password) == 200 }
+      }
+
+      expect rows_of_shows() == rows
     }
   })
 }

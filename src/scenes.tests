@@ -1,6 +1,6 @@
 // Steps for the tests that run the real server on a simulated network, disk and clock.
 import json
-import server/scenarios { Reply, TestClient, anonymous, as_user }
+import server/scenarios { Reply, StoredRow, TestClient, anonymous, as_user, stored_rows }
 import ./grades { Grade }
 import ./main
 import ./sizes { Frame }
@@ -17,11 +17,14 @@ pub fn sign_up(name: Str) -> (TestClient, Text) {
   (as_user(name).with_login(joined), joined.text_at("id"))
 }
 
-pub fn member(olga: TestClient, name: Str) -> TestClient {
+// Returns the member, and their account's id.
+pub fn admitted(olga: TestClient, name: Str) -> (TestClient, Text) {
   (client, id) = sign_up(name)
   expect olga.put("/members/{id}", "").status() == 204
-  client
+  (client, id)
 }
+
+pub fn member(olga: TestClient, name: Str) -> TestClient { admitted(olga, name).0 }
 
 pub fn log_in(name: Str) -> TestClient {
   as_user(name)
@@ -29,6 +32,16 @@ pub fn log_in(name: Str) -> TestClient {
 }
 
 pub fn organizer() -> TestClient { log_in("olga") }
+
+pub fn code_for(olga: TestClient, id: Str) -> Text {
+  issued = olga.post("/members/{id}/reset", "")
+  expect issued.status() == 200
+  issued.text_at("code")
+}
+
+pub fn reset_with(code: Str, password: Str) -> Reply {
+  anonymous().post("/reset", json.object().put("code", code).put("password", password).finish())
+}
 
 // A show with one wall, which has room for a row of three frames that are 400 by 500.
 pub const small_show =
@@ -68,4 +81,8 @@ pub fn draw_numbers(client: TestClient, show: Str) -> List<Int> {
 
 pub fn grade(client: TestClient, show: Str, number: Int, word: Grade) -> Reply {
   client.put("{show}/selection/{number}", json.object().put("grade", word).finish())
+}
+
+pub fn rows_of_shows() -> List<StoredRow> {
+  ["shows", "entries", "prints", "ballots", "plans"].flat_map(table => stored_rows(table))
 }

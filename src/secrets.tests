@@ -11,11 +11,13 @@ import ./scenes {
 with scenarios
 
 // two_worlds can't make up these calls, since the outsiders never see the entry's id, and a closed
-// show refuses any settings.
+// show refuses any settings. The reset has a wrong code, since a live one does give an account
+// away.
 fn try_to_change(outsiders: [TestClient], show: Str, id: Str) {
   for outsider in outsiders {
     _ = outsider.delete("{show}/entries/{id}")
     _ = outsider.put(show, small_show)
+    _ = outsider.post("/reset", `{"code":"a guess","password":"a new password"}`)
   }
 }
 
