@@ -8,7 +8,7 @@
 ## What must always hold
 1. Nobody grades their own print, before or after a reset of their password.
 2. Nobody is told who made a print before closing, or ever who gave which grade or who made work
-   that's left out.
+   that's left out. The exception is an organizer who uses a member's reset code.
 3. A print with a better middle grade ranks higher, and a better grade never lowers a print.
 4. Every member's best qualifying entry is considered before anyone's second. An entry that has
    been chosen may be moved for a later one, but is never dropped for it.

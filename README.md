@@ -127,6 +127,9 @@ Of every route:
 - Only its maker changes an entry, and only until grading opens. Only its giver changes a grade, and
   only until closing. Numbers and plans never change, and a show never goes back a phase.
 - None changes a show's `selection_size` once grading has opened.
+- None sets a new password, except with the hash of that account's saved code, which is at most 24
+  hours old and is removed in the same change. A change that saves or removes a code changes nothing
+  in any show.
 
 Of the dealing:
 - Nobody is dealt a print while one that they could be dealt is passed over that comes earlier in the
@@ -171,8 +174,8 @@ Of secrecy:
 - "Best to worst" uses the code's own comparison. How the shares settle a tie is only tested.
 
 ### Checked at run time
-That only the organizer changes a show, and that no two prints in a plan share a number. The proofs
-of the plan rely on the second check.
+That only the organizer changes a show or issues a reset code, and that no two prints in a plan share
+a number. The proofs of the plan rely on the last check.
 
 ### Only tested
 - That no route tells a maker or a grade before closing, or after it who gave which grade or who
@@ -181,5 +184,10 @@ of the plan rely on the second check.
 - How well the search packs the walls, that a place goes to the earlier entry instead of staying
   empty, and the even spacing. The whole plan is compared with a plain version, on 2,000 drawn shows
   with mixed frames and walls, and through the server. That version follows the same search.
+- The rest of a reset: that a live code works and a newer one ends it, which passwords are refused,
+  that the old password and sessions end, and that the account keeps its role and its work. That a
+  code can't be guessed rests on the library's random tokens.
+- That no print goes short if the club gives enough grades in all. The graders in that test have no
+  prints of their own. One more test has 30 members who all do.
 - Who may call each route, that a refused write changes nothing, the numbering, the
   limits, races, and surviving crashes.

@@ -338,6 +338,10 @@ pub fn State.issue_code(edit self, tx: Tx, account_id: Str, hash: [u8; 32]) {
   @reset_codes.put(account_id, ResetCode { hash, issued: tx.now })
 }
 
+spec fn State.has_live_code(self, account_id: Str, hash: [u8; 32], now: Moment) -> Bool {
+  @reset_codes.row(account_id) is some(code) and code.hash == hash and now - code.issued <= 24h
+}
+
 // Fails unless the code is live.
 pub fn State.account_of_code(self, hash: [u8; 32], now: Moment) -> Text {
   if @reset_codes.find(it => it.hash, hash) is some((account_id, code))
@@ -350,6 +354,15 @@ pub fn State.account_of_code(self, hash: [u8; 32], now: Moment) -> Text {
 
 // Gives the code's account a new password, which ends its sessions.
 pub fn State.use_code(edit self, edit tx: Tx, hash: [u8; 32], password: members.PasswordHash) {
+  claim before members.set_password(_, id, _, _, _) {
+    (old self).has_live_code(id, hash, old tx.now)
+  }
+
+  // No account has the code afterward.
+  claim if succeeds {
+    every id: Text { @reset_codes.row(id)?.hash != some(hash) }
+  }
+
   account_id = @account_of_code(hash, tx.now)
   @reset_codes.remove(account_id)
   members.set_password(edit tx, account_id, password, members.allowed_by_app(), database)

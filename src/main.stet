@@ -8,6 +8,7 @@ import server/auth
 import server/config
 import server/http
 import server/members
+import server/password_reset
 import server/saved_state
 import ./accounts
 import ./closing
@@ -15,7 +16,12 @@ import ./entries
 import ./grading
 import ./reset
 import ./shows
-import ./state { database, organizer_role }
+import ./state { State, database, organizer_role }
+
+// Of the library's ways to change a password, only one is used, and only with a reset code.
+claim never uses members.set_password except [State.use_code]
+claim never uses members.new_password
+claim never uses password_reset.finish
 
 fn add_routes(edit router: http.Router<Text>) {
   accounts.add_routes(edit router)

@@ -163,6 +163,15 @@ pub State is saved_state.Stored {
     })
 
     tx.guard_rule("only the organizer issues a reset code", issued_by_organizer)
+
+    shows_left_alone = reset_codes.all_changes(before.reset_codes, (_, _, _) => false)
+      or (shows.all_changes(before.shows, (_, _, _) => false)
+        and entries.all_changes(before.entries, (_, _, _) => false)
+        and prints.all_changes(before.prints, (_, _, _) => false)
+        and ballots.all_changes(before.ballots, (_, _, _) => false)
+        and plans.all_changes(before.plans, (_, _, _) => false))
+    kept_shows_left_alone = tx.keeps_rule("a reset changes nothing in any show", shows_left_alone)
+    proved require kept_shows_left_alone
   }
 }
 

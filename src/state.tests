@@ -126,6 +126,20 @@ test "only the organizer issues a reset code" {
   expect not is_allowed(each("ann", "bo", ""), :grading, add_code)
 }
 
+// Olga may make each of these edits by itself.
+test "a reset changes nothing in any show" {
+  (table_name, with_code) = (each("shows", "entries", "ballots"), each(false, true))
+  phase: Phase = if table_name == "ballots" { :grading } else { :entering }
+  expect is_allowed("olga", phase, state => {
+    if with_code { add_code(edit state) }
+    match table_name {
+      "shows" => state.shows.insert("t", show_in(:entering))
+      "entries" => state.entries.insert(("s", "b"), entry_by("olga"))
+      else => set_grade(edit state, "olga", 1)
+    }
+  }) == not with_code
+}
+
 // ## What the tests of the server leave open
 
 test "while a show is counting, its settings are refused and it has no plan yet" {
