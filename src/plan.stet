@@ -259,7 +259,7 @@ pub fn make(settings: Settings, entries: [JudgedEntry]) -> Plan {
   ranked = rank_prints(entries, settings)
   verdicts = judge(entries, ranked, settings)
   queue = queue_of(entries, verdicts)
-  prove is_queue_of(queue, entries, ranked, settings)
+  prove is_queue_of(queue, entries, ranked, settings)  // The walls are filled in this order.
   proof entries_are_distinct(entries)
 
   walls = fill_walls(settings, queue.map(one => entries[one.entry]))
