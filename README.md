@@ -53,10 +53,10 @@ ranks higher still, and if just one member does, that gives them away.
 
 **How often a print was dealt or graded can give away its maker,** since nobody gets their own. If
 Ann is the first to draw and goes through all the others' prints, the next member's selection
-includes hers, and if `selection_size` is no more than she entered, it's hers alone. The organizer
-can't change that size once grading opens, but chooses it before, and can still change `min_grades`,
-which affects what's dealt first. And if everyone but Ann grades all that they can, her prints have a
-`total` one higher than the rest in the ranking, even those that are left out.
+includes hers. If `selection_size` is no more than the number of her prints, it has nothing else. The
+organizer can't change that size once grading opens, but chooses it before, and can still change
+`min_grades`, which affects what's dealt first. And if everyone but Ann grades all that they can, her
+prints have a `total` one higher than the rest in the ranking, even those that are left out.
 
 ## Accounts and forgotten passwords
 
@@ -132,8 +132,8 @@ Of every route:
   in any show.
 
 Of the dealing:
-- Nobody is dealt a print while one that they could be dealt is passed over that comes earlier in the
-  order in NOTES.md. That goes by the store's counts of how often each was dealt and graded. Those
+- A selection never passes over a print that the member could be dealt for one that comes later in
+  NOTES.md's order of dealing. That goes by the counts of how often each was dealt and graded. Those
   counts, the size of a selection and the lot are only tested.
 
 Of the grades:
@@ -189,5 +189,5 @@ a number. The proofs of the plan rely on the last check.
   code can't be guessed rests on the library's random tokens.
 - That no print goes short if the club gives enough grades in all. The graders in that test have no
   prints of their own. One more test has 30 members who all do.
-- Who may call each route, that a refused write changes nothing, the numbering, the
-  limits, races, and surviving crashes.
+- Who may call each route, that a refused write changes nothing, the numbering, the limits, races,
+  and surviving crashes.
