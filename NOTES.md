@@ -1,34 +1,44 @@
 # Notes
 
 ## Open questions
-- What should the organizer do who forgets their own password? They get no reset code. Starting the
-  server with a new `ORGANIZER_NAME` adds another organizer, but that account can be dealt the first
-  one's prints. For now one organizer can't get a code for another either.
+- Is it acceptable that calling up can hint at who made a reserve that's passed over? Say Ann's best
+  hangs alone, and her second ranks above Cat's print of the same size. If Ann withdraws, Cat's is
+  called up. So the other was in a later round, and can only be Ann's, though it has never hung. The
+  order of calling up requires this, and the plan at closing can give the same hint. For now rules 2
+  and 15 are read as being about what a reply says, and README.md warns of the hint.
 
 ## What must always hold
 1. Nobody grades their own print, before or after a reset of their password.
 2. Nobody is told who made a print before closing, or ever who gave which grade or who made work
-   that's left out. The exception is an organizer who uses a member's reset code.
+   that's left out. The exceptions are an organizer who uses a member's reset code, and withdrawn
+   work that once hung, whose maker is already known.
 3. A print with a better middle grade ranks higher, and a better grade never lowers a print.
 4. Every member's best qualifying entry is considered before anyone's second. An entry that has
    been chosen may be moved for a later one, but is never dropped for it.
 5. No entry is left out for lack of room while one hangs that was considered after it, and is at
-   least as wide and at least as tall.
-6. Frames never overlap or run off a wall.
+   least as wide and at least as tall. That holds after any withdrawals too, as 6, 7 and 9 do.
+6. Frames keep their gap, and never run off a wall.
 7. A series hangs complete on one wall, or is left out.
-8. Entries don't change once grading opens, and grades and the plan don't change after closing.
+8. Entries don't change once grading opens, and grades and the plan don't change after closing. The
+   only exception is a withdrawal, which changes no grade, and after closing no ranking.
 9. Each entry either hangs or is left out, once.
 10. A write that's refused changes nothing in any show, unless it's a closing that was cut off.
 11. Nobody is dealt a print while one that they could be dealt, and that comes earlier in the order
     of dealing, is passed over.
 12. A show's `selection_size` doesn't change once grading opens.
 13. A password changes only by that account's live code, and a reset changes nothing in any show.
+14. A withdrawal never moves or drops another entry that hangs, and what's withdrawn never hangs
+    again.
+15. A withdrawal tells nobody who made work that has never hung, unless it calls that work up.
+16. Only its maker or the organizer withdraws an entry, and it's for good. From then on its prints
+    are never dealt or graded.
 
 ## Other rules
 - Anyone can make an account, but only those whom the organizer admits are members. Otherwise a
   second account would let someone grade their own print.
 - A reset code works once, for 24 hours, and a newer one for that account ends it. Nothing else does,
   so it outlasts a login or a dismissal. A reset ends the account's sessions, and admits nobody.
+- No organizer gets a reset code, even from another organizer.
 - `/reset` checks the code before the password, so a request with both wrong gets 401 `bad_code`.
   A NUL in either gets 400, though `/join` takes a password that has one.
 - If a reset is cut off, the password may have changed with no token sent. The code is then used up,
@@ -63,4 +73,12 @@
   show stays in `counting`, with its grades final, until the organizer closes it again. It's also
   cut off, with a 401, if the organizer's session ends while the plan is being made.
 - Closings that overlap all get the same plan, and so does a repeat by its `Idempotency-Key`
-  within a day. Any other closing of a closed show is refused.
+  within a day, but with any withdrawals since. Any other closing of a closed show is refused.
+- A withdrawal checks the phase first, then the number and the caller, and only then whether it's a
+  repeat. It's refused while a show is `counting`.
+- A withdrawal after closing leaves the selections and the progress as they were. If the entry didn't
+  hang, its reason becomes `withdrawn`, whatever it was.
+- A row of reserves counts as one rectangle, as tall as its tallest frame. It keeps the gap from an
+  entry if it's that far to one side of it, or that far above or below. It reaches the place's center
+  even if only its edge does.
+- A place is offered once. What stays empty can only be used by a row for a later withdrawal.

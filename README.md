@@ -73,6 +73,11 @@ code works once, for 24 hours, and a newer one for that account ends it. Any oth
 **The organizer could use a code themselves,** and so see that member's entries and grades, and act
 as them. The member would notice, since their password would stop working.
 
+**If you're the organizer, keep your password safe.** Organizers get no reset code, so there's no way
+back into that account, and whoever learns the password can get a code for any member. Starting the
+server with a new `ORGANIZER_NAME` makes another organizer, but that's a second account. It can be
+dealt the first one's prints, and doesn't have its entries or grades.
+
 ## Who gets the room
 
 Entries are considered in rounds: everyone's best, then everyone's second, and so on, and down the
