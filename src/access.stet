@@ -64,7 +64,13 @@ pub fn State.withdraw(edit self, tx: Tx, show_id: Str, id: Str) {
 }
 
 // `numbers` has one for each frame, once grading has opened.
-pub data OwnEntry is Json { id: Text, title: Name, frames: Frames, numbers: List<Int> = [] }
+pub data OwnEntry is Json {
+  id: Text,
+  title: Name,
+  frames: Frames,
+  numbers: List<Int> = [],
+  withdrawn: Bool = false,
+}
 
 // The oldest comes first.
 pub fn State.own_entries(self, member: Member, show_id: Str) -> List<OwnEntry> {
@@ -88,7 +94,8 @@ pub fn State.own_entries(self, member: Member, show_id: Str) -> List<OwnEntry> {
   _ = @show(show_id)
   rows = @entries.all_with_key(it => it.maker, (show_id, member.caller.id)).to_list()
   rows.map((((_, id), entry)) => {
-    OwnEntry { id, title: entry.title, frames: entry.frames, numbers: @numbers_of(id) }
+    withdrawn = @withdrawals.has((show_id, id))
+    OwnEntry { id, title: entry.title, frames: entry.frames, numbers: @numbers_of(id), withdrawn }
   })
 }
 
@@ -327,6 +334,31 @@ pub fn State.plan(self, show_id: Str) -> Plan {
 
   _ = @show_in(show_id, :closed)
   @plans.get(show_id) else panic("closing saves a plan")
+}
+
+// ## Withdrawing a numbered entry
+
+// Returns the id of the entry that has this print. Someone else's gets 404, as if it didn't exist,
+// unless the organizer asks.
+fn State.entry_to_withdraw(self, tx: Tx, show_id: Str, number: Int) -> Text {
+  if @prints.get((show_id, number)) is some(print)
+      and @entries.get((show_id, print.entry_id)) is some(entry)
+      and (entry.maker == tx.user_id or tx.role >= organizer_role) {
+    return print.entry_id
+  }
+
+  fail error.not_found()
+}
+
+// Withdraws the whole entry that has this print.
+pub fn State.withdraw_by_number(edit self, tx: Tx, show_id: Str, number: Int) {
+  show = @show_in(show_id, :grading)
+  id = @entry_to_withdraw(tx, show_id, number)
+  if @withdrawals.has((show_id, id)) {
+    fail error.conflict("that entry has already been withdrawn", code: "already_withdrawn")
+  }
+
+  @withdrawals.insert((show_id, id), Withdrawal { phase: show.phase })
 }
 
 // ## Reset codes

@@ -1,4 +1,4 @@
-// The routes for a member's own entries.
+// The routes for a member's own entries. The organizer may also withdraw anyone's, by its number.
 import json { Json }
 import server/http { Created, Reply, Request, Response }
 import server/verbs { Verbs }
@@ -9,6 +9,7 @@ pub fn add_routes(edit router: http.Router<Text>) {
   router.read("GET /shows/:show/entries", list)
   router.write("POST /shows/:show/entries", enter)
   router.write("DELETE /shows/:show/entries/:id", withdraw)
+  router.write("POST /shows/:show/prints/:number/withdraw", withdraw_by_number)
 }
 
 data NewEntry is Json { title: Name, frames: Frames }
@@ -28,6 +29,13 @@ fn enter(member: Member, request: Request, show: Str, new: NewEntry) -> Response
 fn withdraw(member: Member, request: Request, show: Str, id: Str) -> Response {
   database.write(request, member.caller, (state, tx) => {
     state.withdraw(tx, show, id)
+    http.empty(204)
+  })
+}
+
+fn withdraw_by_number(member: Member, request: Request, show: Str, number: Int) -> Response {
+  database.write(request, member.caller, (state, tx) => {
+    state.withdraw_by_number(tx, show, number)
     http.empty(204)
   })
 }

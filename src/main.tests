@@ -5,7 +5,7 @@ import server/request_search
 import server/scenarios { TestClient, as_user }
 import ./scenes {
   admitted, code_for, reset_with, rows_of_shows, draw_numbers, entry_of, grade, member, new_show,
-  organizer, small_show, with_server,
+  numbers_of, organizer, small_show, with_server, withdraw,
 }
 import ./state { Phase }
 
@@ -19,6 +19,7 @@ fn set_up_member(name: Str) -> Customer {
   (entering, being_graded, closed) = (new_show(olga), new_show(olga), new_show(olga))
   for show in [entering, being_graded] {
     _ = client.post("{show}/entries", entry_of("{name} at dusk", 2))
+    _ = client.post("{show}/entries", entry_of("{name} at dawn", 1))
   }
 
   for show in [being_graded, closed] {
@@ -27,6 +28,7 @@ fn set_up_member(name: Str) -> Customer {
     _ = grade(client, show, draw_numbers(client, show)[0], :good)
   }
 
+  expect withdraw(client, being_graded, numbers_of(client, being_graded)[0]).status() == 204
   _ = olga.post("{closed}/close?force=true", "")
   Customer {
     people: [client],
@@ -73,6 +75,8 @@ fn writes_to_new_show(olga: TestClient, ann: TestClient, phase: Phase) -> List<(
     ("POST", "{show}/open-grading", ""),
     ("POST", "{show}/selection", ""),
     ("PUT", "{show}/selection/{number}", `{"grade":"good"}`),
+    ("POST", "{show}/prints/{number}/withdraw", ""),
+    ("POST", "{show}/prints/{3 - number}/withdraw", ""),
     ("POST", "{show}/close", ""),
     ("POST", "{show}/close?force=true", ""),
   ]

@@ -83,6 +83,12 @@ pub fn grade(client: TestClient, show: Str, number: Int, word: Grade) -> Reply {
   client.put("{show}/selection/{number}", json.object().put("grade", word).finish())
 }
 
+pub fn withdraw(client: TestClient, show: Str, number: Int) -> Reply {
+  client.post("{show}/prints/{number}/withdraw", "")
+}
+
 pub fn rows_of_shows() -> List<StoredRow> {
-  ["shows", "entries", "prints", "ballots", "plans"].flat_map(table => stored_rows(table))
+  ["shows", "entries", "prints", "ballots", "withdrawals", "plans"].flat_map(
+    table => stored_rows(table)
+  )
 }

@@ -40,6 +40,9 @@ pub PrintIndexes is store.Indexes<(Text, Int), Print> {
   fn add_keys(edit self, _key: (Text, Int), print: Print) { @entry.add(print.entry_id) }
 }
 
+// An entry was withdrawn while its show was in this phase. Who did it isn't saved.
+pub data Withdrawal { phase: Phase }
+
 // A print that was dealt to a member, and the grade once they've given it.
 pub data Ballot { grade: Grade? = none }
 
@@ -82,6 +85,9 @@ pub type State {
   // By show, grader and number.
   ballots: store.Table<(Text, Text, Int), Ballot, store.InMemory, BallotIndexes> = store.Table(),
 
+  // By show and entry.
+  withdrawals: store.Table<(Text, Text), Withdrawal> = store.Table(),
+
   // By show.
   plans: store.Table<Text, Plan> = store.Table(),
 
@@ -98,7 +104,7 @@ pub State is saved_state.Stored {
 
   fn rules(before: State, after: State, edit tx: Tx) {
     // A new table won't compile until it's listed here.
-    State { shows, entries, prints, ballots, plans, reset_codes } = after
+    State { shows, entries, prints, ballots, withdrawals, plans, reset_codes } = after
 
     by_organizer = shows.all_changes(before.shows, (_, _, _) => tx.role >= organizer_role)
     tx.guard_rule("only the organizer runs a show", by_organizer)
@@ -151,6 +157,23 @@ pub State is saved_state.Stored {
       tx.keeps_rule("only its giver changes a grade, and only until closing", own_ballots)
     proved require kept_own_ballots
 
+    own_withdrawals = withdrawals.all_changes(before.withdrawals, (key, _, _) => {
+      before.entries.get(key) is some(entry)
+        and (entry.maker == tx.user_id or tx.role >= organizer_role)
+    })
+
+    kept_own_withdrawals =
+      tx.keeps_rule("only its maker or the organizer withdraws an entry", own_withdrawals)
+    proved require kept_own_withdrawals
+
+    withdrawn_once = withdrawals.all_changes(before.withdrawals, ((show, _), was, now) => {
+      was is none and now?.phase == :grading and before.is_in(show, :grading)
+    })
+
+    kept_withdrawn_once =
+      tx.keeps_rule("an entry is withdrawn for good, during grading", withdrawn_once)
+    proved require kept_withdrawn_once
+
     planned_once = plans.all_changes(before.plans, (show, _, _) => {
       before.is_in(show, :counting) and after.is_in(show, :closed)
     })
@@ -169,6 +192,7 @@ pub State is saved_state.Stored {
         and entries.all_changes(before.entries, (_, _, _) => false)
         and prints.all_changes(before.prints, (_, _, _) => false)
         and ballots.all_changes(before.ballots, (_, _, _) => false)
+        and withdrawals.all_changes(before.withdrawals, (_, _, _) => false)
         and plans.all_changes(before.plans, (_, _, _) => false))
     kept_shows_left_alone = tx.keeps_rule("a reset changes nothing in any show", shows_left_alone)
     proved require kept_shows_left_alone

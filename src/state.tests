@@ -24,9 +24,12 @@ fn sample_state(phase: Phase) -> State {
   sample
 }
 
-// Whether the rules let this user edit the sample in this way. Olga is the organizer.
 fn is_allowed(user_id: Str, phase: Phase, make_edit: fn(edit State)) -> Bool {
-  before = sample_state(phase)
+  is_allowed_from(sample_state(phase), user_id, make_edit)
+}
+
+// Whether the rules let this user edit the state in this way. Olga is the organizer.
+fn is_allowed_from(before: State, user_id: Str, make_edit: fn(edit State)) -> Bool {
   role = if user_id == "olga" { organizer_role } else { member_role }
   var after = copy before, tx = saved_state.fake_tx(user_id, Moment.epoch(), role)
   make_edit(edit after)
@@ -107,6 +110,31 @@ test "only its giver changes a grade, and only until closing" {
   )
 }
 
+fn mark_withdrawn(edit state: State, id: Str, phase: Phase) {
+  state.withdrawals.put(("s", id), Withdrawal { phase })
+}
+
+test "only its maker or the organizer withdraws an entry" {
+  user = each("ann", "olga", "bo", "")
+  expect is_allowed(user, :grading, state => mark_withdrawn(edit state, "a", :grading))
+    == (user == "ann" or user == "olga")
+  expect not is_allowed(user, :grading, state => mark_withdrawn(edit state, "b", :grading))
+}
+
+test "an entry is withdrawn during grading, and the phase is saved" {
+  (phase, saved) = (each(Phase.all), each(Phase.all))
+  expect is_allowed("ann", phase, state => mark_withdrawn(edit state, "a", saved))
+    == (saved == phase and phase is :grading)
+}
+
+test "a withdrawal is for good" {
+  (user, phase) = (each("ann", "olga"), each(Phase.grading, Phase.closed))
+  var withdrawn = sample_state(phase)
+  mark_withdrawn(edit withdrawn, "a", :grading)
+  expect not is_allowed_from(withdrawn, user, state => state.withdrawals.remove(("s", "a")))
+  expect not is_allowed_from(withdrawn, user, state => mark_withdrawn(edit state, "a", :closed))
+}
+
 test "a plan is made once, at closing" {
   empty = Plan { walls: [], ranking: [], left_out: [] }
   expect is_allowed("olga", :counting, state => {
@@ -128,13 +156,14 @@ test "only the organizer issues a reset code" {
 
 // Olga may make each of these edits by itself.
 test "a reset changes nothing in any show" {
-  (table_name, with_code) = (each("shows", "entries", "ballots"), each(false, true))
-  phase: Phase = if table_name == "ballots" { :grading } else { :entering }
+  (table_name, with_code) = (each("shows", "entries", "ballots", "withdrawals"), each(false, true))
+  phase: Phase = if table_name is "shows" | "entries" { :entering } else { :grading }
   expect is_allowed("olga", phase, state => {
     if with_code { add_code(edit state) }
     match table_name {
       "shows" => state.shows.insert("t", show_in(:entering))
       "entries" => state.entries.insert(("s", "b"), entry_by("olga"))
+      "withdrawals" => mark_withdrawn(edit state, "a", :grading)
       else => set_grade(edit state, "olga", 1)
     }
   }) == not with_code
