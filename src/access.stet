@@ -132,36 +132,53 @@ pub fn State.open_grading(edit self, show_id: Str) {
 pub data DealtPrint { number: Int, grade: Grade? }
 pub DealtPrint is Json { writes_null = true }
 
-// Every print that the member has been dealt, in order of number.
+// Every print that the member has been dealt and that's still in the grading, in order of number.
 pub fn State.selection(self, member: Member, show_id: Str) -> List<DealtPrint> {
   claim if succeeds {
     every dealt in result {
       @ballots.row((show_id, member.caller.id, dealt.number)) is some(own)
         and own.grade == dealt.grade
+        and @takes_grades(show_id, dealt.number)
     }
   }
 
   claim if succeeds {
     every number: Int {
-      if @ballots.row((show_id, member.caller.id, number)) is not none {
+      if @ballots.row((show_id, member.caller.id, number)) is not none
+          and @takes_grades(show_id, number) {
         any dealt in result { dealt.number == number }
       }
     }
   }
 
   _ = @show(show_id)
-  rows = @ballots.all().under((show_id, member.caller.id)).to_list()
-  rows.map((((_, _, number), ballot)) => DealtPrint { number, grade: ballot.grade })
+  @dealt_to(member.caller.id, show_id)
+}
+
+// A withdrawn print's ballots stay in their table, so they're left out here.
+fn State.dealt_to(self, grader: Str, show_id: Str) -> List<DealtPrint> {
+  rows = @ballots.all().under((show_id, grader)).to_list()
+  rows
+    .map((((_, _, number), ballot)) => DealtPrint { number, grade: ballot.grade })
+    .filter(dealt => @is_in_grading(show_id, dealt.number))
+}
+
+// There's such a print, and its entry wasn't withdrawn during grading.
+spec fn State.takes_grades(self, show_id: Str, number: Int) -> Bool {
+  @prints.row((show_id, number)) is some(print)
+    and @withdrawals.row((show_id, print.entry_id))?.phase != some(:grading)
 }
 
 fn State.may_grade(self, grader: Str, show_id: Str, number: Int) -> Bool {
-  @maker_of(show_id, number) is some(maker) and maker != grader
+  @maker_of(show_id, number) is some(maker) and maker != grader and @is_in_grading(show_id, number)
 }
 
-// The member could be dealt this print: it's someone else's, and they haven't had it.
+// The member could be dealt this print: it's someone else's, isn't withdrawn, and they haven't had
+// it.
 spec fn State.is_open_to(self, grader: Str, show_id: Str, number: Int) -> Bool {
   @maker_of(show_id, number) is some(maker)
     and maker != grader
+    and @takes_grades(show_id, number)
     and @ballots.row((show_id, grader, number)) is none
 }
 
@@ -220,7 +237,7 @@ pub fn State.deal(edit self, tx: Tx, show_id: Str) {
 
   settings = @show_in(show_id, :grading).settings
   grader = tx.user_id
-  if @ballots.all().under((show_id, grader)).values().any(ballot => ballot.grade is none) { return }
+  if @dealt_to(grader, show_id).any(dealt => dealt.grade is none) { return }
 
   numbers = @in_dealing_order(grader, show_id, settings.min_grades)
   for at, number in numbers.first_items(settings.selection_size) {
@@ -258,7 +275,8 @@ pub data Progress is Json { prints: Int, short_of_grades: Int }
 
 pub fn State.progress(self, show_id: Str) -> Progress {
   min_grades = @show(show_id).settings.min_grades
-  keys = @prints.all().under(show_id).keys()
+  keys =
+    @prints.all().under(show_id).keys().filter(((_, number)) => @is_in_grading(show_id, number))
   short_of_grades = keys.count(((_, number)) => @grade_count(show_id, number) < min_grades)
   Progress { prints: keys.size, short_of_grades }
 }
@@ -307,17 +325,27 @@ pub fn State.end_grading(edit self, show_id: Str, is_forced: Bool) {
   @shows.put(show_id, Show { ..show, phase: :counting })
 }
 
-// A plan has the makers' names, so there's none until the grades are final.
-pub fn State.make_plan(self, show_id: Str, accounts: Members) -> Plan {
-  if @plans.get(show_id) is some(saved) { return saved }
-  show = @show_in(show_id, :counting)
-  entries = @entries.all().under(show_id).to_list().map((((_, id), entry)) => {
+// The entries that were still in the show when grading ended.
+fn State.judged_entries(self, show_id: Str, accounts: Members) -> List<JudgedEntry> {
+  var rows = @entries.all().under(show_id).to_list()
+  rows.retain((((_, id), _)) => not @has_left_grading(show_id, id))
+  rows.map((((_, id), entry)) => {
     maker = accounts.get(entry.maker)?.name else panic("an account is never removed")
     prints = @numbers_of(id).map(number => JudgedPrint { number, tally: @tally(show_id, number) })
     JudgedEntry { maker, title: entry.title, frames: entry.frames, prints }
   })
+}
 
-  plan.make(show.settings, entries)
+// A plan has the makers' names, so there's none until the grades are final.
+pub fn State.make_plan(self, show_id: Str, accounts: Members) -> Plan {
+  if @plans.get(show_id) is some(saved) { return saved }
+  show = @show_in(show_id, :counting)
+  var made = plan.make(show.settings, @judged_entries(show_id, accounts))
+  for (_, id) in @withdrawals.all().under(show_id).keys() {
+    made.list_as_withdrawn(@numbers_of(id))
+  }
+
+  made
 }
 
 // Closings that overlap make the same plan, and the first saves it.

@@ -1,5 +1,5 @@
 // Turns a show's grades into its hanging plan.
-part plan_spec
+part plan_spec, plan_changes
 
 import json { Json }
 import ./grades { Standing, Tally }
@@ -23,7 +23,7 @@ pub data HungEntry is Json { maker: Text, title: Text, prints: List<HungPrint> }
 pub data HungPrint { number: Int, position: Position }
 pub data RankedPrint { rank: Int, number: Int, standing: Standing }
 pub data LeftOut is Json { numbers: List<Int>, reason: Reason }
-pub type Reason = too_few_grades | below_pass_grade | no_room
+pub type Reason = too_few_grades | below_pass_grade | no_room | withdrawn
 
 // The prints that have enough grades, in order of number.
 fn graded_prints(prints: [JudgedPrint], settings: Settings) -> List<GradedPrint> {

@@ -6,6 +6,7 @@ import server/two_worlds
 import ./plan { Reason }
 import ./scenes {
   draw_numbers, entry_of, grade, member, new_show, numbers_of, organizer, small_show, with_server,
+  withdraw,
 }
 
 with scenarios
@@ -124,6 +125,11 @@ test "after closing, not even the organizer can tell who made work that's left o
       } else if reason != :too_few_grades {
         _ = grade(olga, show, number, if reason == :no_room { :good } else { :poor })
       }
+    }
+
+    if reason == :withdrawn {
+      number = [1, 2, 3, 4].first_where(it => not series.has(it)) else panic("one isn't Bo's")
+      expect withdraw(olga, show, number).status() == 204
     }
 
     closed = olga.post("{show}/close?force=true", "")

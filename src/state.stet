@@ -157,6 +157,13 @@ pub State is saved_state.Stored {
       tx.keeps_rule("only its giver changes a grade, and only until closing", own_ballots)
     proved require kept_own_ballots
 
+    never_withdrawn = ballots.all_changes(before.ballots, ((show, _, number), _, _) => {
+      before.is_in_grading(show, number)
+    })
+
+    kept_never_withdrawn = tx.keeps_rule("a withdrawn print isn't dealt or graded", never_withdrawn)
+    proved require kept_never_withdrawn
+
     own_withdrawals = withdrawals.all_changes(before.withdrawals, (key, _, _) => {
       before.entries.get(key) is some(entry)
         and (entry.maker == tx.user_id or tx.role >= organizer_role)
@@ -214,6 +221,16 @@ fn State.maker_of(self, show_id: Str, number: Int) -> Text? {
 
   print = try @prints.get((show_id, number))
   @entries.get((show_id, print.entry_id))?.maker
+}
+
+// A withdrawal after closing doesn't count, since the grades and the ranking then stay as they are.
+fn State.has_left_grading(self, show_id: Str, entry_id: Str) -> Bool {
+  @withdrawals.get((show_id, entry_id))?.phase == some(:grading)
+}
+
+// Whether there's such a print, and it wasn't withdrawn during grading.
+fn State.is_in_grading(self, show_id: Str, number: Int) -> Bool {
+  @prints.get((show_id, number)) is some(print) and not @has_left_grading(show_id, print.entry_id)
 }
 
 // A show's phase before and after a change to it. None means that the show doesn't exist.

@@ -135,6 +135,13 @@ test "a withdrawal is for good" {
   expect not is_allowed_from(withdrawn, user, state => mark_withdrawn(edit state, "a", :closed))
 }
 
+test "a withdrawn print isn't dealt or graded" {
+  var withdrawn = sample_state(:grading)
+  mark_withdrawn(edit withdrawn, "a", :grading)
+  ballot = each(Ballot {}, Ballot { grade: :good })
+  expect not is_allowed_from(withdrawn, "bo", state => state.ballots.put(("s", "bo", 1), ballot))
+}
+
 test "a plan is made once, at closing" {
   empty = Plan { walls: [], ranking: [], left_out: [] }
   expect is_allowed("olga", :counting, state => {

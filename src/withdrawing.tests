@@ -1,14 +1,75 @@
 // Withdrawing a numbered entry, through the server.
+import json
 import server/scenarios { TestClient }
+import ./grades { Grade }
+import ./plan { LeftOut, Plan }
 import ./scenes {
-  entry_of, list_at, member, new_show, numbers_of, organizer, rows_of_shows, with_server, withdraw,
+  draw_numbers, entry_of, grade, list_at, member, new_show, numbers_of, organizer, rows_of_shows,
+  small_show_with, with_server, withdraw,
 }
-import ./state { OwnEntry }
+import ./setup { Settings }
+import ./sizes { Frame, Length, Wall }
+import ./state { DealtPrint, OwnEntry }
 
 with scenarios
 
 fn own_entries(client: TestClient, show: Str) -> List<OwnEntry> {
   list_at<OwnEntry>(client.get("{show}/entries"), "entries")
+}
+
+fn frames(width_mm: Length = 400, height_mm: Length = 500, count: Size = 1) -> List<Frame> {
+  List.filled(count, Frame { width_mm, height_mm })
+}
+
+// A show with one wall, whose prints Olga has all graded. `numbers` has each entry's, by its title.
+data Graded { path: Text, numbers: Map<Text, List<Int>> }
+
+// Each entry is a maker, a title, the grade for all of its prints, and its frames.
+fn graded_show(
+  olga: TestClient,
+  size: (Length, Length),
+  entered: [(TestClient, Str, Grade, List<Frame>)],
+) -> Graded {
+  walls: setup.Walls = [Wall { name: "North", width_mm: size.0, height_mm: size.1 }]
+  path = new_show(olga, json.encode(Settings { title: "Spring", walls, min_grades: 1 }))
+  for (maker, title, _, sizes) in entered {
+    body = json.object().put("title", title).put("frames", sizes).finish()
+    expect maker.post("{path}/entries", body).status() == 201
+  }
+
+  _ = olga.post("{path}/open-grading", "")
+  _ = draw_numbers(olga, path)
+  var numbers = Map<Text, List<Int>>()
+  for (maker, title, word, _) in entered {
+    own = own_entries(maker, path).first_where(entry => entry.title == title)
+      else panic("it's gone")
+    for number in own.numbers { expect grade(olga, path, number, word).status() == 204 }
+    numbers[title] = own.numbers
+  }
+
+  Graded { path, numbers }
+}
+
+fn Graded.numbers_of(self, title: Str) -> List<Int> {
+  @numbers.get(title) else panic("there's no such entry")
+}
+
+fn Graded.withdraw(self, client: TestClient, title: Str) {
+  expect withdraw(client, @path, @numbers_of(title)[0]).status() == 204
+}
+
+fn plan_in(reply: scenarios.Reply) -> Plan {
+  json.decode<Plan>(reply.body) catch e { panic("{e}") }
+}
+
+fn Graded.close(self, olga: TestClient) -> Plan { plan_in(olga.post("{@path}/close", "")) }
+
+// Each entry on the wall, as "maker title (left, top) …".
+fn wall_of(plan: Plan) -> List<Text> {
+  plan.walls[0].entries.map(entry => {
+    corners = entry.prints.map(print => "({print.position.left_mm}, {print.position.top_mm})")
+    "{entry.maker} {entry.title} {corners.join(" ")}"
+  })
 }
 
 // ## Who may, and when
@@ -56,5 +117,82 @@ test "another member gets the same 404 as for an unknown number, and a repeat ch
     }
 
     expect rows_of_shows() == rows
+  })
+}
+
+// ## During grading
+
+test "a withdrawn series leaves the selections, the progress and the ranking" {
+  with_server(() => {
+    olga = organizer()
+    (ann, bob, cat) = (member(olga, "ann"), member(olga, "bob"), member(olga, "cat"))
+    show = new_show(olga, small_show_with(selection_size: 12, min_grades: 1))
+    _ = ann.post("{show}/entries", entry_of("Tide", 2))
+    _ = ann.post("{show}/entries", entry_of("Fog", 1))
+    _ = bob.post("{show}/entries", entry_of("Gate", 1))
+    _ = olga.post("{show}/open-grading", "")
+    [first, second, fog] = numbers_of(ann, show) else panic("Ann has three prints")
+    singles = [fog, numbers_of(bob, show)[0]].sorted()
+
+    expect draw_numbers(bob, show).size == 3
+    for number in [fog, first] { expect grade(bob, show, number, :good).status() == 204 }
+    expect withdraw(ann, show, second).status() == 204
+    expect list_at<DealtPrint>(bob.get("{show}/selection"), "prints")
+      == [DealtPrint { number: fog, grade: :good }]
+    for number in [first, second] { expect grade(bob, show, number, :good).status() == 404 }
+    expect bob.get("{show}/progress").body == `{"prints":2,"short_of_grades":1}`
+    expect own_entries(ann, show).map(entry => (copy entry.numbers, entry.withdrawn))
+      == [([first, second], true), ([fog], false)]
+
+    expect draw_numbers(cat, show) == singles
+    for number in singles { expect grade(cat, show, number, :good).status() == 204 }
+    closed = olga.post("{show}/close", "")
+    expect plan_in(closed).ranking.map(print => print.number) == singles
+    expect plan_in(closed).left_out == [LeftOut { numbers: [first, second], reason: :withdrawn }]
+  })
+}
+
+test "a withdrawn print doesn't hold up its grader's next draw" {
+  with_server(() => {
+    olga = organizer()
+    (ann, bob) = (member(olga, "ann"), member(olga, "bob"))
+    show = new_show(olga, small_show_with(selection_size: 1, min_grades: 1))
+    for title in ["Fog", "Tide"] { _ = ann.post("{show}/entries", entry_of(title, 1)) }
+    _ = olga.post("{show}/open-grading", "")
+    [held] = draw_numbers(bob, show) else panic("a selection has one print")
+    expect withdraw(olga, show, held).status() == 204
+    expect draw_numbers(bob, show) == [3 - held]
+  })
+}
+
+test "an entry that's withdrawn during grading doesn't use up its maker's turn" {
+  with_server(() => {
+    olga = organizer()
+    (ann, bob) = (member(olga, "ann"), member(olga, "bob"))
+    show = graded_show(olga, (850, 500), [
+      (ann, "A", :outstanding, frames()),
+      (ann, "D", :good, frames()),
+      (bob, "B", :excellent, frames()),
+      (bob, "C", :very_good, frames()),
+    ])
+
+    show.withdraw(ann, "A")
+    plan = show.close(olga)
+    expect wall_of(plan) == ["bob B (0, 0)", "ann D (450, 0)"]
+    expect plan.left_out.has(LeftOut { numbers: show.numbers_of("C"), reason: :no_room })
+    expect plan.ranking.map(print => print.number)
+      == ["B", "C", "D"].flat_map(title => show.numbers_of(title))
+  })
+}
+
+test "a show whose only entry is withdrawn closes with bare walls" {
+  with_server(() => {
+    olga = organizer()
+    show = graded_show(olga, (850, 500), [(member(olga, "ann"), "A", :good, frames())])
+    show.withdraw(olga, "A")
+    expect draw_numbers(olga, show.path) == []
+    plan = show.close(olga)
+    expect wall_of(plan) == [] and plan.ranking == []
+    expect plan.left_out == [LeftOut { numbers: [1], reason: :withdrawn }]
   })
 }
