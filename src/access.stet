@@ -380,13 +380,27 @@ fn State.entry_to_withdraw(self, tx: Tx, show_id: Str, number: Int) -> Text {
 
 // Withdraws the whole entry that has this print.
 pub fn State.withdraw_by_number(edit self, tx: Tx, show_id: Str, number: Int) {
-  show = @show_in(show_id, :grading)
+  show = @show(show_id)
+  if show.phase is :entering | :counting {
+    fail error.conflict(
+      "the show's phase is {show.phase}, not grading or closed",
+      code: "wrong_phase",
+    )
+  }
+
   id = @entry_to_withdraw(tx, show_id, number)
   if @withdrawals.has((show_id, id)) {
     fail error.conflict("that entry has already been withdrawn", code: "already_withdrawn")
   }
 
   @withdrawals.insert((show_id, id), Withdrawal { phase: show.phase })
+  if show.phase is :closed {
+    // The grades and settings are final, so the order can be worked out again and isn't saved.
+    queued = plan.closing_order(show.settings, @judged_entries(show_id, tx.members))
+    var changed = @plan(show_id)
+    changed.withdraw(@numbers_of(id), queued, show.settings.gap_mm)
+    @plans.put(show_id, changed)
+  }
 }
 
 // ## Reset codes

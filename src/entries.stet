@@ -9,7 +9,11 @@ pub fn add_routes(edit router: http.Router<Text>) {
   router.read("GET /shows/:show/entries", list)
   router.write("POST /shows/:show/entries", enter)
   router.write("DELETE /shows/:show/entries/:id", withdraw)
-  router.write("POST /shows/:show/prints/:number/withdraw", withdraw_by_number)
+
+  // After closing this ranks the prints again, which takes about 0.1 s in the largest show.
+  router.with(http.Options { cpu: 1s }, group => {
+    group.write("POST /shows/:show/prints/:number/withdraw", withdraw_by_number)
+  })
 }
 
 data NewEntry is Json { title: Name, frames: Frames }

@@ -17,9 +17,11 @@ fn set_up_member(name: Str) -> Customer {
   (_, id) = admitted(olga, name)
   client = as_user(name).with_login(reset_with(code_for(olga, id), "{name} password again"))
   (entering, being_graded, closed) = (new_show(olga), new_show(olga), new_show(olga))
+
+  // The test tells two members' selections apart by their numbers, so the lot needs several.
   for show in [entering, being_graded] {
     _ = client.post("{show}/entries", entry_of("{name} at dusk", 2))
-    _ = client.post("{show}/entries", entry_of("{name} at dawn", 1))
+    _ = client.post("{show}/entries", entry_of("{name} at dawn", 3))
   }
 
   for show in [being_graded, closed] {

@@ -6,6 +6,7 @@ import ./grades { Standing, Tally }
 import ./hanging { Hung, Position }
 import ./pairwise { count_is_at_most, counts_agree, sums_agree }
 import ./ranking { Candidate, GradedPrint, is_in_turn }
+import ./reserves { Vacancy }
 import ./setup { Settings }
 import ./sizes { Frames, Gap, Wall }
 
@@ -16,7 +17,12 @@ pub data JudgedEntry { maker: Text, title: Text, frames: Frames, prints: List<Ju
   where prints.size == frames.size
 
 // The makers and titles are only on the walls, so work that's left out stays unsigned.
-pub data Plan is Json { walls: List<WallPlan>, ranking: List<RankedPrint>, left_out: List<LeftOut> }
+pub data Plan is Json {
+  walls: List<WallPlan>,
+  ranking: List<RankedPrint>,
+  left_out: List<LeftOut>,
+  changes: List<Change> = [],
+}
 
 pub data WallPlan { wall: Wall, entries: List<HungEntry> }
 pub data HungEntry is Json { maker: Text, title: Text, prints: List<HungPrint> }
@@ -24,6 +30,9 @@ pub data HungPrint { number: Int, position: Position }
 pub data RankedPrint { rank: Int, number: Int, standing: Standing }
 pub data LeftOut is Json { numbers: List<Int>, reason: Reason }
 pub type Reason = too_few_grades | below_pass_grade | no_room | withdrawn
+
+// A withdrawal since closing. Each entry is given by its prints' numbers.
+pub data Change is Json { withdrawn: List<Int>, called_up: List<List<Int>> }
 
 // The prints that have enough grades, in order of number.
 fn graded_prints(prints: [JudgedPrint], settings: Settings) -> List<GradedPrint> {

@@ -6,10 +6,13 @@ import server/two_worlds
 import ./plan { Reason }
 import ./scenes {
   draw_numbers, entry_of, grade, member, new_show, numbers_of, organizer, small_show, with_server,
-  withdraw,
+  small_show_with, withdraw,
 }
+import ./state { Phase }
 
 with scenarios
+
+const withdraw_route = "POST /shows/:show/prints/:number/withdraw"
 
 // two_worlds can't make up these calls, since the outsiders never see the entry's id, and a closed
 // show refuses any settings. The reset has a wrong code, since a live one does give an account
@@ -105,6 +108,10 @@ test "after closing, not even the organizer can tell who gave which grade" {
 test "after closing, not even the organizer can tell who made work that's left out" {
   set_time_limit(5m)
   reason = each(Reason.all)
+
+  // Withdrawing Bo's series would call the reserve up, and it would then hang under its maker's
+  // name.
+  calls_it_up: List<Str> = if reason == :no_room { [withdraw_route] } else { [] }
   two_worlds.run(with_server, worlds => {
     olga = organizer()
     (ann, bo, cy) = (member(olga, "ann"), member(olga, "bo"), member(olga, "cy"))
@@ -135,6 +142,53 @@ test "after closing, not even the organizer can tell who made work that's left o
     closed = olga.post("{show}/close?force=true", "")
     expect closed.text_at("walls.0.entries.0.maker") == "bo"
     expect closed.text_at("left_out.0.reason") == reason.name
+    try_to_change([bo, olga, anonymous()], show, entered.text_at("id"))
+  }, except: calls_it_up)
+}
+
+// The secret print is Ann's in one world and Cy's in the other. The wall is lowered, so that it's a
+// reserve which is always skipped. The outsiders withdraw it, or try to, before or after its maker.
+test "a withdrawal doesn't tell who made work that has never hung" {
+  set_time_limit(5m)
+  withdrawn_in = each(none, some(Phase.grading), some(Phase.closed))
+  two_worlds.run(with_server, worlds => {
+    olga = organizer()
+    (ann, bo, cy) = (member(olga, "ann"), member(olga, "bo"), member(olga, "cy"))
+    settings = small_show_with(selection_size: 12, min_grades: 1)
+    show = new_show(olga, settings.replace("600", "700"))
+    _ = bo.post("{show}/entries", entry_of("Gate", 3))
+    _ = bo.post("{show}/entries", entry_of("Moss", 1))
+    entered = worlds.secretly_either(
+      owner: ann,
+      outsiders: [bo, olga, anonymous()],
+      () => ann.post("{show}/entries", entry_of("Fog", 1).replace("500", "700")),
+      () => cy.post("{show}/entries", entry_of("Tide", 1).replace("500", "700")),
+    )
+
+    _ = olga.put(show, settings)
+    _ = olga.post("{show}/open-grading", "")
+    bos = numbers_of(bo, show)
+    dealt = draw_numbers(olga, show)
+    secret = dealt.first_where(number => not bos.has(number)) else panic("one isn't Bo's")
+    for number in dealt {
+      _ = grade(olga, show, number, if bos[..3].has(number) { :excellent } else { :good })
+    }
+
+    for phase in [Phase.grading, Phase.closed] {
+      if phase == :closed {
+        _ = olga.post("{show}/close", "")
+        expect withdraw(bo, show, bos[0]).status() == 204
+        expect bo.get("{show}/plan").text_at("walls.0.entries.0.title") == "Moss"
+      }
+
+      if withdrawn_in == some(phase) {
+        expect [ann, cy].map(maker => withdraw(maker, show, secret).status()).sorted() == [204, 404]
+      }
+
+      expect withdraw(bo, show, secret).status() == 404
+    }
+
+    expect withdraw(olga, show, secret).status() == if withdrawn_in is none { 204 } else { 409 }
     try_to_change([bo, olga, anonymous()], show, entered.text_at("id"))
   })
 }

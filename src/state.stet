@@ -174,19 +174,34 @@ pub State is saved_state.Stored {
     proved require kept_own_withdrawals
 
     withdrawn_once = withdrawals.all_changes(before.withdrawals, ((show, _), was, now) => {
-      was is none and now?.phase == :grading and before.is_in(show, :grading)
+      was is none
+        and now is some(withdrawal)
+        and withdrawal.phase is :grading | :closed
+        and before.is_in(show, withdrawal.phase)
     })
 
-    kept_withdrawn_once =
-      tx.keeps_rule("an entry is withdrawn for good, during grading", withdrawn_once)
+    kept_withdrawn_once = tx.keeps_rule(
+      "an entry is withdrawn for good, during grading or after closing",
+      withdrawn_once,
+    )
     proved require kept_withdrawn_once
 
     planned_once = plans.all_changes(before.plans, (show, _, _) => {
-      before.is_in(show, :counting) and after.is_in(show, :closed)
+      after.is_in(show, :closed)
+        and (before.is_in(show, :counting)
+          or withdrawals.count_under(show) > before.withdrawals.count_under(show))
     })
 
-    kept_planned_once = tx.keeps_rule("a plan is made once, at closing", planned_once)
+    kept_planned_once =
+      tx.keeps_rule("a plan is made at closing, and only a withdrawal changes it", planned_once)
     proved require kept_planned_once
+
+    ranked_once = plans.all_changes(before.plans, (_, was, now) => {
+      was is none or was?.ranking == now?.ranking
+    })
+
+    kept_ranked_once = tx.keeps_rule("a ranking never changes", ranked_once)
+    proved require kept_ranked_once
 
     issued_by_organizer = reset_codes.all_changes(before.reset_codes, (_, _, now) => {
       now is none or tx.role >= organizer_role

@@ -1,5 +1,7 @@
 // These tests break each rule in `State.rules` on purpose. The routes never do, so nothing else
 // would notice if a rule were weakened or removed.
+import ./grades { Standing }
+import ./plan { LeftOut, RankedPrint }
 import ./sizes { Frame }
 import ./setup { Settings }
 
@@ -121,10 +123,10 @@ test "only its maker or the organizer withdraws an entry" {
   expect not is_allowed(user, :grading, state => mark_withdrawn(edit state, "b", :grading))
 }
 
-test "an entry is withdrawn during grading, and the phase is saved" {
+test "an entry is withdrawn during grading or after closing, and the phase is saved" {
   (phase, saved) = (each(Phase.all), each(Phase.all))
   expect is_allowed("ann", phase, state => mark_withdrawn(edit state, "a", saved))
-    == (saved == phase and phase is :grading)
+    == (saved == phase and phase is :grading | :closed)
 }
 
 test "a withdrawal is for good" {
@@ -150,6 +152,36 @@ test "a plan is made once, at closing" {
   })
 
   expect not is_allowed("olga", each(Phase.all), state => state.plans.put("s", empty))
+}
+
+// The sample show has closed, with Ann's print ranked and no room for it.
+fn planned_state() -> State {
+  var planned = sample_state(:closed)
+  standing = Standing { median: :good, above: 0, below: 0, total: 1 }
+  planned.plans.insert("s", Plan {
+    walls: [],
+    ranking: [RankedPrint { rank: 1, number: 1, standing }],
+    left_out: [LeftOut { numbers: [1], reason: :no_room }],
+  })
+
+  planned
+}
+
+test "only a withdrawal changes a plan" {
+  is_withdrawn = each(true, false)
+  expect is_allowed_from(planned_state(), each("ann", "olga"), state => {
+    if is_withdrawn { mark_withdrawn(edit state, "a", :closed) }
+    _ = state.plans.update("s", saved => { saved.left_out[0].reason = :withdrawn })
+  }) == is_withdrawn
+}
+
+test "a ranking never changes" {
+  is_removed = each(true, false)
+  expect not is_allowed_from(planned_state(), "olga", state => {
+    mark_withdrawn(edit state, "a", :closed)
+    _ = state.plans.update("s", saved => { saved.ranking.clear() })
+    if is_removed { state.plans.remove("s") }
+  })
 }
 
 fn add_code(edit state: State) {
@@ -178,10 +210,12 @@ test "a reset changes nothing in any show" {
 
 // ## What the tests of the server leave open
 
-test "while a show is counting, its settings are refused and it has no plan yet" {
+test "while a show is counting, its settings and withdrawals are refused, and it has no plan yet" {
   var state = sample_state(:counting)
   settings = show_in(:counting).settings
   expect state.replace_settings("s", settings) fails error.Error { status: 409, .. }
+  tx = saved_state.fake_tx("ann", Moment.epoch(), member_role)
+  expect state.withdraw_by_number(tx, "s", 1) fails error.Error { status: 409, .. }
   expect state.plan("s") fails error.Error { status: 409, .. }
 }
 

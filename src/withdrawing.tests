@@ -1,15 +1,15 @@
 // Withdrawing a numbered entry, through the server.
 import json
-import server/scenarios { TestClient }
+import server/scenarios { TestClient, kill, start }
 import ./grades { Grade }
-import ./plan { LeftOut, Plan }
+import ./plan { Change, LeftOut, Plan }
 import ./scenes {
   draw_numbers, entry_of, grade, list_at, member, new_show, numbers_of, organizer, rows_of_shows,
   small_show_with, with_server, withdraw,
 }
 import ./setup { Settings }
 import ./sizes { Frame, Length, Wall }
-import ./state { DealtPrint, OwnEntry }
+import ./state { DealtPrint, OwnEntry, Phase }
 
 with scenarios
 
@@ -64,6 +64,12 @@ fn plan_in(reply: scenarios.Reply) -> Plan {
 
 fn Graded.close(self, olga: TestClient) -> Plan { plan_in(olga.post("{@path}/close", "")) }
 
+fn Graded.plan(self, client: TestClient) -> Plan { plan_in(client.get("{@path}/plan")) }
+
+fn Graded.change(self, withdrawn: Str, called_up: [Str]) -> Change {
+  Change { withdrawn: @numbers_of(withdrawn), called_up: called_up.map(it => @numbers_of(it)) }
+}
+
 // Each entry on the wall, as "maker title (left, top) …".
 fn wall_of(plan: Plan) -> List<Text> {
   plan.walls[0].entries.map(entry => {
@@ -92,6 +98,7 @@ test "its maker or the organizer withdraws a whole entry by any of its numbers, 
 }
 
 test "another member gets the same 404 as for an unknown number, and a repeat changes nothing" {
+  phase = each(Phase.grading, Phase.closed)
   with_server(() => {
     olga = organizer()
     (ann, bob, show) = (member(olga, "ann"), member(olga, "bob"), new_show(olga))
@@ -102,6 +109,10 @@ test "another member gets the same 404 as for an unknown number, and a repeat ch
     }
 
     _ = olga.post("{show}/open-grading", "")
+    if phase == :closed {
+      expect olga.post("{show}/close?force=true", "").status() == 200
+    }
+
     unknown = withdraw(bob, show, 999)
     expect unknown.status() == 404 and withdraw(olga, show, 999).status() == 404
     before = withdraw(bob, show, 1)
@@ -149,6 +160,7 @@ test "a withdrawn series leaves the selections, the progress and the ranking" {
     closed = olga.post("{show}/close", "")
     expect plan_in(closed).ranking.map(print => print.number) == singles
     expect plan_in(closed).left_out == [LeftOut { numbers: [first, second], reason: :withdrawn }]
+    expect closed.json_at("changes") == "[]"
   })
 }
 
@@ -194,5 +206,108 @@ test "a show whose only entry is withdrawn closes with bare walls" {
     plan = show.close(olga)
     expect wall_of(plan) == [] and plan.ranking == []
     expect plan.left_out == [LeftOut { numbers: [1], reason: :withdrawn }]
+  })
+}
+
+// ## After closing
+
+test "reserves are called up in the closing's order, which a restart or a repeat doesn't undo" {
+  with_server(() => {
+    olga = organizer()
+    (ann, bob) = (member(olga, "ann"), member(olga, "bob"))
+    (cat, dan) = (member(olga, "cat"), member(olga, "dan"))
+    show = graded_show(olga, (850, 500), [
+      (ann, "A", :outstanding, frames()),
+      (ann, "C", :very_good, frames()),
+      (bob, "B", :excellent, frames()),
+      (cat, "D", :good, frames()),
+      (dan, "E", :fair, frames()),
+    ])
+
+    keyed = olga.with_header("idempotency-key", "close")
+    closed = show.close(keyed)
+    expect wall_of(closed) == ["ann A (0, 0)", "bob B (450, 0)"]
+
+    show.withdraw(ann, "A")
+    expect wall_of(show.plan(bob)) == ["cat D (0, 0)", "bob B (450, 0)"]
+    expect not bob.get("{show.path}/plan").body.contains(`"ann"`)
+    show.withdraw(dan, "E")
+    expect wall_of(show.plan(bob)) == ["cat D (0, 0)", "bob B (450, 0)"]
+
+    kill()
+    start([])
+    show.withdraw(olga, "D")
+    plan = show.plan(bob)
+    expect wall_of(plan) == ["ann C (0, 0)", "bob B (450, 0)"] and plan.ranking == closed.ranking
+    expect plan.changes == [show.change("A", ["D"]), show.change("E", []), show.change("D", ["C"])]
+    expect plan.left_out
+      == ["A", "D", "E"]
+        .map(title => LeftOut { numbers: show.numbers_of(title), reason: :withdrawn })
+        .sorted_by(one => one.numbers[0])
+    expect own_entries(ann, show.path).map(entry => entry.withdrawn) == [true, false]
+
+    expect show.close(keyed) == plan and show.plan(bob) == plan
+  })
+}
+
+test "a reserve that doesn't fit is skipped, and stays unsigned" {
+  with_server(() => {
+    olga = organizer()
+    ann = member(olga, "ann")
+    show = graded_show(olga, (1300, 500), [
+      (ann, "A", :outstanding, frames(count: 3)),
+      (member(olga, "bob"), "B", :excellent, frames(700, 400)),
+      (member(olga, "cat"), "C", :very_good, frames(600, 500)),
+      (member(olga, "dan"), "D", :good, frames(200, 300, count: 2)),
+    ])
+
+    expect wall_of(show.close(olga)) == ["ann A (0, 0) (450, 0) (900, 0)"]
+    expect withdraw(ann, show.path, show.numbers_of("A")[1]).status() == 204
+    reply = ann.get("{show.path}/plan")
+    expect wall_of(plan_in(reply)) == ["bob B (50, 50)", "dan D (800, 100) (1050, 100)"]
+    expect plan_in(reply).left_out.has(LeftOut { numbers: show.numbers_of("C"), reason: :no_room })
+    for unsigned in [`"cat"`, `"C"`] { expect not reply.body.contains(unsigned) }
+
+    [a, b, d] =
+      ["A", "B", "D"].map(title => json.encode(show.numbers_of(title))) else panic("three")
+    expect reply.json_at("changes") == "[\{\"withdrawn\":{a},\"called_up\":[{b},{d}]}]"
+  })
+}
+
+test "a row slides into the room that an earlier withdrawal left empty" {
+  with_server(() => {
+    olga = organizer()
+    (ann, bob) = (member(olga, "ann"), member(olga, "bob"))
+    show = graded_show(olga, (1300, 500), [
+      (ann, "A", :outstanding, frames()),
+      (bob, "B", :excellent, frames()),
+      (member(olga, "cat"), "C", :very_good, frames()),
+      (member(olga, "dan"), "D", :good, frames(800, 400)),
+    ])
+
+    expect wall_of(show.close(olga)) == ["ann A (0, 0)", "bob B (450, 0)", "cat C (900, 0)"]
+    show.withdraw(ann, "A")
+    expect wall_of(show.plan(ann)) == ["bob B (450, 0)", "cat C (900, 0)"]
+    show.withdraw(bob, "B")
+    expect wall_of(show.plan(ann)) == ["dan D (50, 50)", "cat C (900, 0)"]
+    expect show.plan(ann).changes == [show.change("A", []), show.change("B", ["D"])]
+  })
+}
+
+test "a reserve may be larger than the place, and the selections and the progress stay" {
+  with_server(() => {
+    olga = organizer()
+    ann = member(olga, "ann")
+    show = graded_show(olga, (1000, 1000), [
+      (ann, "A", :outstanding, frames(600, 600)),
+      (member(olga, "bob"), "B", :excellent, frames(700, 701)),
+    ])
+
+    expect wall_of(show.close(olga)) == ["ann A (200, 200)"]
+    selection = olga.get("{show.path}/selection").body
+    show.withdraw(ann, "A")
+    expect wall_of(show.plan(ann)) == ["bob B (150, 149)"]
+    expect olga.get("{show.path}/selection").body == selection
+    expect olga.get("{show.path}/progress").int_at("prints") == 2
   })
 }

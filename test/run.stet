@@ -146,6 +146,23 @@ fn check_plan(sent: Plan, print_count: Int) {
   }
 }
 
+// Withdraws the first entry on each of ten walls, and returns the plan that this leaves.
+fn withdraw_some(olga: web.Client, id: Str, closed: Plan) -> Plan {
+  timed("withdrawing 10 entries", () => {
+    for on_wall in closed.walls[..10] {
+      number = on_wall.entries[0].prints[0].number
+      _ = olga.request("/shows/{id}/prints/{number}/withdraw", web.Request { method: "POST" })
+    }
+  })
+
+  changed = olga.get_json<Plan>("/shows/{id}/plan")
+  if changed.changes.size != 10 or changed.changes.all(change => change.called_up.is_empty()) {
+    panic("the withdrawals should have called up reserves")
+  }
+
+  changed
+}
+
 fn main() {
   var server = start()
   (olga, _) = signed_in("/login", "olga")
@@ -157,10 +174,11 @@ fn main() {
 
   // The slowest to pack: each entry needs a row of its own, and a third find no room.
   narrow = Wall { name: "Narrow", width_mm: 500, height_mm: 4_500 }
-  (_, singles) = run_show(olga, members, narrow, n => [
+  (singles_id, singles) = run_show(olga, members, narrow, n => [
     Frame { width_mm: 300 + n % 199, height_mm: 200 + n % 211 },
   ])
   check_plan(singles, 1_000)
+  check_plan(withdraw_some(olga, singles_id, singles), 1_000)
 
   // The most prints.
   wide = Wall { name: "Wide", width_mm: 5_000, height_mm: 4_500 }
@@ -169,9 +187,11 @@ fn main() {
   })
 
   check_plan(series, 10_000)
+  changed = withdraw_some(olga, id, series)
+  check_plan(changed, 10_000)
 
   _ = exec.stop(server, :kill, 0s)
   server = start()
-  if olga.get_json<Plan>("/shows/{id}/plan") != series { panic("the plan didn't survive a kill") }
+  if olga.get_json<Plan>("/shows/{id}/plan") != changed { panic("the plan didn't survive a kill") }
   if exec.stop(server, :term, 10s) is not :exited(0) { panic("the server didn't stop cleanly") }
 }
