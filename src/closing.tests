@@ -7,7 +7,7 @@ import ./plain
 import ./plan { HungEntry, JudgedEntry, LeftOut, Plan }
 import ./scenes {
   draw_numbers, entry_of, grade, list_at, member, new_show, numbers_of, organizer, small_show,
-  with_server,
+  with_server, withdraw,
 }
 import ./setup { Settings }
 import ./sizes { Frame, Wall }
@@ -192,6 +192,7 @@ data ShowModel {
   path: Text,
   entries: List<(Text, OwnEntry)> = [],
   given: Map<Int, List<Grade>> = Map(),
+  withdrawn: List<List<Int>> = [],  // oldest first
 }
 
 const names = ["olga", "ann", "bo", "cy"]
@@ -213,13 +214,23 @@ fn ShowModel.grade_some(edit self, grader: TestClient, edit rng: random.Rng) {
   }
 }
 
-fn ShowModel.plain_plan(self, settings: Settings) -> Plan {
+// Its maker or Olga, who is the first of the members, withdraws an entry by any of its numbers.
+fn ShowModel.withdraw_one(edit self, members: [TestClient], edit rng: random.Rng) {
+  (maker, own) = @entries[rng.below(@entries.size)]
+  client = members[if rng.below(2) == 0 { 0 } else { names.find(maker) else panic("who's that?") }]
+  status = withdraw(client, @path, own.numbers[rng.below(own.numbers.size)]).status()
+  expect status == if @withdrawn.has(own.numbers) { 409 } else { 204 }
+  @withdrawn.push_unique(own.numbers)
+}
+
+// The first `early` withdrawals were during grading.
+fn ShowModel.plain_plan(self, settings: Settings, early: Size = 0) -> Plan {
   entries = @entries.map(((maker, own)) => {
     prints = own.numbers.map(number => plain.print_with(number, @given.get(number) else []))
     JudgedEntry { maker, title: own.title, frames: own.frames, prints }
   })
 
-  plain.make(settings, entries)
+  plain.make_without(settings, entries, @withdrawn[..early], @withdrawn[early..])
 }
 
 // Both shows use the same numbers, and their settings change before they close.
@@ -258,6 +269,47 @@ test "each of two shows at once gets the plain version's plan for its own grades
       expected = json.encode(show.plain_plan(settings))
       expect olga.post("{show.path}/close?force=true", "").body == expected
       expect members[1].get("{show.path}/plan").body == expected
+    }
+  })
+}
+
+// The gap changes before closing, and there's room for about half of the entries.
+test "each of two shows gets the plain version's plan after each of its withdrawals" (seed: Int) {
+  with_server(() => {
+    var rng = random.new(seed)
+    olga = organizer()
+    members = [olga, member(olga, names[1]), member(olga, names[2]), member(olga, names[3])]
+    var shows =
+      List.filled_by(2, _ => ShowModel { path: new_show(olga, small_show.replace("1300", "1600")) })
+    walls: setup.Walls = [Wall { name: "North", width_mm: 1700, height_mm: 1100 }]
+    settings = Settings { title: "Autumn", walls, gap_mm: 30, min_grades: 1, pass_grade: :poor }
+    for edit show in shows {
+      for at in 0..9 {
+        _ = members[rng.below(4)].post("{show.path}/entries", some_entry(edit rng, "Entry {at}"))
+      }
+
+      _ = olga.post("{show.path}/open-grading", "")
+      for at, maker in members {
+        own = list_at<OwnEntry>(maker.get("{show.path}/entries"), "entries")
+        show.entries += own.map(entry => (copy names[at], entry))
+      }
+
+      for at, grader in members {
+        show.grade_some(grader, edit rng)
+        if at % 2 == 1 { show.withdraw_one(members, edit rng) }
+      }
+
+      expect olga.put(show.path, json.encode(settings)).status() == 200
+    }
+
+    for edit show in shows {
+      early = show.withdrawn.size
+      expect olga.post("{show.path}/close?force=true", "").body
+        == json.encode(show.plain_plan(settings, early))
+      for _ in 0..6 {
+        show.withdraw_one(members, edit rng)
+        expect olga.get("{show.path}/plan").body == json.encode(show.plain_plan(settings, early))
+      }
     }
   })
 }

@@ -3,7 +3,8 @@
 import ./grades { Grade, Standing, Tally }
 import ./hanging { Position }
 import ./plan {
-  HungEntry, HungPrint, JudgedEntry, JudgedPrint, LeftOut, Plan, RankedPrint, Reason, WallPlan,
+  Change, HungEntry, HungPrint, JudgedEntry, JudgedPrint, LeftOut, Plan, RankedPrint, Reason,
+  WallPlan,
 }
 import ./setup { Settings }
 import ./sizes { Wall }
@@ -229,3 +230,101 @@ pub fn make(settings: Settings, entries: [JudgedEntry]) -> Plan {
 
   Plan { walls, ranking, left_out: left_out.sorted_by(entry => entry.numbers[0]) }
 }
+
+// ## Withdrawing
+
+// The left, top, right and bottom of the rectangle around an entry's frames.
+fn bounds_of(entry: HungEntry) -> (Int, Int, Int, Int) {
+  frames = entry.prints.map(print => print.position)
+  xs = frames.flat_map(it => List.filled_by(2, i => it.left_mm + i * it.width_mm)).sorted()
+  ys = frames.flat_map(it => List.filled_by(2, i => it.top_mm + i * it.height_mm)).sorted()
+  (xs[0], ys[0], xs[xs.size - 1], ys[ys.size - 1])
+}
+
+// Hangs a row in the place of the entry `gone`, if it fits. It slides a millimeter at a time.
+fn row_for(row: [JudgedEntry], on_wall: WallPlan, gone: HungEntry, gap: Int) -> List<HungEntry>? {
+  frames = row.flat_map(entry => entry.frames)
+  width = length_with_gaps(frames.map(frame => Int(frame.width_mm)), gap)
+  height = frames.map(frame => Int(frame.height_mm)).sorted()[frames.size - 1]
+  place = bounds_of(gone)
+  (twice_x, twice_y) = (place.0 + place.2, place.1 + place.3)
+  (centered, top) = ((twice_x - width) >> 1, (twice_y - height) >> 1)
+  others = on_wall.entries.filter(entry => entry != gone).map(bounds_of)
+  if top < 0 or top + height > on_wall.wall.height_mm or width > on_wall.wall.width_mm {
+    return none
+  }
+
+  for step in 0..=2 * width {
+    var left = if step % 2 == 0 { centered + step / 2 } else { centered - 1 - step / 2 }
+    if left < 0 or left + width > on_wall.wall.width_mm { continue }
+    if 2 * left > twice_x or 2 * (left + width) < twice_x { continue }
+    is_in_the_way = others.any(other => {
+      max(other.0 - (left + width), left - other.2) < gap
+        and max(other.1 - (top + height), top - other.3) < gap
+    })
+
+    if is_in_the_way { continue }
+    var hung = List<HungEntry>()
+    for entry in row {
+      var prints = List<HungPrint>()
+      for at, frame in entry.frames {
+        position = Position {
+          left_mm: left,
+          top_mm: (twice_y - frame.height_mm) >> 1,
+          width_mm: frame.width_mm,
+          height_mm: frame.height_mm,
+        }
+
+        prints.push(HungPrint { number: entry.prints[at].number, position })
+        left += frame.width_mm + gap
+      }
+
+      hung.push(HungEntry { maker: entry.maker, title: entry.title, prints })
+    }
+
+    return hung
+  }
+
+  none
+}
+
+// The plan once these entries have been withdrawn. `early` went during grading, and `late` after
+// closing, in that order. Each is given by its numbers.
+pub fn make_without(
+  settings: Settings,
+  entered: [JudgedEntry],
+  early: [List<Int>],
+  late: [List<Int>],
+) -> Plan {
+  entries = entered.filter(entry => not early.has(numbers_of(entry)))
+  var plan = make(settings, entries)
+  var reserves = queue_of(entries, settings)
+    .filter(entry => { plan.left_out.any(one => one.numbers == numbers_of(entry)) })
+
+  for numbers in late {
+    var row = List<JudgedEntry>()
+    for edit on_wall in plan.walls {
+      at = on_wall.entries.find_where(one => one.prints[0].number == numbers[0]) else continue
+      var hung = List<HungEntry>()
+      for reserve in reserves {
+        hung = row_for(row + [reserve], on_wall, on_wall.entries[at], settings.gap_mm) else continue
+        row.push(reserve)
+      }
+
+      _ = on_wall.entries.remove(at)
+      for i, entry in hung { on_wall.entries.insert(at + i, entry) }
+    }
+
+    reserves.retain(entry => numbers_of(entry) != numbers and not row.has(entry))
+    plan.changes.push(Change { withdrawn: numbers, called_up: row.map(numbers_of) })
+  }
+
+  gone = early + late
+  called_up = plan.changes.flat_map(change => change.called_up)
+  plan.left_out.retain(one => not gone.has(one.numbers) and not called_up.has(one.numbers))
+  plan.left_out += gone.map(numbers => LeftOut { numbers, reason: :withdrawn })
+  plan.left_out.sort_by(entry => entry.numbers[0])
+  plan
+}
+
+pub fn numbers_of(entry: JudgedEntry) -> List<Int> { entry.prints.map(print => print.number) }

@@ -234,6 +234,91 @@ test "two prints can't share a number" {
   ])
 }
 
+// ## Withdrawals
+
+fn hung_entries(plan: Plan) -> List<HungEntry> { plan.walls.flat_map(wall => wall.entries) }
+
+// Withdraws 15 entries after closing, mostly ones that hang. `check` is given the entry's numbers,
+// and the plan before and after.
+fn withdraw_some(
+  settings: Settings,
+  entries: [JudgedEntry],
+  seed: Int,
+  check: fn([Int], Plan, Plan),
+) -> Plan {
+  var rng = random.new(seed), plan = make(settings, entries)
+  queued = closing_order(settings, entries)
+  for _ in 0..15 {
+    hung = hung_entries(plan).map(entry => entry.prints.map(print => print.number))
+    others = plan.left_out.filter(one => one.reason != :withdrawn).map(one => one.numbers)
+    choices = if rng.below(4) == 0 or hung.is_empty() { hung + others } else { hung }
+    numbers = choices[rng.below(choices.size)]
+    before = copy plan
+    plan.withdraw(numbers, queued, settings.gap_mm)
+    check(numbers, before, plan)
+  }
+
+  plan
+}
+
+test "after any withdrawals, the plan matches the plain version" {
+  seed = each(0..200)
+  (settings, entries) = mixed_show(seed, each(1, 100))
+  plan = withdraw_some(settings, entries, seed, (_, _, _) => {})
+  late = plan.changes.map(change => change.withdrawn)
+  expect late.size == 15 and plan == plain.make_without(settings, entries, [], late)
+}
+
+fn check_gaps(on_wall: WallPlan, gap: Int) {
+  frames = on_wall.entries.flat_map(entry => entry.prints.map(print => print.position))
+  for at, a in frames {
+    expect 0 <= a.left_mm <= on_wall.wall.width_mm - a.width_mm
+    expect 0 <= a.top_mm <= on_wall.wall.height_mm - a.height_mm
+    for b in frames[..at] {
+      across = max(a.left_mm - b.left_mm - b.width_mm, b.left_mm - a.left_mm - a.width_mm)
+      down = max(a.top_mm - b.top_mm - b.height_mm, b.top_mm - a.top_mm - a.height_mm)
+      expect across >= gap or down >= gap
+    }
+  }
+}
+
+fn size_of(entry: JudgedEntry, gap: Int) -> (Int, Int) {
+  heights = entry.frames.map(it => Int(it.height_mm)).sorted()
+  (entry.frames.sum(it => it.width_mm + gap) - gap, heights[heights.size - 1])
+}
+
+// This doesn't go by the rules of calling up, so it would notice a fault in them.
+test "no withdrawal moves a frame, crowds a wall, splits a series or passes over a reserve" (
+  seed: Int,
+) {
+  (settings, entries) = mixed_show(seed, each(1, 100))
+  (queue, gap) = (plain.queue_of(entries, settings), settings.gap_mm)
+  _ = withdraw_some(settings, entries, seed, (numbers, before, after) => {
+    for at, on_wall in before.walls {
+      for entry in on_wall.entries {
+        expect after.walls[at].entries.has(entry) == (entry.prints[0].number != numbers[0])
+      }
+
+      check_gaps(after.walls[at], gap)
+    }
+
+    hung = hung_entries(after).map(entry => entry.prints.map(print => print.number))
+    expect after.changes.all(change => not hung.has(change.withdrawn))
+    expect (hung + after.left_out.map(one => one.numbers)).sorted()
+      == entries.map(plain.numbers_of).sorted()
+    for at, reserve in queue {
+      if not after.left_out.has(LeftOut { numbers: plain.numbers_of(reserve), reason: :no_room }) {
+        continue
+      }
+
+      (width, height) = size_of(reserve, gap)
+      for later in queue[at + 1..].filter(entry => hung.has(plain.numbers_of(entry))) {
+        expect size_of(later, gap).0 < width or size_of(later, gap).1 < height
+      }
+    }
+  })
+}
+
 // ## Secrecy
 
 test "the plan doesn't tell in what order the entries came" (seed: Int) {
