@@ -1,5 +1,6 @@
 // Withdrawing a numbered entry, through the server.
 import json
+import tasks
 import server/scenarios { TestClient, kill, start }
 import ./grades { Grade }
 import ./plan { Change, LeftOut, Plan }
@@ -309,5 +310,97 @@ test "a reserve may be larger than the place, and the selections and the progres
     expect wall_of(show.plan(ann)) == ["bob B (150, 149)"]
     expect olga.get("{show.path}/selection").body == selection
     expect olga.get("{show.path}/progress").int_at("prints") == 2
+  })
+}
+
+// ## Races and failures
+
+// A and B fill the wall, and C is the only reserve. Returns Ann, who made A, and the show.
+fn show_with_one_reserve(olga: TestClient) -> (TestClient, Graded) {
+  ann = member(olga, "ann")
+  show = graded_show(olga, (850, 500), [
+    (ann, "A", :outstanding, frames()),
+    (member(olga, "bob"), "B", :excellent, frames()),
+    (member(olga, "cat"), "C", :good, frames()),
+  ])
+
+  (ann, show)
+}
+
+test "withdrawals at the same time each count once, and don't share a reserve" {
+  with_server(() => {
+    olga = organizer()
+    (ann, show) = show_with_one_reserve(olga)
+    _ = show.close(olga)
+    sent = [(ann, "A"), (olga, "A"), (olga, "B")]
+    statuses = simulate(only: [], () => tasks.map_index(3, at => {
+      withdraw(sent[at].0, show.path, show.numbers_of(sent[at].1)[0]).status()
+    }))
+
+    expect statuses is [204, 409, 204] | [409, 204, 204]
+    plan = show.plan(ann)
+    if plan.changes[0].withdrawn == show.numbers_of("A") {
+      expect plan.changes == [show.change("A", ["C"]), show.change("B", [])]
+      expect wall_of(plan) == ["cat C (0, 0)"]
+    } else {
+      expect plan.changes == [show.change("B", ["C"]), show.change("A", [])]
+      expect wall_of(plan) == ["cat C (450, 0)"]
+    }
+  })
+}
+
+test "a withdrawal that races two closings comes before them, is refused, or comes after" {
+  with_server(() => {
+    olga = organizer()
+    (ann, show) = show_with_one_reserve(olga)
+    statuses = simulate(only: [], () => tasks.map_index(3, at => {
+      if at > 0 { return olga.post("{show.path}/close", "").status() }
+      withdraw(ann, show.path, show.numbers_of("A")[0]).status()
+    }))
+
+    plan = show.plan(ann)
+    expect own_entries(ann, show.path)[0].withdrawn == (statuses[0] == 204)
+    if statuses[0] == 409 {
+      expect wall_of(plan) == ["ann A (0, 0)", "bob B (450, 0)"] and plan.changes == []
+    } else if plan.ranking.size == 2 {
+      expect wall_of(plan) == ["bob B (0, 0)", "cat C (450, 0)"] and plan.changes == []
+    } else {
+      expect wall_of(plan) == ["cat C (0, 0)", "bob B (450, 0)"]
+      expect plan.changes == [show.change("A", ["C"])]
+    }
+  })
+}
+
+test "a draw and a grade that race a withdrawal leave nothing of it in a selection" {
+  with_server(() => {
+    olga = organizer()
+    (ann, show) = show_with_one_reserve(olga)
+    (dan, number) = (member(olga, "dan"), show.numbers_of("A")[0])
+    statuses = simulate(only: [], () => tasks.map_index(3, at => match at {
+      0 => withdraw(ann, show.path, number).status()
+      1 => dan.post("{show.path}/selection", "").status()
+      else => grade(olga, show.path, number, :poor).status()
+    }))
+
+    expect statuses is [204, 200, 204] | [204, 200, 404]
+    others = (show.numbers_of("B") + show.numbers_of("C")).sorted()
+    for grader in [dan, olga] { expect draw_numbers(grader, show.path) == others }
+  })
+}
+
+test "whatever fails, a withdrawal and its calling up are saved together, and once" {
+  with_server(() => {
+    olga = organizer()
+    (ann, show) = show_with_one_reserve(olga)
+    closed = show.close(olga)
+    keyed = ann.with_header("idempotency-key", "withdraw")
+    reply = simulate(() => withdraw(keyed, show.path, show.numbers_of("A")[0]))
+
+    is_withdrawn = own_entries(ann, show.path)[0].withdrawn
+    if reply.end is :status(204) { expect is_withdrawn }
+    expect (show.plan(ann) != closed) == is_withdrawn
+    show.withdraw(keyed, "A")
+    expect wall_of(show.plan(ann)) == ["cat C (0, 0)", "bob B (450, 0)"]
+    expect show.plan(ann).changes == [show.change("A", ["C"])]
   })
 }
