@@ -1,6 +1,7 @@
-// Runs the largest shows through the built server, with real sockets and files. It's given the
-// program's path in PROGRAM, a free port in PORT, and its address in URL.
+// Runs an old show and the largest shows through the built server, with real sockets and files.
+// It's given the program's path in PROGRAM, a free port in PORT, and its address in URL.
 import exec
+import io
 import json { Json }
 import settings
 import tasks
@@ -13,6 +14,7 @@ import /src/sizes { Frame, Wall }
 data Login is Json { name: Text, password: Text }
 data Session is Json { id: Text, token: Text }
 data Created is Json { id: Text }
+data Shows is Json { shows: List<Created> }
 data Selection is Json { prints: List<DealtPrint> }
 data DealtPrint { number: Int }
 
@@ -163,9 +165,38 @@ fn withdraw_some(olga: web.Client, id: Str, closed: Plan) -> Plan {
   changed
 }
 
+// The last build without withdrawals saved these files. They have one closed show, whose wall is
+// 1000 by 1000. Ann's 600 by 600 hangs, and Bob's 700 by 701 is a reserve.
+const old_data = embed "old_data/"
+
+fn withdraw_from_old_show(olga: web.Client) {
+  id = olga.get_json<Shows>("/shows").shows[0].id
+  closed = olga.get_json<Plan>("/shows/{id}/plan")
+  if corners_in(closed) != ["ann (200, 200)"] { panic("the old plan should be as it was") }
+
+  (ann, _) = signed_in("/login", "ann")
+  number = closed.walls[0].entries[0].prints[0].number
+  _ = ann.request("/shows/{id}/prints/{number}/withdraw", web.Request { method: "POST" })
+  changed = olga.get_json<Plan>("/shows/{id}/plan")
+  if corners_in(changed) != ["bob (150, 149)"] or changed.changes.size != 1 {
+    panic("Bob's print should have been called up")
+  }
+}
+
+fn corners_in(sent: Plan) -> List<Text> {
+  sent.walls[0].entries.map(entry => {
+    position = entry.prints[0].position
+    "{entry.maker} ({position.left_mm}, {position.top_mm})"
+  })
+}
+
 fn main() {
+  io.make_folders("data")
+  for (name, bytes) in old_data { io.save("data/{name}", bytes) }
   var server = start()
   (olga, _) = signed_in("/login", "olga")
+  withdraw_from_old_show(olga)
+
   members = List.filled_by(member_count, at => {
     (member, id) = signed_in("/join", "member{at}")
     put(olga, "/members/{id}", no_body)

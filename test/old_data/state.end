@@ -1,0 +1,2 @@
+
+952760076 9176 22 2 4598
