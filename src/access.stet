@@ -80,6 +80,7 @@ pub fn State.own_entries(self, member: Member, show_id: Str) -> List<OwnEntry> {
         and entry.maker == member.caller.id
         and entry.title == own.title
         and entry.frames == own.frames
+        and own.withdrawn == (@withdrawals.row((show_id, own.id)) is not none)
     }
   }
 
@@ -138,14 +139,14 @@ pub fn State.selection(self, member: Member, show_id: Str) -> List<DealtPrint> {
     every dealt in result {
       @ballots.row((show_id, member.caller.id, dealt.number)) is some(own)
         and own.grade == dealt.grade
-        and @takes_grades(show_id, dealt.number)
+        and @is_in_grading(show_id, dealt.number)
     }
   }
 
   claim if succeeds {
     every number: Int {
       if @ballots.row((show_id, member.caller.id, number)) is not none
-          and @takes_grades(show_id, number) {
+          and @is_in_grading(show_id, number) {
         any dealt in result { dealt.number == number }
       }
     }
@@ -158,15 +159,19 @@ pub fn State.selection(self, member: Member, show_id: Str) -> List<DealtPrint> {
 // A withdrawn print's ballots stay in their table, so they're left out here.
 fn State.dealt_to(self, grader: Str, show_id: Str) -> List<DealtPrint> {
   rows = @ballots.all().under((show_id, grader)).to_list()
-  rows
-    .map((((_, _, number), ballot)) => DealtPrint { number, grade: ballot.grade })
-    .filter(dealt => @is_in_grading(show_id, dealt.number))
-}
+  var dealt = rows.map((((_, _, number), ballot)) => DealtPrint { number, grade: ballot.grade })
+  prove every one in dealt {
+    @ballots.row((show_id, grader, one.number)) is some(own) and own.grade == one.grade
+  }
 
-// There's such a print, and its entry wasn't withdrawn during grading.
-spec fn State.takes_grades(self, show_id: Str, number: Int) -> Bool {
-  @prints.row((show_id, number)) is some(print)
-    and @withdrawals.row((show_id, print.entry_id))?.phase != some(:grading)
+  prove every number: Int {
+    if @ballots.row((show_id, grader, number)) is not none {
+      any one in dealt { one.number == number }
+    }
+  }
+
+  dealt.retain(one => @is_in_grading(show_id, one.number))
+  dealt
 }
 
 fn State.may_grade(self, grader: Str, show_id: Str, number: Int) -> Bool {
@@ -178,7 +183,7 @@ fn State.may_grade(self, grader: Str, show_id: Str, number: Int) -> Bool {
 spec fn State.is_open_to(self, grader: Str, show_id: Str, number: Int) -> Bool {
   @maker_of(show_id, number) is some(maker)
     and maker != grader
-    and @takes_grades(show_id, number)
+    and @is_in_grading(show_id, number)
     and @ballots.row((show_id, grader, number)) is none
 }
 
@@ -275,10 +280,13 @@ pub data Progress is Json { prints: Int, short_of_grades: Int }
 
 pub fn State.progress(self, show_id: Str) -> Progress {
   min_grades = @show(show_id).settings.min_grades
-  keys =
-    @prints.all().under(show_id).keys().filter(((_, number)) => @is_in_grading(show_id, number))
-  short_of_grades = keys.count(((_, number)) => @grade_count(show_id, number) < min_grades)
-  Progress { prints: keys.size, short_of_grades }
+  keys = @prints.all().under(show_id).keys()
+  prints = keys.count(((_, number)) => @is_in_grading(show_id, number))
+  short_of_grades = keys.count(((_, number)) => {
+    @grade_count(show_id, number) < min_grades and @is_in_grading(show_id, number)
+  })
+
+  Progress { prints, short_of_grades }
 }
 
 spec fn State.ballots_giving(
@@ -369,6 +377,11 @@ pub fn State.plan(self, show_id: Str) -> Plan {
 // Returns the id of the entry that has this print. Someone else's gets 404, as if it didn't exist,
 // unless the organizer asks.
 fn State.entry_to_withdraw(self, tx: Tx, show_id: Str, number: Int) -> Text {
+  claim succeeds
+    == (@maker_of(show_id, number) is some(maker)
+      and (maker == tx.user_id or tx.role >= organizer_role))
+  claim if succeeds { @prints.row((show_id, number))?.entry_id == some(result) }
+
   if @prints.get((show_id, number)) is some(print)
       and @entries.get((show_id, print.entry_id)) is some(entry)
       and (entry.maker == tx.user_id or tx.role >= organizer_role) {

@@ -33,6 +33,7 @@ pub fn grade_is_hidden(
   // Without this step, the proof takes a long search.
   prove every number: Int {
     state.grade_count(show, number) == (old state).grade_count(show, number)
+      and state.is_in_grading(show, number) == (old state).is_in_grading(show, number)
   }
 
   after = (
@@ -87,4 +88,22 @@ pub fn maker_is_hidden(
     outcome(() => state.plan(show)),
   )
   proof_only(identical(before, after))
+}
+
+// A member who tries to withdraw someone else's print is answered as for an unknown number, whoever
+// made it and whether or not it has been withdrawn.
+pub fn others_print_is_unknown(
+  edit state: State,
+  tx: Tx,
+  show: Str,
+  number: Int,
+  unknown: Int,
+) -> ProofOnly<Bool> fails nothing {
+  claim result
+
+  is_allowed = tx.role >= organizer_role or state.maker_of(show, number) == some(tx.user_id)
+  if is_allowed or state.prints.has((show, unknown)) { return proof_only(true) }
+  for_print = outcome(() => state.withdraw_by_number(tx, show, number))
+  for_unknown = outcome(() => state.withdraw_by_number(tx, show, unknown))
+  proof_only(identical(for_print, for_unknown))
 }

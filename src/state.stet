@@ -245,6 +245,12 @@ fn State.has_left_grading(self, show_id: Str, entry_id: Str) -> Bool {
 
 // Whether there's such a print, and it wasn't withdrawn during grading.
 fn State.is_in_grading(self, show_id: Str, number: Int) -> Bool {
+  // The rules, the claims and the code all call this, so only this claim would notice a mistake in
+  // it.
+  claim result
+    == (@prints.row((show_id, number)) is some(numbered)
+      and @withdrawals.row((show_id, numbered.entry_id))?.phase != some(:grading))
+
   @prints.get((show_id, number)) is some(print) and not @has_left_grading(show_id, print.entry_id)
 }
 
