@@ -315,7 +315,7 @@ pub data Position is Json { left_mm: Int, top_mm: Int, width_mm: Int, height_mm:
 // An entry's index, and the position of each of its frames.
 pub data Hung { entry: Size, positions: List<Position> }
 
-spec fn Position.is_on(self, wall: Wall) -> Bool {
+pub spec fn Position.is_on(self, wall: Wall) -> Bool {
   0 <= @left_mm
     and @left_mm + @width_mm <= wall.width_mm
     and 0 <= @top_mm
@@ -323,7 +323,7 @@ spec fn Position.is_on(self, wall: Wall) -> Bool {
 }
 
 // Whether this is at least a gap to the left of the other, or a gap above it.
-spec fn Position.is_clear_of(self, other: Position, gap: Int) -> Bool {
+pub spec fn Position.is_clear_of(self, other: Position, gap: Int) -> Bool {
   @left_mm + @width_mm + gap <= other.left_mm or @top_mm + @height_mm + gap <= other.top_mm
 }
 
@@ -341,7 +341,7 @@ pub spec fn has_sizes_of(positions: [Position], frames: [Frame]) -> Bool {
 }
 
 // Whether every frame is there at its own size, from left to right.
-spec fn is_complete(positions: [Position], frames: [Frame], gap: Int) -> Bool {
+pub spec fn is_complete(positions: [Position], frames: [Frame], gap: Int) -> Bool {
   has_sizes_of(positions, frames) and every j in 0..frames.size {
     every i in 0..j {
       positions[i].left_mm + positions[i].width_mm + gap <= positions[j].left_mm
