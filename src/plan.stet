@@ -147,7 +147,7 @@ fn JudgedEntry.signed(self, positions: [Position]) -> HungEntry {
 fn signed_wall(wall: Wall, hung: [Hung], queued: [JudgedEntry], gap: Gap) -> WallPlan {
   proved require hanging.is_sound(hung, wall, gap, frames_of(queued))
   claim result.wall == wall and result.shows(hung, queued)
-  claim result.keeps_frames_apart()
+  claim result.keeps_frames_apart() and result.keeps_gap(gap)
 
   WallPlan { wall, entries: hung.map(one => queued[one.entry].signed(one.positions)) }
 }
@@ -156,6 +156,15 @@ fn signed_wall(wall: Wall, hung: [Hung], queued: [JudgedEntry], gap: Gap) -> Wal
 fn fill_walls(settings: Settings, queued: [JudgedEntry]) -> List<WallPlan> {
   proved require queued.all_distinct(entry => entry.numbers())
   claim every entry in queued { times_on_walls(result, entry.numbers()) <= 1 }
+  claim every j, later in queued {
+    every i in 0..j {
+      if times_on_walls(result, later.numbers()) > 0
+          and hanging.is_no_larger(queued[i].frames, later.frames, settings.gap_mm) {
+        times_on_walls(result, queued[i].numbers()) > 0
+      }
+    }
+  }
+
   claim result.map(one => one.wall) == settings.walls
   claim every at, wall in result {
     wall.shows(
@@ -164,7 +173,10 @@ fn fill_walls(settings: Settings, queued: [JudgedEntry]) -> List<WallPlan> {
     )
   }
 
-  claim every wall in result { wall.keeps_frames_apart() }
+  claim every wall in result {
+    wall.keeps_frames_apart() and wall.keeps_gap(settings.gap_mm)
+  }
+
   claim every wall in result {
     every one in wall.entries {
       any entry in queued { one.is_signed(entry) }
@@ -242,7 +254,9 @@ pub fn make(settings: Settings, entries: [JudgedEntry]) -> Plan {
   }
 
   claim result.walls.map(one => one.wall) == settings.walls
-  claim every wall in result.walls { wall.keeps_frames_apart() }
+  claim every wall in result.walls {
+    wall.keeps_frames_apart() and wall.keeps_gap(settings.gap_mm)
+  }
 
   // Whatever hangs is a whole entry that qualifies, under its own maker's name.
   claim every wall in result.walls {

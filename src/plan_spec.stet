@@ -248,3 +248,84 @@ proof fn shown_as_often(walls: [WallPlan], hung: [List<Hung>], queued: [JudgedEn
     wall.entries.count(one => one.numbers() == numbers) == hung[i].count(one => one.entry == at)
   }
 }
+
+// ## What a withdrawal has to keep true
+
+spec fn are_apart(a: Position, b: Position, gap: Int) -> Bool {
+  a.is_clear_of(b, gap) or b.is_clear_of(a, gap)
+}
+
+// Its frames are on the wall, from left to right and at least the gap apart.
+spec fn HungEntry.is_on(self, wall: Wall, gap: Int) -> Bool {
+  opaque
+  every j, print in @prints {
+    print.position.is_on(wall) and every i in 0..j {
+      @prints[i].position.left_mm + @prints[i].position.width_mm + gap <= print.position.left_mm
+    }
+  }
+}
+
+spec fn HungEntry.is_apart_from(self, other: HungEntry, gap: Int) -> Bool {
+  opaque
+  every a in @prints {
+    every b in other.prints { are_apart(a.position, b.position, gap) }
+  }
+}
+
+// Every frame is on this wall, and at least the gap from every other.
+spec fn keep_gap(entries: [HungEntry], wall: Wall, gap: Int) -> Bool {
+  every j, entry in entries {
+    entry.is_on(wall, gap) and every i in 0..j { entries[i].is_apart_from(entry, gap) }
+  }
+}
+
+spec fn WallPlan.keeps_gap(self, gap: Int) -> Bool {
+  opaque
+  keep_gap(@entries, @wall, gap)
+}
+
+spec fn Plan.hangs(self, numbers: [Int]) -> Bool { times_on_walls(@walls, numbers) > 0 }
+
+spec fn Plan.is_listed_once(self, numbers: [Int]) -> Bool {
+  times_on_walls(@walls, numbers) + times_left_out(@left_out, numbers) == 1
+}
+
+spec fn Plan.leaves_out(self, numbers: [Int], reason: Reason) -> Bool {
+  any one in @left_out { one.numbers == numbers and one.reason == reason }
+}
+
+// No reserve is left out while a later entry hangs that's at least as wide and at least as tall.
+spec fn Plan.is_fair(self, queued: [JudgedEntry], gap: Int) -> Bool {
+  opaque
+  every j, later in queued {
+    every i in 0..j {
+      if @hangs(later.numbers()) and hanging.is_no_larger(queued[i].frames, later.frames, gap) {
+        not @leaves_out(queued[i].numbers(), :no_room)
+      }
+    }
+  }
+}
+
+// None of those waiting was skipped for a later one that's at least as wide and at least as tall.
+spec fn is_fair_call(called_up: [List<Int>], waiting: [JudgedEntry], gap: Int) -> Bool {
+  every j, later in waiting {
+    every i in 0..j {
+      if called_up.has(later.numbers())
+          and hanging.is_no_larger(waiting[i].frames, later.frames, gap) {
+        called_up.has(waiting[i].numbers())
+      }
+    }
+  }
+}
+
+// The plan at closing is made in the order that withdrawals then go by, and starts out fair.
+pub proof fn made_plan_is_fair(settings: Settings, entries: [JudgedEntry]) {
+  require is_numbered_once(entries)
+  require make(settings, entries) returns _, closing_order(settings, entries) returns _
+  claim make(settings, entries).walls == fill_walls(settings, closing_order(settings, entries))
+  claim make(settings, entries).is_fair(closing_order(settings, entries), settings.gap_mm)
+
+  (made, queued) = (make(settings, entries), closing_order(settings, entries))
+  prove made.walls == fill_walls(settings, queued)
+  prove every entry in queued { made.is_listed_once(entry.numbers()) }
+}
