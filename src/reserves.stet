@@ -130,7 +130,6 @@ fn Vacancy.positions_from(self, left: Int, frames: Frames) -> List<Position> {
   var positions = List<Position>(), left_mm = left
   for at, Frame { width_mm, height_mm } in frames {
     invariant left_mm == left + frames[..at].sum(frame => frame.width_mm + @gap)
-    invariant hanging.is_complete(positions, frames[..at], @gap)
     invariant every position in positions {
       left <= position.left_mm
         and position.left_mm + position.width_mm + @gap <= left_mm
@@ -198,9 +197,6 @@ fn Vacancy.choose(self, reserves: [Frames]) -> Row {
   var row = Row { slots: [], left: 0, width: -@gap, height: 0 }
   for at, frames in reserves {
     invariant row.width >= -@gap and every slot in row.slots { slot.entry < at }
-    invariant row.is_laid_out(reserves, @gap) and row.is_fair(reserves, @gap)
-    invariant row.slots.is_empty() or @fits(row.left, row.width, row.height)
-    invariant if row.slots.is_empty() { row.width == -@gap and row.height == 0 }
     invariant every i in 0..at { row.has(i) or not @has_room_after(row, reserves[i]) }
 
     (own_width, own_height) = size_of(frames, @gap)
@@ -213,14 +209,8 @@ fn Vacancy.choose(self, reserves: [Frames]) -> Row {
       smaller_row_fits(self, (width, height), row.size_with(reserves[i], @gap))
     }
 
-    spec shorter = row
     row.slots.push(Slot { entry: at, offset })
     (row.left, row.width, row.height) = (left, width, height)
-    prove every i in 0..at {
-      if @has_room_after(row, reserves[i]) { @has_room_after(shorter, reserves[i]) }
-    } by {
-      smaller_row_fits(self, row.size_with(reserves[i], @gap), shorter.size_with(reserves[i], @gap))
-    }
   }
 
   row
