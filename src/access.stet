@@ -158,6 +158,8 @@ pub fn State.selection(self, member: Member, show_id: Str) -> List<DealtPrint> {
 
 // A withdrawn print's ballots stay in their table, so they're left out here.
 fn State.dealt_to(self, grader: Str, show_id: Str) -> List<DealtPrint> {
+  claim every one in result { @is_in_grading(show_id, one.number) }
+
   rows = @ballots.all().under((show_id, grader)).to_list()
   var dealt = rows.map((((_, _, number), ballot)) => DealtPrint { number, grade: ballot.grade })
   prove every one in dealt {
