@@ -37,11 +37,11 @@ The last call returns the plan. A position is measured from the wall's top left 
   "entries":[{"maker":"Ann Lee","title":"Fog","prints":[{"number":1,
     "position":{"left_mm":1300,"top_mm":250,"width_mm":400,"height_mm":500}}]}]}],
  "ranking":[{"rank":1,"number":1,"standing":{"median":"very_good","above":0,"below":0,"total":1}}],
- "left_out":[]}
+ "left_out":[],"changes":[]}
 ```
 
-Each of `left_out` has its prints' `numbers` and a `reason`: `too_few_grades`, `below_pass_grade` or
-`no_room`.
+Each of `left_out` has its prints' `numbers` and a `reason`: `too_few_grades`, `below_pass_grade`,
+`no_room` or `withdrawn`.
 
 **In a very small club, the published counts can give away a member's grade.** The ranking has each
 print's median, and how many grades were above and below it. If only two members could have
@@ -94,6 +94,41 @@ arrangement would fit. On walls of 1000 × 1000 and 2300 × 1000, for example, i
 500 × 700, 1050 × 500, 700 × 500 and 500 × 700, though all four would hang with the third on the small
 wall. Nor does it ever put two small frames one above the other beside a tall one.
 
+## Withdrawing a print
+
+Once grading opens, `POST /shows/:show/prints/:number/withdraw` withdraws the whole entry that has
+that print, for good. Its maker may do it, and so may the organizer, who isn't told whose it is. Any
+other member gets the same 404 as for an unknown number, and a second withdrawal gets 409
+`already_withdrawn`. No number changes, and the plan lists the entry in `left_out`, unsigned. This is
+the only exception to entries and plans being final.
+
+During grading, its prints leave every selection, and are never dealt, counted in the progress or
+ranked. The entry doesn't use up its maker's turn.
+
+After closing, the ranking and the other frames stay as they are. If the entry hung, its place is the
+smallest rectangle around its frames, and is offered to the reserves, which are the `no_room` entries.
+- They're tried in the order in which they were considered at closing. Each is called up if it fits
+  in one row, a gap to the right of those already called up. One that doesn't stays a reserve.
+- The row is centered on the place, with every frame on its center line, and positions rounded down.
+- The row may be larger than the place, if it stays on the wall and keeps the gap from the rectangle
+  around each other entry. For that it slides sideways as little as needed, but has to reach the
+  place's center.
+
+Those called up hang under their makers' names and titles, where the withdrawn entry was in the
+wall's list, and can be withdrawn in turn. The plan's `changes` tells the hanging crew what's new. It
+has an item for each withdrawal since closing, oldest first, with each entry as its prints' numbers:
+`{"withdrawn":[7],"called_up":[[12],[3,9]]}`.
+
+**The maker of withdrawn work that once hung is already known.** Their name leaves the plan, but
+members have seen it beside those numbers.
+
+**The organizer could unmask reserves by calling them up,** since each then hangs under its maker's
+name. Every member would see that in `changes`.
+
+**Calling up can hint at who made a reserve that's passed over,** as the plan at closing can. If it
+ranks higher than one of the same size that's called up, it was in a later round. So its maker had an
+entry that ranks higher still, and if just one member did, that gives them away.
+
 ## Routes
 
 | Route | Who | What it does |
@@ -107,8 +142,8 @@ wall. Nor does it ever put two small frames one above the other beside a tall on
 | `POST /shows`, `PUT /shows/:show` | organizer | Creates a show, or replaces its settings |
 | `GET /shows`, `/shows/:show` | member | The shows, with their settings and `phase` |
 | `POST /shows/:show/entries` | member | Enters a `title` with 1 to 10 `frames`. Several are a series |
-| `GET /shows/:show/entries` | member | Their own entries, and later the `numbers` to label the prints with |
-| `DELETE /shows/:show/entries/:id` | member | Withdraws their entry |
+| `GET /shows/:show/entries` | member | Their own entries, whether each is `withdrawn`, and later the `numbers` to label the prints with |
+| `DELETE /shows/:show/entries/:id` | member | Removes their entry, until grading opens |
 | `POST /shows/:show/open-grading` | organizer | Ends the entries, and numbers the prints by lot |
 | `POST /shows/:show/selection` | member | Deals them others' prints, and more once those are graded |
 | `GET /shows/:show/selection` | member | Their prints to grade, and the grades they gave |
@@ -116,6 +151,7 @@ wall. Nor does it ever put two small frames one above the other beside a tall on
 | `GET /shows/:show/progress` | member | How many prints still need grades |
 | `POST /shows/:show/close` | organizer | Makes the plan. While prints need grades, it takes `?force=true` |
 | `GET /shows/:show/plan` | member | The plan, once the show has closed |
+| `POST /shows/:show/prints/:number/withdraw` | its maker, organizer | Withdraws that print's entry, in `grading` or `closed` |
 
 The grades are `poor`, `fair`, `good`, `very_good`, `excellent` and `outstanding`. A show's settings
 are its `title` and 1 to 50 `walls`, and optionally `gap_mm` between frames (50), `selection_size`
@@ -130,7 +166,10 @@ as `?from=`. A refusal is `{"error":…,"message":…}`. NOTES.md has the finer 
 Of every route:
 - None deals a member a print that their account entered, or saves their grade for one.
 - Only its maker changes an entry, and only until grading opens. Only its giver changes a grade, and
-  only until closing. Numbers and plans never change, and a show never goes back a phase.
+  only until closing. Numbers and rankings never change, and a show never goes back a phase.
+- Only its maker or the organizer withdraws a numbered entry, in `grading` or `closed`, and that's
+  never undone. Its prints aren't dealt or graded afterward. A saved plan changes only along with a
+  new withdrawal in its show.
 - None changes a show's `selection_size` once grading has opened.
 - None sets a new password, except with the hash of that account's saved code, which is at most 24
   hours old and is removed in the same change. A change that saves or removes a code changes nothing
@@ -146,7 +185,7 @@ Of the grades:
 - From those counts, the median and the counts above and below it are right. A better median always
   ranks higher, and raising a grade never lowers a print's standing.
 
-Of the plan that's made from a show's settings and its counted entries:
+Of the plan that's made at closing, from a show's settings and its counted entries:
 - The ranking has each print with enough grades once, at its own standing, from best to worst. A
   complete tie goes to the lower number.
 - An entry qualifies exactly when all of its prints have enough grades, and more than half of them
@@ -161,8 +200,21 @@ Of the plan that's made from a show's settings and its counted entries:
 - Frames stay on their wall and at least the gap apart. An entry hangs on one wall with all of its
   frames, in order and at their own sizes, under its own numbers, title and maker.
 
+Of a withdrawal from that plan, and so of any number of them:
+- Every other entry that hangs stays exactly where it is. Whatever is new on a wall is a whole
+  reserve, at its own sizes and under its own numbers, title and maker.
+- Frames stay on their wall and at least the gap apart.
+- Each entry still either hangs or is left out, once. What's withdrawn is listed as that, and never
+  hangs again.
+- No reserve is left out while an entry hangs that was considered after it at closing, and is at least
+  as wide and at least as tall.
+- The search for a row's position finds one whenever the row fits, and slides it as little as it can.
+  Giving it the right place, and hanging the row just where it says, are only tested.
+
 Of secrecy:
-- A member's list of entries has just their own, and their selection has just their own grades.
+- A member's list of entries has just their own, and their selection has just their own grades, for
+  all the prints that they were dealt but those withdrawn during grading.
+- A member who tries to withdraw someone else's print gets the same refusal as for an unknown number.
 - Changing which grade someone gave makes no difference to anyone's list of entries, the progress or
   a saved plan. Changing an entry's maker or title makes none to a selection that's been dealt, the
   progress or a saved plan. That includes their refusals. Only a closed show's plan is given out.
@@ -172,10 +224,12 @@ Of secrecy:
 - They say nothing of a call that panics, and they take the store's library at its word.
 - The proofs of the plan begin with the counted entries. Gathering those from the tables, with their
   numbers and makers' names, is only tested, and so is saving and sending the plan that was made.
-- The proofs of secrecy are about the functions that those four GET routes call. They trust each
-  route to pass the real caller, and don't cover writes, other routes or timing. Nor do they cover
-  the `numbers` on a member's own entries, or which prints are dealt. They don't stop anyone from
-  reasoning about a selection or a plan: see the three warnings above.
+  So is leaving out what was withdrawn during grading, and giving each later withdrawal its entry's
+  numbers, the saved plan and the same counted entries as at closing.
+- The proofs of secrecy are about the functions that those four GET routes and the withdrawal call.
+  They trust each route to pass the real caller, and don't cover other routes, timing or a withdrawal
+  that's allowed. Nor do they cover the `numbers` on a member's own entries, or which prints are
+  dealt. They don't stop anyone from reasoning about a selection or a plan: see the warnings above.
 - "Best to worst" uses the code's own comparison. How the shares settle a tie is only tested.
 
 ### Checked at run time
@@ -184,11 +238,15 @@ a number. The proofs of the plan rely on the last check.
 
 ### Only tested
 - That no route tells a maker or a grade before closing, or after it who gave which grade or who
-  made work that's left out. These tests compare every route's replies in two worlds. The secret
+  made work that has never hung. These tests compare every route's replies in two worlds. The secret
   maker never draws a selection in them, so they leave out what the dealing gives away.
 - How well the search packs the walls, that a place goes to the earlier entry instead of staying
   empty, and the even spacing. The whole plan is compared with a plain version, on 2,000 drawn shows
   with mixed frames and walls, and through the server. That version follows the same search.
+- The rest of a withdrawal: the progress, that it holds up no draw, exactly which reserves are called
+  up and where, and `changes`. The plan is compared with a plain version after 15 withdrawals from
+  each of 400 drawn shows, and through the server. A script withdraws from a show that the last build
+  without withdrawals closed.
 - The rest of a reset: that a live code works and a newer one ends it, which passwords are refused,
   that the old password and sessions end, and that the account keeps its role and its work. That a
   code can't be guessed rests on the library's random tokens.
