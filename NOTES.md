@@ -1,11 +1,11 @@
 # Notes
 
 ## Open questions
-- Is it acceptable that calling up can hint at who made a reserve that's passed over? Say Ann's best
-  hangs alone, and her second ranks above Cat's print of the same size. If Ann withdraws, Cat's is
-  called up. So the other was in a later round, and can only be Ann's, though it has never hung. The
-  order of calling up requires this, and the plan at closing can give the same hint. For now rules 2
-  and 15 are read as being about what a reply says, and README.md warns of the hint.
+- Should a preview name the reserves that it would call up? The ticket asks for the plan as it would
+  be, where they'd hang signed. But they're still left out, and rule 2 says that nobody is told who
+  made such work. The organizer could try every number, and unmask reserves without leaving a trace.
+  So for now rule 2 wins: they have their numbers and positions, but an empty `maker` and `title`,
+  unless they're the caller's own.
 
 ## What must always hold
 1. Nobody grades their own print, before or after a reset of their password.
@@ -32,8 +32,15 @@
 15. A withdrawal tells nobody who made work that has never hung, unless it calls that work up.
 16. Only its maker or the organizer withdraws an entry, and it's for good. From then on its prints
     are never dealt or graded.
+17. A preview changes nothing, and is only for those who could withdraw the entry.
+18. If an entry is withdrawn next, the walls have just the prints that its preview showed, in just
+    those positions.
+19. A preview tells nobody who made someone else's work that has never hung, or its title, even if
+    the withdrawal would call that work up.
 
 ## Other rules
+- Rules 2, 15 and 19 are about what a reply says. The order of calling up may still hint at a maker,
+  as README.md warns.
 - Anyone can make an account, but only those whom the organizer admits are members. Otherwise a
   second account would let someone grade their own print.
 - A reset code works once, for 24 hours, and a newer one for that account ends it. Nothing else does,
@@ -75,7 +82,7 @@
 - Closings that overlap all get the same plan, and so does a repeat by its `Idempotency-Key`
   within a day, but with any withdrawals since. Any other closing of a closed show is refused.
 - A withdrawal checks the phase first, then the number and the caller, and only then whether it's a
-  repeat. It's refused while a show is `counting`.
+  repeat. So does a preview. Both are refused while a show is `counting`.
 - A withdrawal after closing leaves the selections and the progress as they were. If the entry didn't
   hang, its reason becomes `withdrawn`, whatever it was.
 - A row of reserves counts as one rectangle, as tall as its tallest frame. It keeps the gap from an
