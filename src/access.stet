@@ -377,20 +377,37 @@ pub fn State.plan(self, show_id: Str) -> Plan {
 // ## Withdrawing a numbered entry
 
 // Returns the id of the entry that has this print. Someone else's gets 404, as if it didn't exist,
-// unless the organizer asks.
-fn State.entry_to_withdraw(self, tx: Tx, show_id: Str, number: Int) -> Text {
+// unless the organizer asks. Only those who pass that check learn whether it's already withdrawn.
+fn State.entry_to_withdraw(self, caller: Str, role: Int, show_id: Str, number: Int) -> Text {
   claim succeeds
     == (@maker_of(show_id, number) is some(maker)
-      and (maker == tx.user_id or tx.role >= organizer_role))
+      and (maker == caller or role >= organizer_role)
+      and @prints.row((show_id, number)) is some(numbered)
+      and @withdrawals.row((show_id, numbered.entry_id)) is none)
   claim if succeeds { @prints.row((show_id, number))?.entry_id == some(result) }
 
   if @prints.get((show_id, number)) is some(print)
       and @entries.get((show_id, print.entry_id)) is some(entry)
-      and (entry.maker == tx.user_id or tx.role >= organizer_role) {
+      and (entry.maker == caller or role >= organizer_role) {
+    if @withdrawals.has((show_id, print.entry_id)) {
+      fail error.conflict("that entry has already been withdrawn", code: "already_withdrawn")
+    }
+
     return print.entry_id
   }
 
   fail error.not_found()
+}
+
+// What a closed show's plan becomes if this entry is withdrawn.
+fn State.plan_without(self, show_id: Str, entry_id: Str, accounts: Members) -> Plan {
+  settings = @show(show_id).settings
+
+  // The grades and settings are final, so the order can be worked out again and isn't saved.
+  queued = plan.closing_order(settings, @judged_entries(show_id, accounts))
+  var changed = @plan(show_id)
+  changed.withdraw(@numbers_of(entry_id), queued, settings.gap_mm)
+  changed
 }
 
 // Withdraws the whole entry that has this print.
@@ -403,19 +420,9 @@ pub fn State.withdraw_by_number(edit self, tx: Tx, show_id: Str, number: Int) {
     )
   }
 
-  id = @entry_to_withdraw(tx, show_id, number)
-  if @withdrawals.has((show_id, id)) {
-    fail error.conflict("that entry has already been withdrawn", code: "already_withdrawn")
-  }
-
+  id = @entry_to_withdraw(tx.user_id, tx.role, show_id, number)
+  if show.phase is :closed { @plans.put(show_id, @plan_without(show_id, id, tx.members)) }
   @withdrawals.insert((show_id, id), Withdrawal { phase: show.phase })
-  if show.phase is :closed {
-    // The grades and settings are final, so the order can be worked out again and isn't saved.
-    queued = plan.closing_order(show.settings, @judged_entries(show_id, tx.members))
-    var changed = @plan(show_id)
-    changed.withdraw(@numbers_of(id), queued, show.settings.gap_mm)
-    @plans.put(show_id, changed)
-  }
 }
 
 // ## Reset codes
