@@ -425,6 +425,21 @@ pub fn State.withdraw_by_number(edit self, tx: Tx, show_id: Str, number: Int) {
   @withdrawals.insert((show_id, id), Withdrawal { phase: show.phase })
 }
 
+// The plan as it would be if this print's entry were withdrawn now. The reserves that it would call
+// up are still left out, so only their own maker sees them signed.
+pub fn State.preview_withdrawal(
+  self,
+  member: Member,
+  show_id: Str,
+  number: Int,
+  accounts: Members,
+) -> Plan {
+  real = @plan(show_id)
+  id = @entry_to_withdraw(member.caller.id, member.caller.role, show_id, number)
+  viewer = accounts.get(member.caller.id)?.name else panic("an account is never removed")
+  @plan_without(show_id, id, accounts).as_preview(real, viewer)
+}
+
 // ## Reset codes
 
 const code_lifetime = 24h

@@ -2,6 +2,7 @@
 import json { Json }
 import server/http { Created, Reply, Request, Response }
 import server/verbs { Verbs }
+import ./plan { Plan }
 import ./sizes { Frames, Name }
 import ./state { database, Member, OwnEntry }
 
@@ -10,9 +11,10 @@ pub fn add_routes(edit router: http.Router<Text>) {
   router.write("POST /shows/:show/entries", enter)
   router.write("DELETE /shows/:show/entries/:id", withdraw)
 
-  // After closing this ranks the prints again, which takes about 0.1 s in the largest show.
+  // After closing these rank the prints again, which takes about 0.1 s in the largest show.
   router.with(http.Options { cpu: 1s }, group => {
     group.write("POST /shows/:show/prints/:number/withdraw", withdraw_by_number)
+    group.read("GET /shows/:show/prints/:number/withdrawal-preview", preview_withdrawal)
   })
 }
 
@@ -42,4 +44,9 @@ fn withdraw_by_number(member: Member, request: Request, show: Str, number: Int) 
     state.withdraw_by_number(tx, show, number)
     http.empty(204)
   })
+}
+
+fn preview_withdrawal(member: Member, request: Request, show: Str, number: Int) -> Plan {
+  accounts = database.members()
+  database.read(request, state => state.preview_withdrawal(member, show, number, accounts))
 }

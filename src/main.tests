@@ -5,7 +5,7 @@ import server/request_search
 import server/scenarios { TestClient, as_user }
 import ./scenes {
   admitted, code_for, reset_with, rows_of_shows, draw_numbers, entry_of, grade, member, new_show,
-  numbers_of, organizer, small_show, with_server, withdraw,
+  numbers_of, organizer, preview, small_show, with_server, withdraw,
 }
 import ./state { Phase }
 
@@ -24,6 +24,9 @@ fn set_up_member(name: Str) -> Customer {
     _ = client.post("{show}/entries", entry_of("{name} at dawn", 3))
   }
 
+  // Each show has its own numbers. With several prints here, another member's number could be one
+  // of this member's too, and previewing it would look like a leak.
+  _ = client.post("{closed}/entries", entry_of("{name} at noon", 1))
   for show in [being_graded, closed] {
     _ = olga.post("{show}/entries", entry_of("Fog", 1))
     _ = olga.post("{show}/open-grading", "")
@@ -32,6 +35,7 @@ fn set_up_member(name: Str) -> Customer {
 
   expect withdraw(client, being_graded, numbers_of(client, being_graded)[0]).status() == 204
   _ = olga.post("{closed}/close?force=true", "")
+  expect preview(client, closed, numbers_of(client, closed)[0]).status() == 200
   Customer {
     people: [client],
     staff: [olga],

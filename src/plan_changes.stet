@@ -186,3 +186,22 @@ pub fn Plan.withdraw(edit self, numbers: [Int], queued: [JudgedEntry], gap: Gap)
   @list_as_withdrawn(numbers)
   @changes.push(Change { withdrawn: numbers, called_up })
 }
+
+// Leaves the maker and the title empty on each entry that doesn't hang in the `real` plan, unless
+// its maker is the `viewer`, which is a member's name.
+pub fn Plan.as_preview(self, real: Plan, viewer: Str) -> Plan {
+  hung = real.walls.flat_map(wall => wall.entries)
+  walls = @walls.map(on_wall => {
+    entries = on_wall.entries.map(one => {
+      if one.maker == viewer or hung.has(one) {
+        one
+      } else {
+        HungEntry { maker: "", title: "", prints: one.prints }
+      }
+    })
+
+    WallPlan { wall: on_wall.wall, entries }
+  })
+
+  Plan { ..self, walls }
+}

@@ -87,6 +87,10 @@ pub fn withdraw(client: TestClient, show: Str, number: Int) -> Reply {
   client.post("{show}/prints/{number}/withdraw", "")
 }
 
+pub fn preview(client: TestClient, show: Str, number: Int) -> Reply {
+  client.get("{show}/prints/{number}/withdrawal-preview")
+}
+
 pub fn rows_of_shows() -> List<StoredRow> {
   ["shows", "entries", "prints", "ballots", "withdrawals", "plans"].flat_map(
     table => stored_rows(table)

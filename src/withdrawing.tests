@@ -1,12 +1,12 @@
-// Withdrawing a numbered entry, through the server.
+// Withdrawing a numbered entry, and previewing that, through the server.
 import json
 import tasks
-import server/scenarios { TestClient, kill, start }
+import server/scenarios { TestClient, anonymous, kill, start }
 import ./grades { Grade }
 import ./plan { Change, LeftOut, Plan }
 import ./scenes {
-  draw_numbers, entry_of, grade, list_at, member, new_show, numbers_of, organizer, rows_of_shows,
-  small_show_with, with_server, withdraw,
+  draw_numbers, entry_of, grade, list_at, member, new_show, numbers_of, organizer, preview,
+  rows_of_shows, sign_up, small_show_with, with_server, withdraw,
 }
 import ./setup { Settings }
 import ./sizes { Frame, Length, Wall }
@@ -66,6 +66,12 @@ fn plan_in(reply: scenarios.Reply) -> Plan {
 fn Graded.close(self, olga: TestClient) -> Plan { plan_in(olga.post("{@path}/close", "")) }
 
 fn Graded.plan(self, client: TestClient) -> Plan { plan_in(client.get("{@path}/plan")) }
+
+fn Graded.preview(self, client: TestClient, title: Str) -> Plan {
+  reply = preview(client, @path, @numbers_of(title)[0])
+  expect reply.status() == 200
+  plan_in(reply)
+}
 
 fn Graded.change(self, withdrawn: Str, called_up: [Str]) -> Change {
   Change { withdrawn: @numbers_of(withdrawn), called_up: called_up.map(it => @numbers_of(it)) }
@@ -310,6 +316,160 @@ test "a reserve may be larger than the place, and the selections and the progres
     expect wall_of(show.plan(ann)) == ["bob B (150, 149)"]
     expect olga.get("{show.path}/selection").body == selection
     expect olga.get("{show.path}/progress").int_at("prints") == 2
+  })
+}
+
+// ## Previews
+
+// Ann's A, Bob's B and Cat's C fill the wall. Returns those three members, and the closed show.
+fn full_wall(
+  olga: TestClient,
+  reserves: [(TestClient, Str, Grade, List<Frame>)] = [],
+) -> (TestClient, TestClient, TestClient, Graded) {
+  (ann, bob, cat) = (member(olga, "ann"), member(olga, "bob"), member(olga, "cat"))
+  hung: List<(TestClient, Str, Grade, List<Frame>)> = [
+    (ann, "A", :outstanding, frames()),
+    (bob, "B", :excellent, frames()),
+    (cat, "C", :very_good, frames()),
+  ]
+
+  show = graded_show(olga, (1300, 500), hung + reserves)
+  expect wall_of(show.close(olga)) == ["ann A (0, 0)", "bob B (450, 0)", "cat C (900, 0)"]
+  (ann, bob, cat, show)
+}
+
+test "a preview shows the plan without the entry, and changes nothing" {
+  with_server(() => {
+    (_, bob, _, show) = full_wall(organizer())
+    (real, rows) = (show.plan(bob), rows_of_shows())
+    seen = show.preview(bob, "B")
+    expect wall_of(seen) == ["ann A (0, 0)", "cat C (900, 0)"] and seen.ranking == real.ranking
+    expect seen.left_out == [LeftOut { numbers: show.numbers_of("B"), reason: :withdrawn }]
+    expect seen.changes == [show.change("B", [])]
+    expect show.plan(bob) == real and rows_of_shows() == rows
+
+    kill()
+    start([])
+    expect show.plan(bob) == real and not own_entries(bob, show.path)[0].withdrawn
+  })
+}
+
+test "previews don't add up, and may be repeated" {
+  with_server(() => {
+    olga = organizer()
+    (_, _, _, show) = full_wall(olga)
+    _ = show.preview(olga, "A")
+    seen = show.preview(olga, "C")
+    expect wall_of(seen) == ["ann A (0, 0)", "bob B (450, 0)"]
+    expect seen.changes == [show.change("C", [])]
+    expect show.preview(olga, "C") == seen
+  })
+}
+
+test "a series is previewed by any of its numbers, and its withdrawal then gives that plan" {
+  with_server(() => {
+    olga = organizer()
+    ann = member(olga, "ann")
+    show = graded_show(olga, (1300, 500), [
+      (ann, "A", :outstanding, frames(count: 2)),
+      (member(olga, "bob"), "B", :excellent, frames()),
+    ])
+
+    expect wall_of(show.close(olga)) == ["ann A (0, 0) (450, 0)", "bob B (900, 0)"]
+    reply = preview(olga, show.path, show.numbers_of("A")[1])
+    expect wall_of(plan_in(reply)) == ["bob B (900, 0)"]
+    expect plan_in(reply).changes == [show.change("A", [])]
+    show.withdraw(ann, "A")
+    expect ann.get("{show.path}/plan").body == reply.body
+  })
+}
+
+test "a reserve that doesn't fit stays one in a preview, and its maker can preview it" {
+  with_server(() => {
+    olga = organizer()
+    dan = member(olga, "dan")
+    (ann, _, _, show) = full_wall(olga, [(dan, "D", :good, frames(800, 400))])
+    by_ann = show.preview(ann, "A")
+    expect by_ann.changes == [show.change("A", [])]
+    expect by_ann.left_out.has(LeftOut { numbers: show.numbers_of("D"), reason: :no_room })
+
+    by_dan = show.preview(dan, "D")
+    expect by_dan.walls == show.plan(dan).walls
+    expect by_dan.left_out == [LeftOut { numbers: show.numbers_of("D"), reason: :withdrawn }]
+  })
+}
+
+test "a preview follows the real withdrawals, and is refused for one of them" {
+  with_server(() => {
+    olga = organizer()
+    dan = member(olga, "dan")
+    (_, _, cat, show) = full_wall(olga, [(dan, "D", :good, frames(800, 400))])
+    show.withdraw(dan, "D")
+    expect show.preview(cat, "C").changes == [show.change("D", []), show.change("C", [])]
+    expect show.plan(cat).changes == [show.change("D", [])]
+    for client in [dan, olga] {
+      again = preview(client, show.path, show.numbers_of("D")[0])
+      expect again.status() == 409 and again.text_at("error") == "already_withdrawn"
+    }
+  })
+}
+
+test "only those who could withdraw an entry preview it" {
+  with_server(() => {
+    olga = organizer()
+    (ann, bob, _, show) = full_wall(olga)
+    number = show.numbers_of("A")[0]
+    expect preview(anonymous(), show.path, number).status() == 401
+    expect preview(sign_up("eve").0, show.path, number).status() == 403
+
+    unknown = preview(bob, show.path, 999)
+    expect unknown.status() == 404 and preview(olga, show.path, 999).status() == 404
+    before = preview(bob, show.path, number)
+    show.withdraw(ann, "A")
+    for reply in [before, preview(bob, show.path, number)] {
+      expect reply.status() == 404 and reply.body == unknown.body
+    }
+  })
+}
+
+test "there's no preview before closing, whoever asks and for whatever number" {
+  phase = each(Phase.entering, Phase.grading)
+  with_server(() => {
+    olga = organizer()
+    (ann, bob, show) = (member(olga, "ann"), member(olga, "bob"), new_show(olga))
+    _ = ann.post("{show}/entries", entry_of("Fog", 1))
+    if phase == :grading { _ = olga.post("{show}/open-grading", "") }
+    progress = ann.get("{show}/progress").body
+    for client in [ann, bob, olga] {
+      for number in [1, 999] {
+        early = preview(client, show, number)
+        expect early.status() == 409 and early.text_at("error") == "wrong_phase"
+      }
+    }
+
+    expect ann.get("{show}/progress").body == progress
+  })
+}
+
+test "a reserve that a preview calls up is signed only for its maker, until it really hangs" {
+  with_server(() => {
+    olga = organizer()
+    (ann, bob) = (member(olga, "ann"), member(olga, "bob"))
+    show = graded_show(olga, (1300, 500), [
+      (ann, "A", :outstanding, frames(count: 2)),
+      (bob, "B", :excellent, frames()),
+      (member(olga, "cat"), "C", :very_good, frames()),
+      (ann, "D", :good, frames()),
+    ])
+
+    _ = show.close(olga)
+    (by_ann, by_olga) = (show.preview(ann, "A"), show.preview(olga, "A"))
+    expect wall_of(by_ann) == ["  (0, 0)", "ann D (450, 0)", "bob B (900, 0)"]
+    expect wall_of(by_olga) == ["  (0, 0)", "  (450, 0)", "bob B (900, 0)"]
+    for seen in [by_ann, by_olga] { expect seen.changes == [show.change("A", ["C", "D"])] }
+
+    show.withdraw(ann, "A")
+    expect wall_of(show.preview(bob, "B")) == ["cat C (0, 0)", "ann D (450, 0)"]
   })
 }
 
