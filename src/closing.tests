@@ -6,8 +6,8 @@ import ./grades { Grade }
 import ./plain
 import ./plan { HungEntry, JudgedEntry, LeftOut, Plan }
 import ./scenes {
-  draw_numbers, entry_of, grade, list_at, member, new_show, numbers_of, organizer, small_show,
-  with_server, withdraw,
+  draw_numbers, entry_of, grade, list_at, member, new_show, numbers_of, organizer, preview,
+  small_show, with_server, withdraw,
 }
 import ./setup { Settings }
 import ./sizes { Frame, Wall }
@@ -233,6 +233,37 @@ fn ShowModel.plain_plan(self, settings: Settings, early: Size = 0) -> Plan {
   plain.make_without(settings, entries, @withdrawn[..early], @withdrawn[early..])
 }
 
+// Each member previews an entry, and is answered from the plain version.
+fn ShowModel.preview_one(
+  self,
+  members: [TestClient],
+  settings: Settings,
+  early: Size,
+  edit rng: random.Rng,
+) {
+  (maker, own) = @entries[rng.below(@entries.size)]
+  number = own.numbers[rng.below(own.numbers.size)]
+  for at, viewer in names {
+    reply = preview(members[at], @path, number)
+    if viewer != maker and viewer != "olga" {
+      expect reply.status() == 404
+    } else if @withdrawn.has(own.numbers) {
+      expect reply.status() == 409
+    } else {
+      withdrawn = @withdrawn + [own.numbers]
+      var expected = ShowModel { ..self, withdrawn }.plain_plan(settings, early)
+      called_up = expected.changes[expected.changes.size - 1].called_up
+      for edit one in expected.walls[0].entries {
+        if one.maker != viewer and called_up.has(one.prints.map(print => print.number)) {
+          one = HungEntry { ..one, maker: "", title: "" }
+        }
+      }
+
+      expect reply.body == json.encode(expected)
+    }
+  }
+}
+
 // Both shows use the same numbers, and their settings change before they close.
 test "each of two shows at once gets the plain version's plan for its own grades" (seed: Int) {
   with_server(() => {
@@ -273,7 +304,8 @@ test "each of two shows at once gets the plain version's plan for its own grades
   })
 }
 
-// The gap changes before closing, and there's room for about half of the entries.
+// The gap changes before closing, and there's room for about half of the entries. Previews come
+// between the withdrawals.
 test "each of two shows gets the plain version's plan after each of its withdrawals" (seed: Int) {
   with_server(() => {
     var rng = random.new(seed)
@@ -307,6 +339,7 @@ test "each of two shows gets the plain version's plan after each of its withdraw
       expect olga.post("{show.path}/close?force=true", "").body
         == json.encode(show.plain_plan(settings, early))
       for _ in 0..6 {
+        show.preview_one(members, settings, early, edit rng)
         show.withdraw_one(members, edit rng)
         expect olga.get("{show.path}/plan").body == json.encode(show.plain_plan(settings, early))
       }

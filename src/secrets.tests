@@ -5,8 +5,8 @@ import server/scenarios { TestClient, anonymous }
 import server/two_worlds
 import ./plan { Reason }
 import ./scenes {
-  draw_numbers, entry_of, grade, member, new_show, numbers_of, organizer, small_show, with_server,
-  small_show_with, withdraw,
+  draw_numbers, entry_of, grade, member, new_show, numbers_of, organizer, preview, small_show,
+  with_server, small_show_with, withdraw,
 }
 import ./state { Phase }
 
@@ -110,7 +110,7 @@ test "after closing, not even the organizer can tell who made work that's left o
   reason = each(Reason.all)
 
   // Withdrawing Bo's series would call the reserve up, and it would then hang under its maker's
-  // name.
+  // name. Previewing that mustn't tell.
   calls_it_up: List<Str> = if reason == :no_room { [withdraw_route] } else { [] }
   two_worlds.run(with_server, worlds => {
     olga = organizer()
@@ -142,6 +142,12 @@ test "after closing, not even the organizer can tell who made work that's left o
     closed = olga.post("{show}/close?force=true", "")
     expect closed.text_at("walls.0.entries.0.maker") == "bo"
     expect closed.text_at("left_out.0.reason") == reason.name
+    expect preview(bo, show, series[0]).int_at("changes.0.called_up.size")
+      == Int(reason == :no_room)
+    for number in 1..=4 {
+      for outsider in [bo, olga] { _ = preview(outsider, show, number) }
+    }
+
     try_to_change([bo, olga, anonymous()], show, entered.text_at("id"))
   }, except: calls_it_up)
 }

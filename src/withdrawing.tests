@@ -509,6 +509,36 @@ test "withdrawals at the same time each count once, and don't share a reserve" {
   })
 }
 
+test "previews that race a withdrawal each see all of it or none, and take no reserve from it" {
+  with_server(() => {
+    olga = organizer()
+    (ann, show) = show_with_one_reserve(olga)
+    _ = show.close(olga)
+    (a, b) = (show.numbers_of("A")[0], show.numbers_of("B")[0])
+    [of_a, withdrawn, of_b] = simulate(only: [], () => tasks.map_index(3, at => match at {
+      0 => preview(ann, show.path, a)
+      1 => withdraw(ann, show.path, a)
+      else => preview(olga, show.path, b)
+    })) else panic("three were sent")
+
+    expect withdrawn.status() == 204
+    expect wall_of(show.plan(ann)) == ["cat C (0, 0)", "bob B (450, 0)"]
+    expect show.plan(ann).changes == [show.change("A", ["C"])]
+    if of_a.status() != 409 {
+      expect wall_of(plan_in(of_a)) == ["  (0, 0)", "bob B (450, 0)"]
+    }
+
+    seen = plan_in(of_b)
+    if seen.changes.size == 1 {
+      expect wall_of(seen) == ["ann A (0, 0)", "  (450, 0)"]
+      expect seen.changes == [show.change("B", ["C"])]
+    } else {
+      expect wall_of(seen) == ["cat C (0, 0)"]
+      expect seen.changes == [show.change("A", ["C"]), show.change("B", [])]
+    }
+  })
+}
+
 test "a withdrawal that races two closings comes before them, is refused, or comes after" {
   with_server(() => {
     olga = organizer()
