@@ -7,7 +7,7 @@ import settings
 import tasks
 import web
 import /src/grades { Grade }
-import /src/plan { Plan }
+import /src/plan { HungPrint, Plan }
 import /src/setup { Settings }
 import /src/sizes { Frame, Wall }
 
@@ -148,6 +148,24 @@ fn check_plan(sent: Plan, print_count: Int) {
   }
 }
 
+// Each wall's prints, with their positions.
+fn prints_in(sent: Plan) -> List<List<HungPrint>> {
+  sent.walls.map(on_wall => on_wall.entries.flat_map(entry => entry.prints))
+}
+
+// Withdraws the first entry on the last wall, which has to do what its preview showed.
+fn preview_and_withdraw(olga: web.Client, id: Str, closed: Plan) {
+  number = closed.walls[closed.walls.size - 1].entries[0].prints[0].number
+  seen =
+    timed("previewing", () => olga.get_json<Plan>("/shows/{id}/prints/{number}/withdrawal-preview"))
+  if olga.get_json<Plan>("/shows/{id}/plan") != closed { panic("a preview changed the plan") }
+
+  _ = olga.request("/shows/{id}/prints/{number}/withdraw", web.Request { method: "POST" })
+  if prints_in(olga.get_json<Plan>("/shows/{id}/plan")) != prints_in(seen) {
+    panic("the walls aren't as the preview showed")
+  }
+}
+
 // Withdraws the first entry on each of ten walls, and returns the plan that this leaves.
 fn withdraw_some(olga: web.Client, id: Str, closed: Plan) -> Plan {
   timed("withdrawing 10 entries", () => {
@@ -209,7 +227,9 @@ fn main() {
     Frame { width_mm: 300 + n % 199, height_mm: 200 + n % 211 },
   ])
   check_plan(singles, 1_000)
-  check_plan(withdraw_some(olga, singles_id, singles), 1_000)
+  changed_singles = withdraw_some(olga, singles_id, singles)
+  check_plan(changed_singles, 1_000)
+  preview_and_withdraw(olga, singles_id, changed_singles)
 
   // The most prints.
   wide = Wall { name: "Wide", width_mm: 5_000, height_mm: 4_500 }
@@ -224,5 +244,6 @@ fn main() {
   _ = exec.stop(server, :kill, 0s)
   server = start()
   if olga.get_json<Plan>("/shows/{id}/plan") != changed { panic("the plan didn't survive a kill") }
+  preview_and_withdraw(olga, id, changed)
   if exec.stop(server, :term, 10s) is not :exited(0) { panic("the server didn't stop cleanly") }
 }
