@@ -434,10 +434,42 @@ pub fn State.preview_withdrawal(
   number: Int,
   accounts: Members,
 ) -> Plan {
+  claim succeeds
+    == (@shows.row(show_id)?.phase == some(:closed)
+      and @maker_of(show_id, number) is some(maker)
+      and (maker == member.caller.id or member.caller.role >= organizer_role)
+      and @prints.row((show_id, number)) is some(numbered)
+      and @withdrawals.row((show_id, numbered.entry_id)) is none)
+  claim if succeeds {
+    @plans.row(show_id) is some(saved)
+      and accounts.get(member.caller.id) is some(account)
+      and result.is_safe_to_show(saved, account.name)
+  }
+
   real = @plan(show_id)
   id = @entry_to_withdraw(member.caller.id, member.caller.role, show_id, number)
   viewer = accounts.get(member.caller.id)?.name else panic("an account is never removed")
   @plan_without(show_id, id, accounts).as_preview(real, viewer)
+}
+
+// The member who saw a preview may withdraw the entry next. Whoever does, the saved plan is then
+// the one that was seen, but for makers and titles. Nothing calls this code.
+pub fn preview_comes_true(
+  edit state: State,
+  member: Member,
+  tx: Tx,
+  show: Str,
+  number: Int,
+) -> ProofOnly<Bool> fails nothing {
+  claim result
+
+  is_same_caller = tx.user_id == member.caller.id and tx.role == member.caller.role
+  seen = state.preview_withdrawal(member, show, number, tx.members) catch _ {
+    return proof_only(true)
+  }
+
+  state.withdraw_by_number(tx, show, number) catch _ { return proof_only(not is_same_caller) }
+  proof_only(state.plans.row(show) is some(saved) and seen.has_layout_of(saved))
 }
 
 // ## Reset codes

@@ -190,6 +190,16 @@ pub fn Plan.withdraw(edit self, numbers: [Int], queued: [JudgedEntry], gap: Gap)
 // Leaves the maker and the title empty on each entry that doesn't hang in the `real` plan, unless
 // its maker is the `viewer`, which is a member's name.
 pub fn Plan.as_preview(self, real: Plan, viewer: Str) -> Plan {
+  claim result.has_layout_of(self)
+  claim result.is_safe_to_show(real, viewer)
+
+  // Nothing else loses its maker or its title.
+  claim every at, wall in @walls {
+    every i, one in wall.entries {
+      if one.maker == viewer or real.has_on_wall(one) { result.walls[at].entries[i] == one }
+    }
+  }
+
   hung = real.walls.flat_map(wall => wall.entries)
   walls = @walls.map(on_wall => {
     entries = on_wall.entries.map(one => {

@@ -329,3 +329,31 @@ pub proof fn made_plan_is_fair(settings: Settings, entries: [JudgedEntry]) {
   prove made.walls == fill_walls(settings, queued)
   prove every entry in queued { made.is_listed_once(entry.numbers()) }
 }
+
+// ## Previews
+
+spec fn Plan.has_on_wall(self, one: HungEntry) -> Bool {
+  any wall in @walls { wall.entries.has(one) }
+}
+
+// The plans differ in nothing but makers and titles.
+pub spec fn Plan.has_layout_of(self, other: Plan) -> Bool {
+  @ranking == other.ranking
+    and @left_out == other.left_out
+    and @changes == other.changes
+    and @walls.size == other.walls.size
+    and every at, wall in @walls {
+      wall.wall == other.walls[at].wall
+        and wall.entries.size == other.walls[at].entries.size
+        and every i, one in wall.entries { one.prints == other.walls[at].entries[i].prints }
+    }
+}
+
+// Whatever has a maker or a title here is the viewer's own, or has them in the real plan too.
+pub spec fn Plan.is_safe_to_show(self, real: Plan, viewer: Str) -> Bool {
+  every wall in @walls {
+    every one in wall.entries {
+      (one.maker == "" and one.title == "") or one.maker == viewer or real.has_on_wall(one)
+    }
+  }
+}

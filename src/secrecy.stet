@@ -107,3 +107,22 @@ pub fn others_print_is_unknown(
   for_unknown = outcome(() => state.withdraw_by_number(tx, show, unknown))
   proof_only(identical(for_print, for_unknown))
 }
+
+// The same goes for a preview.
+pub fn others_preview_is_unknown(
+  state: State,
+  viewer: Member,
+  show: Str,
+  number: Int,
+  unknown: Int,
+  accounts: Members,
+) -> ProofOnly<Bool> fails nothing {
+  claim result
+
+  is_allowed =
+    viewer.caller.role >= organizer_role or state.maker_of(show, number) == some(viewer.caller.id)
+  if is_allowed or state.prints.has((show, unknown)) { return proof_only(true) }
+  for_print = outcome(() => state.preview_withdrawal(viewer, show, number, accounts))
+  for_unknown = outcome(() => state.preview_withdrawal(viewer, show, unknown, accounts))
+  proof_only(identical(for_print, for_unknown))
+}
