@@ -129,6 +129,19 @@ name. Every member would see that in `changes`.
 ranks higher than one of the same size that's called up, it was in a later round. So its maker had an
 entry that ranks higher still, and if just one member did, that gives them away.
 
+### Looking first
+
+After closing, `GET /shows/:show/prints/:number/withdrawal-preview` returns the plan as it would be if
+that print's entry were withdrawn now. The last of its `changes` is for that withdrawal. It changes
+nothing, and each preview starts from the real plan. It's for the same people as a withdrawal, and has
+the same refusals, except that it also gets 409 `wrong_phase` during grading.
+
+A reserve that would be called up has its numbers and positions, but its `maker` and `title` are empty
+unless it's the caller's own. It's still left out, and may never hang.
+
+**A preview gives the same hint as calling up,** since it shows which reserves would be passed over.
+The organizer can try every number, and members don't see that they have.
+
 ## Routes
 
 | Route | Who | What it does |
@@ -152,6 +165,7 @@ entry that ranks higher still, and if just one member did, that gives them away.
 | `POST /shows/:show/close` | organizer | Makes the plan. While prints need grades, it takes `?force=true` |
 | `GET /shows/:show/plan` | member | The plan, once the show has closed |
 | `POST /shows/:show/prints/:number/withdraw` | its maker, organizer | Withdraws that print's entry, in `grading` or `closed` |
+| `GET /shows/:show/prints/:number/withdrawal-preview` | its maker, organizer | The plan as it would be after that withdrawal, in `closed` |
 
 The grades are `poor`, `fair`, `good`, `very_good`, `excellent` and `outstanding`. A show's settings
 are its `title` and 1 to 50 `walls`, and optionally `gap_mm` between frames (50), `selection_size`
@@ -211,10 +225,19 @@ Of a withdrawal from that plan, and so of any number of them:
 - The search for a row's position finds one whenever the row fits, and slides it as little as it can.
   Giving it the right place, and hanging the row just where it says, are only tested.
 
+Of a preview:
+- It's given exactly when the show is closed, the entry isn't withdrawn, and its maker or the organizer
+  asks. The compiler checks that its route saves nothing.
+- Whoever saw it may withdraw the entry next. If anyone does, the saved plan is the one that was shown,
+  but for makers and titles. So the walls have just those prints, in just those positions.
+- An entry only has a maker or a title in it if it hangs with them in the real plan, or is under the
+  caller's own name.
+
 Of secrecy:
 - A member's list of entries has just their own, and their selection has just their own grades, for
   all the prints that they were dealt but those withdrawn during grading.
-- A member who tries to withdraw someone else's print gets the same refusal as for an unknown number.
+- A member who tries to withdraw someone else's print, or to preview that, gets the same refusal as for
+  an unknown number.
 - Changing which grade someone gave makes no difference to anyone's list of entries, the progress or
   a saved plan. Changing an entry's maker or title makes none to a selection that's been dealt, the
   progress or a saved plan. That includes their refusals. Only a closed show's plan is given out.
@@ -226,10 +249,13 @@ Of secrecy:
   numbers and makers' names, is only tested, and so is saving and sending the plan that was made.
   So is leaving out what was withdrawn during grading, and giving each later withdrawal its entry's
   numbers, the saved plan and the same counted entries as at closing.
-- The proofs of secrecy are about the functions that those four GET routes and the withdrawal call.
-  They trust each route to pass the real caller, and don't cover other routes, timing or a withdrawal
-  that's allowed. Nor do they cover the `numbers` on a member's own entries, or which prints are
-  dealt. They don't stop anyone from reasoning about a selection or a plan: see the warnings above.
+- The proofs of secrecy are about the functions that those four GET routes, the withdrawal and the
+  preview call. They trust each route to pass the real caller, and don't cover other routes, timing or
+  a withdrawal that's allowed. Nor do they cover the `numbers` on a member's own entries, or which
+  prints are dealt. They don't stop anyone from reasoning about a selection or a plan: see the warnings
+  above.
+- The proofs of a preview also trust its route to pass the real caller and accounts, and the library to
+  keep names unique. "Next" means that nothing is saved in between, not even a new account.
 - "Best to worst" uses the code's own comparison. How the shares settle a tie is only tested.
 
 ### Checked at run time
@@ -247,6 +273,8 @@ a number. The proofs of the plan rely on the last check.
   up and where, and `changes`. The plan is compared with a plain version after 15 withdrawals from
   each of 400 drawn shows, and through the server. A script withdraws from a show that the last build
   without withdrawals closed.
+- The rest of a preview: which refusal it gets, and that what already hangs and the caller's own
+  reserves stay signed in the reply. It's compared with the plain version through the server.
 - The rest of a reset: that a live code works and a newer one ends it, which passwords are refused,
   that the old password and sessions end, and that the account keeps its role and its work. That a
   code can't be guessed rests on the library's random tokens.
