@@ -185,9 +185,8 @@ Of every route:
   never undone. Its prints aren't dealt or graded afterward. A saved plan changes only along with a
   new withdrawal in its show.
 - None changes a show's `selection_size` once grading has opened.
-- None sets a new password, except with the hash of that account's saved code, which is at most 24
-  hours old and is removed in the same change. A change that saves or removes a code changes nothing
-  in any show.
+- A password only changes by using up that account's reset code, which is at most 24 hours old.
+  Issuing or using a code changes nothing in any show.
 
 Of the dealing:
 - A selection never passes over a print that the member could be dealt for one that comes later in
@@ -195,22 +194,21 @@ Of the dealing:
   counts, the size of a selection and the lot are only tested.
 
 Of the grades:
-- A print's counts of grades are those of its own ballots in that show, and of all of them.
+- Every grade that's saved for a print is counted for it, and no other is.
 - From those counts, the median and the counts above and below it are right. A better median always
   ranks higher, and raising a grade never lowers a print's standing.
 
-Of the plan that's made at closing, from a show's settings and its counted entries:
+Of the plan that's made at closing, from a show's settings, entries and counts of grades:
 - The ranking has each print with enough grades once, at its own standing, from best to worst. A
   complete tie goes to the lower number.
-- An entry qualifies exactly when all of its prints have enough grades, and more than half of them
-  reach the pass grade. A series ranks where its middle print does.
+- An entry qualifies exactly when each of its prints has enough grades, and more than half of its
+  prints have a median that reaches the pass grade. A series ranks where its middle print does.
 - Each entry that qualifies is queued once: everyone's best, then everyone's second, and so on, and
   down the ranking in each round. The walls are filled from that queue.
-- An entry that would hang if the queue ended with it still hangs, whatever follows it. None is left
-  off the walls while a later one hangs that's at least as wide and at least as tall.
-- An entry in the queue is only left out if no wall could take it below the entries there, even
-  with each of those in a row of its own. So no wall that it fits stays bare.
-- Each entry either hangs or is left out, once, and one that's left out has the right reason.
+- An entry that has been chosen is never dropped for a later one. None in the queue is left out while
+  a later one hangs that's at least as wide and at least as tall, or while a wall that it fits is bare.
+- Each entry either hangs or is left out, once, and one that's left out has the right reason. But
+  `no_room` only means that it qualified and the search found no place, and not that there was none.
 - Frames stay on their wall and at least the gap apart. An entry hangs on one wall with all of its
   frames, in order and at their own sizes, under its own numbers, title and maker.
 
@@ -222,45 +220,50 @@ Of a withdrawal from that plan, and so of any number of them:
   hangs again.
 - No reserve is left out while an entry hangs that was considered after it at closing, and is at least
   as wide and at least as tall.
-- The search for a row's position finds one whenever the row fits, and slides it as little as it can.
-  Giving it the right place, and hanging the row just where it says, are only tested.
+- The search for a row's position finds one whenever the rules under "Withdrawing a print" allow one,
+  and slides the row as little as it can. Those rules can leave a wall bare though a reserve fits it.
 
 Of a preview:
 - It's given exactly when the show is closed, the entry isn't withdrawn, and its maker or the organizer
   asks. The compiler checks that its route saves nothing.
-- Whoever saw it may withdraw the entry next. If anyone does, the saved plan is the one that was shown,
-  but for makers and titles. So the walls have just those prints, in just those positions.
-- An entry only has a maker or a title in it if it hangs with them in the real plan, or is under the
-  caller's own name.
+- Whoever saw it may withdraw that number next. If anyone does, the saved plan is the one that was
+  shown, but for makers and titles. So the walls have just those prints, in just those positions.
+- It shows a maker or a title only where the real plan does, or where the maker shown is the caller.
 
 Of secrecy:
 - A member's list of entries has just their own, and their selection has just their own grades, for
   all the prints that they were dealt but those withdrawn during grading.
-- A member who tries to withdraw someone else's print, or to preview that, gets the same refusal as for
-  an unknown number.
-- Changing which grade someone gave makes no difference to anyone's list of entries, the progress or
-  a saved plan. Changing an entry's maker or title makes none to a selection that's been dealt, the
-  progress or a saved plan. That includes their refusals. Only a closed show's plan is given out.
+- A member, other than the organizer, who tries to withdraw someone else's print, or to preview that,
+  gets the same refusal as for an unknown number.
+- Which grade someone gave makes no difference to anyone's list of entries, or to the progress. An
+  entry's maker and title make none to the progress, or to a selection once it's been dealt. That
+  includes their refusals.
+- Asking for the plan gets just what was saved, and only once the show has closed. That the saved plan
+  names no grader, and no maker of left-out work, is only tested.
 - If two graders swap their grades for a print, the counts that the plan is made from stay the same.
 
 ### Where the proofs stop
-- They say nothing of a call that panics, and they take the store's library at its word.
-- The proofs of the plan begin with the counted entries. Gathering those from the tables, with their
-  numbers and makers' names, is only tested, and so is saving and sending the plan that was made.
-  So is leaving out what was withdrawn during grading, and giving each later withdrawal its entry's
-  numbers, the saved plan and the same counted entries as at closing.
-- The proofs of secrecy are about the functions that those four GET routes, the withdrawal and the
-  preview call. They trust each route to pass the real caller, and don't cover other routes, timing or
-  a withdrawal that's allowed. Nor do they cover the `numbers` on a member's own entries, or which
-  prints are dealt. They don't stop anyone from reasoning about a selection or a plan: see the warnings
-  above.
-- The proofs of a preview also trust its route to pass the real caller and accounts, and the library to
-  keep names unique. "Next" means that nothing is saved in between, not even a new account.
+- They say nothing of a call that panics. They trust the library to store the data, and to keep members'
+  names unique.
+- It's only tested that each route acts for the real caller, and on the grade, sizes, reset code or
+  password that they really sent.
+- They cover working out a plan, but not fetching what it's made from, or saving and sending it at
+  closing. So it's only tested that a closing gets the entries that weren't withdrawn, each with its own
+  numbers, counts and maker. The same goes for a later withdrawal getting those entries again, with the
+  saved plan and the right numbers to take down.
+- A withdrawal that called up nobody would meet the proofs. It's only tested that the reserves which fit
+  its place are called up, that they hang where the search says, and that the other entries that are
+  left out keep their reasons.
+- The proofs of secrecy cover reading one's entries, one's selection, the progress and the plan, and
+  being refused a withdrawal or a preview. They don't cover other routes, timing, the `numbers` on a
+  member's own entries, or which prints are dealt. They don't stop anyone from reasoning about a
+  selection or a plan: see the warnings above.
+- After a preview, "next" means that nothing is saved in between, not even a new account.
 - "Best to worst" uses the code's own comparison. How the shares settle a tie is only tested.
 
 ### Checked at run time
-That only the organizer changes a show or issues a reset code, and that no two prints in a plan share
-a number. The proofs of the plan rely on the last check.
+That only the organizer changes a show's settings or phase, or issues a reset code, and that no two
+prints in a plan share a number. The proofs of the plan rely on the last check.
 
 ### Only tested
 - That no route tells a maker or a grade before closing, or after it who gave which grade or who
@@ -276,8 +279,8 @@ a number. The proofs of the plan rely on the last check.
 - The rest of a preview: which refusal it gets, and that what already hangs and the caller's own
   reserves stay signed in the reply. It's compared with the plain version through the server.
 - The rest of a reset: that a live code works and a newer one ends it, which passwords are refused,
-  that the old password and sessions end, and that the account keeps its role and its work. That a
-  code can't be guessed rests on the library's random tokens.
+  that the old password and sessions end, that the account keeps its role and its work, and that no
+  organizer gets a code. That a code can't be guessed rests on the library's random tokens.
 - That no print goes short if the club gives enough grades in all. The graders in that test have no
   prints of their own. One more test has 30 members who all do.
 - Who may call each route, that a refused write changes nothing, the numbering, the limits, races,
