@@ -45,3 +45,46 @@ Sizes are width × height, with a gap of 50. Entries are listed from best to wor
 9. **The ranking's counts can give away a maker and a grade.** Ann, Bob and Cat entered a print each,
    and only Bob and Cat graded. Ann's was the only one with a `total` of 2, and its median told Bob that
    Cat had called it `poor`. Should the counts be published, at least for work that doesn't hang?
+
+## 2027-01-07, second review, at 8fd4abe
+
+**No bug found.** This looked where the first review didn't, again on the built server.
+
+- 300 drawn shows against a separate model, four at a time, with 59 restarts or kills. During grading,
+  settings and grades changed, members were dismissed or left prints ungraded, and entries were withdrawn.
+- 10,000 prints with 490,000 grades, which closed in 0.6 s. All 1,000 entries were then withdrawn, in
+  at most 0.2 s each. Six shows of 1,000 entries that were built to slow the search closed in 0.5 s or less.
+- A disk that refused writes as a closing or a withdrawal began. Each got 507, and its repeat worked once.
+- 30 shows that the first release (5746ba8) saved, while entering, grading and closed. They read the same,
+  and 389 withdrawals matched their previews. That release then refused the newer data, and did no harm.
+- Starting with no organizer, a bad password or a name that's taken. Resets while someone guesses the
+  password. Other methods, cookies, odd JSON grades and odd values of `force`.
+
+### For the owner to decide
+These go on from the list above, with the same conventions. Each was seen, and none breaks a written rule.
+
+10. **One slip in the walls can ruin a show for good.** During grading, I changed the only wall from
+    3000 × 1000 to 3000 × 100, and got 200. Closing needed no `force`, and left out all three entries as
+    `no_room`. Correcting the wall then got 409, so the club would have to enter and grade again. Should
+    closing take `force` while an entry fits no wall?
+11. **Correcting one setting resets those that aren't sent.** A show had `pass_grade` good and `gap_mm`
+    100. During grading I sent a wider wall without those two, and they became fair and 50. The reply shows
+    that, but README.md warns of it only for `selection_size`. A `fair` print then hung, and its maker was
+    named. Should a setting that's left out keep its value?
+12. **One tall frame can halve what a wall holds.** On 3000 × 1000, twelve 400 × 400 prints all hang. With
+    a 300 × 1000 ranked above them, six are `no_room`, though two rows of six fit beside it. README.md
+    names this limit, but not how much it can cost. Should frames be stacked beside a tall one?
+13. **A reset can be answered with a refusal after it has worked.** While four callers at my address kept
+    guessing Ann's password, her `/reset` got 429 `too_many`. Her password had changed all the same, and
+    sending the code again got 401 `bad_code`, so she'd think that it had failed. With nobody else guessing,
+    but 31 wrong tries of her own, the reply took 21 s. Should a good code skip the limit on logins?
+14. **A lost reset code outlasts a login and a dismissal.** Ann was given a code, logged in with her old
+    password, and was dismissed. The code still worked, and its finder's session was a member's once she
+    was admitted again. Only issuing a newer code would have stopped that. Should a dismissal end it?
+15. **A stranger can take a member's name for good.** I joined as "Bob Ray" and was never admitted. After
+    the organizer dismissed that account, Bob still got 409 `taken`. No route renames or deletes an account,
+    and the plan signs work with the account's name, so his would hang under another. Should the organizer
+    be able to free a name?
+16. **A series can hang a print that's below the pass grade, and keep out a good one.** On 1300 × 500, Ann's
+    three 400 × 500 were `poor`, `excellent` and `excellent`, and all hung. Bob's only print, `very_good`, was
+    `no_room`. Should each print of a series have to pass?
