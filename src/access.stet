@@ -322,9 +322,24 @@ fn State.tally(self, show_id: Str, number: Int) -> Tally {
   Tally { counts }
 }
 
+// Each entry that hasn't been withdrawn could hang on one of the show's walls, if that were empty.
+spec fn State.has_wall_for_each_entry(self, show_id: Str, settings: Settings) -> Bool {
+  every id: Text {
+    if @entries.row((show_id, id)) is some(entry) and not @has_left_grading(show_id, id) {
+      any wall in settings.walls { wall.has_room_for(entry.frames, settings.gap_mm) }
+    }
+  }
+}
+
 // This can't be undone, so it has to be forced while a print would lose out for lack of grades. It
 // does nothing while the show is counting, so a closing that was cut off can be sent again.
 pub fn State.end_grading(edit self, show_id: Str, is_forced: Bool) {
+  claim if (old self).is_in(show_id, :grading)
+      and @shows.row(show_id) is some(ended)
+      and ended.phase != :grading {
+    @has_wall_for_each_entry(show_id, ended.settings)
+  }
+
   if @is_in(show_id, :counting) { return }
   show = @show_in(show_id, :grading)
   short = @progress(show_id).short_of_grades

@@ -1,13 +1,17 @@
 // Closing a show whose walls or gap have changed since its entries were accepted.
 import json
+import random
+import tasks
 import server/scenarios { Reply, TestClient }
+import ./grades { Grade }
 import ./plan { LeftOut }
 import ./scenes {
   draw_numbers, entry_of, grade, list_at, member, new_show, numbers_of, organizer, rows_of_shows,
   with_server, withdraw,
 }
 import ./setup { Settings }
-import ./sizes { Gap, Length, Wall }
+import ./sizes { Frame, Gap, Length, Wall }
+import ./state { OwnEntry }
 
 with scenarios
 
@@ -111,5 +115,95 @@ test "entries that would each fit alone don't stop a closing" {
     expect closed.status() == 200 and closed.text_at("walls.0.entries.0.maker") == "ann"
     expect list_at<LeftOut>(closed, "left_out")
       == [LeftOut { numbers: numbers_of(bob, show), reason: :no_room }]
+  })
+}
+
+// ## Any walls, gap and entries
+
+// The sizes are few and round, so an entry often fits exactly, or misses by a millimeter.
+fn some_settings(edit rng: random.Rng) -> Settings {
+  walls = List.filled_by(1 + rng.below(3), _ => {
+    Wall {
+      name: "North",
+      width_mm: 300 * (1 + rng.below(4)) - rng.below(2),
+      height_mm: 200 * (1 + rng.below(3)) - rng.below(2),
+    }
+  })
+
+  Settings { title: "Spring", walls, gap_mm: 100 * rng.below(2), min_grades: 1 }
+}
+
+fn fits_some_wall(entry: OwnEntry, settings: Settings) -> Bool {
+  gaps = (entry.frames.size - 1) * settings.gap_mm
+  width = entry.frames.sum(frame => frame.width_mm) + gaps
+  settings.walls.any(wall => {
+    width <= wall.width_mm and not entry.frames.any(frame => frame.height_mm > wall.height_mm)
+  })
+}
+
+// Ann enters four entries and withdraws some, and Olga may grade them all, passing or not.
+fn some_show(olga: TestClient, ann: TestClient, edit rng: random.Rng) -> Text {
+  show = new_show(olga, one_wall(3000, 1000))
+  for _ in 0..4 {
+    frames = List.filled_by(1 + rng.below(3), _ => {
+      Frame { width_mm: 100 * (1 + rng.below(3)), height_mm: 200 * (1 + rng.below(2)) }
+    })
+
+    body = json.object().put("title", "Fog").put("frames", frames).finish()
+    expect ann.post("{show}/entries", body).status() == 201
+  }
+
+  _ = olga.post("{show}/open-grading", "")
+  if rng.below(2) == 0 {
+    for number in draw_numbers(olga, show) {
+      _ = grade(olga, show, number, Grade.all[rng.below(3)])
+    }
+  }
+
+  for _ in 0..rng.below(3) { _ = withdraw(ann, show, 1 + rng.below(4)) }
+  show
+}
+
+test "grading ends with an entry that fits no wall only if that's expressly allowed" (seed: Int) {
+  with_server(() => {
+    var rng = random.new(seed)
+    olga = organizer()
+    ann = member(olga, "ann")
+    for show in List.filled_by(2, _ => some_show(olga, ann, edit rng)) {
+      entries = list_at<OwnEntry>(ann.get("{show}/entries"), "entries")
+      is_short = olga.get("{show}/progress").int_at("short_of_grades") > 0
+      while olga.get(show).text_at("phase") == "grading" {
+        settings = some_settings(edit rng)
+        expect olga.put(show, json.encode(settings)).status() == 200
+        too_large = entries.count(it => not it.withdrawn and not fits_some_wall(it, settings))
+
+        (is_forced, is_allowed) = (rng.below(2) == 0, rng.below(4) == 0)
+        before = rows_of_shows()
+        reply = olga.post("{show}/close?force={is_forced}&allow_too_large={is_allowed}", "")
+        if too_large > 0 and not is_allowed {
+          expect is_too_large(reply, too_large) and rows_of_shows() == before
+        } else if is_short and not is_forced {
+          expect reply.text_at("error") == "too_few_grades"
+        } else {
+          expect reply.status() == 200
+        }
+      }
+    }
+  })
+}
+
+// Whichever is second sees what the first did.
+test "a wall that shrinks as the show closes is either refused, or stops the closing" {
+  with_server(() => {
+    olga = organizer()
+    show = opened_show(olga, one_wall(3000, 1000), [(member(olga, "ann"), 1)])
+    grade_all_good(olga, show)
+    statuses = simulate(only: [], () => tasks.map_index(2, at => {
+      if at == 0 { return olga.put(show, one_wall(3000, 100)).status() }
+      olga.post("{show}/close", "").status()
+    }))
+
+    expect (statuses, olga.get(show).text_at("phase")) is ([200, 409], "grading")
+      | ([409, 200], "closed")
   })
 }
