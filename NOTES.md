@@ -37,6 +37,8 @@
     those positions.
 19. A preview tells nobody who made someone else's work that has never hung, or its title, even if
     the withdrawal would call that work up.
+20. Grading ends with an entry that's too large for every wall, and isn't withdrawn, only if the
+    organizer expressly allows that.
 
 ## Other rules
 - Rules 2, 15 and 19 are about what a reply says. The order of calling up may still hint at a maker,
@@ -67,7 +69,7 @@
 - If a place would suit several earlier entries that were passed over, the first of them gets it. The
   others are offered what's left of it, and then the later entry tries again.
 - An entry that's too large for every wall is refused. The organizer can change the walls until
-  closing, so one that was accepted may still find no room.
+  closing, so one that was accepted may become too large. That change isn't refused, but closing is.
 - The order of dealing puts the prints with fewer than `min_grades` grades before the others. Then
   come those dealt least often, graded or not, then those with the fewest grades, and then it goes by
   lot. A member is never dealt the same print twice.

@@ -94,6 +94,15 @@ arrangement would fit. On walls of 1000 × 1000 and 2300 × 1000, for example, i
 500 × 700, 1050 × 500, 700 × 500 and 500 × 700, though all four would hang with the third on the small
 wall. Nor does it ever put two small frames one above the other beside a tall one.
 
+**Check the walls before you close,** since they can't be corrected afterward. While an entry that
+isn't withdrawn is too large for every wall, by the present walls and gap, closing gets 409
+`too_large` and changes nothing. The message says how many there are, whatever their grades. This
+comes before `too_few_grades`, and `force` doesn't override it. Correct the settings, or close with
+`?allow_too_large=true`, which overrides nothing else.
+
+**That can't catch every slip.** A wall that's typed too large gets through, and so does one that's
+too small if each entry would still fit on some wall by itself.
+
 ## Withdrawing a print
 
 Once grading opens, `POST /shows/:show/prints/:number/withdraw` withdraws the whole entry that has
@@ -162,7 +171,7 @@ The organizer can try every number, and members don't see that they have.
 | `GET /shows/:show/selection` | member | Their prints to grade, and the grades they gave |
 | `PUT /shows/:show/selection/:number` | member | Gives or changes a `grade` |
 | `GET /shows/:show/progress` | member | How many prints still need grades |
-| `POST /shows/:show/close` | organizer | Makes the plan. While prints need grades, it takes `?force=true` |
+| `POST /shows/:show/close` | organizer | Makes the plan. While prints need grades, it takes `?force=true`, and while an entry fits no wall, `?allow_too_large=true` |
 | `GET /shows/:show/plan` | member | The plan, once the show has closed |
 | `POST /shows/:show/prints/:number/withdraw` | its maker, organizer | Withdraws that print's entry, in `grading` or `closed` |
 | `GET /shows/:show/prints/:number/withdrawal-preview` | its maker, organizer | The plan as it would be after that withdrawal, in `closed` |

@@ -39,7 +39,7 @@ const max_entries_per_show = 1_000
 // Returns the new entry's id.
 pub fn State.enter(edit self, edit tx: Tx, show_id: Str, title: Name, frames: Frames) -> Text {
   settings = @show_in(show_id, :entering).settings
-  if not settings.walls.any(wall => wall.has_room_for(frames, settings.gap_mm)) {
+  if not settings.has_wall_for(frames) {
     fail error.conflict("no wall is large enough for this entry", code: "too_large")
   }
 
@@ -331,17 +331,34 @@ spec fn State.has_wall_for_each_entry(self, show_id: Str, settings: Settings) ->
   }
 }
 
-// This can't be undone, so it has to be forced while a print would lose out for lack of grades. It
-// does nothing while the show is counting, so a closing that was cut off can be sent again.
-pub fn State.end_grading(edit self, show_id: Str, is_forced: Bool) {
+// This can't be undone, so it has to be allowed while an entry is too large for every wall, and
+// forced while a print would lose out for lack of grades. It does nothing while the show is
+// counting, so a closing that was cut off can be sent again.
+pub fn State.end_grading(edit self, show_id: Str, is_forced: Bool, allows_too_large: Bool) {
   claim if (old self).is_in(show_id, :grading)
       and @shows.row(show_id) is some(ended)
       and ended.phase != :grading {
-    @has_wall_for_each_entry(show_id, ended.settings)
+    allows_too_large or @has_wall_for_each_entry(show_id, ended.settings)
+  }
+
+  // Nothing else stops a closing that's forced.
+  claim if (old @shows).row(show_id) is some(was)
+      and was.phase == :grading
+      and is_forced
+      and (allows_too_large or (old self).has_wall_for_each_entry(show_id, was.settings)) {
+    succeeds and @is_in(show_id, :counting)
   }
 
   if @is_in(show_id, :counting) { return }
   show = @show_in(show_id, :grading)
+  too_large = @entries.all().under(show_id).to_list().count((((_, id), entry)) => {
+    not @has_left_grading(show_id, id) and not show.settings.has_wall_for(entry.frames)
+  })
+
+  if too_large > 0 and not allows_too_large {
+    fail error.conflict("entries that are too large for every wall: {too_large}", code: "too_large")
+  }
+
   short = @progress(show_id).short_of_grades
   if short > 0 and not is_forced {
     fail error.conflict("prints that need more grades: {short}", code: "too_few_grades")

@@ -14,14 +14,14 @@ fn progress(_: Member, request: Request, show: Str) -> Progress {
   database.read(request, state => state.progress(show))
 }
 
-data Closing is http.Query { force: Bool = false }
+data Closing is http.Query { force: Bool = false, allow_too_large: Bool = false }
 
 // A large show's plan takes too long to make inside a change, so it's made between two. The first
 // is the request's `write`, since that checks the idempotency key, and a refusal has to come before
 // grading ends. A repeat skips it, and goes on to finish the closing or to get the saved plan.
 fn close(organizer: Staff<Text>, request: Request, show: Str, closing: Closing) -> Plan {
   _ = database.write(request, organizer, (state, _) => {
-    state.end_grading(show, closing.force)
+    state.end_grading(show, is_forced: closing.force, allows_too_large: closing.allow_too_large)
     http.empty(204)
   })
 

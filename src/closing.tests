@@ -298,7 +298,7 @@ test "each of two shows at once gets the plain version's plan for its own grades
       settings = Settings { title: "Autumn", walls, gap_mm: 30, min_grades: 1 + rng.below(2) }
       expect olga.put(show.path, json.encode(settings)).status() == 200
       expected = json.encode(show.plain_plan(settings))
-      expect olga.post("{show.path}/close?force=true", "").body == expected
+      expect olga.post("{show.path}/close?force=true&allow_too_large=true", "").body == expected
       expect members[1].get("{show.path}/plan").body == expected
     }
   })

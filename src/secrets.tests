@@ -182,7 +182,7 @@ test "a withdrawal doesn't tell who made work that has never hung" {
 
     for phase in [Phase.grading, Phase.closed] {
       if phase == :closed {
-        _ = olga.post("{show}/close", "")
+        _ = olga.post("{show}/close?allow_too_large=true", "")
         expect withdraw(bo, show, bos[0]).status() == 204
         expect bo.get("{show}/plan").text_at("walls.0.entries.0.title") == "Moss"
       }

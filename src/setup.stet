@@ -1,7 +1,7 @@
 // What the organizer decides about a show.
 import json { Json }
 import ./grades { Grade }
-import ./sizes { Gap, Name, Wall }
+import ./sizes { Frames, Gap, Name, Wall }
 
 pub type Walls = List<Wall> where 1 <= it.size <= 50, "must have 1 to 50 walls"
 pub type Count = Int where 1 <= it <= 1_000
@@ -13,4 +13,8 @@ pub data Settings is Json {
   selection_size: Count = 12,  // How many prints a member is dealt at a time.
   min_grades: Count = 3,       // How many grades a print needs to be ranked.
   pass_grade: Grade = :fair,   // The lowest median that may hang.
+}
+
+pub fn Settings.has_wall_for(self, frames: Frames) -> Bool {
+  @walls.any(wall => wall.has_room_for(frames, @gap_mm))
 }

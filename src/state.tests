@@ -219,6 +219,13 @@ test "while a show is counting, its settings and withdrawals are refused, and it
   expect state.plan("s") fails error.Error { status: 409, .. }
 }
 
+test "a closing that was cut off can be finished, though an entry is too large" {
+  var state = sample_state(:counting)
+  _ = state.shows.update("s", show => { show.settings.walls[0].height_mm = 100 })
+  state.end_grading("s", is_forced: false, allows_too_large: false)
+  expect state.is_in("s", :counting)
+}
+
 test "a series' numbers go with its frames from left to right, whatever the lot gave them" {
   var state = State {}
   for number, frame in [2, 0, 1] {
