@@ -1,5 +1,11 @@
-import server/scenarios { anonymous }
-import ./scenes { entry_of, organizer, member, new_show, small_show, small_show_with, with_server }
+import json
+import server/scenarios { TestClient, anonymous, kill, start }
+import ./scenes {
+  draw_numbers, entry_of, grade, organizer, member, new_show, small_show, small_show_with,
+  with_server,
+}
+import ./setup { Settings }
+import ./sizes { Wall }
 
 with scenarios
 
@@ -59,5 +65,74 @@ test "the size of a selection is fixed once grading opens, and the other setting
     two_walls = five.replace("}]", `},{"name":"South","width_mm":900,"height_mm":600}]`)
     expect olga.put(show, two_walls).status() == 200
     expect olga.get(show).int_at("settings.walls.size") == 2
+  })
+}
+
+// ## Settings that are left out
+
+fn settings_of(client: TestClient, show: Str) -> Settings {
+  json.decode<Settings>(client.get(show).json_at("settings")) catch e { panic("{e}") }
+}
+
+test "correcting a wall leaves the other settings as they were" {
+  with_server(() => {
+    olga = organizer()
+    var wanted = Settings {
+      title: "Spring",
+      walls: [Wall { name: "North", width_mm: 3000, height_mm: 1000 }],
+      gap_mm: 100,
+      selection_size: 5,
+      min_grades: 1,
+      pass_grade: :good,
+    }
+
+    show = new_show(olga, json.encode(wanted))
+    _ = member(olga, "ann").post("{show}/entries", entry_of("Fog", 1))
+    _ = olga.post("{show}/open-grading", "")
+    expect grade(olga, show, draw_numbers(olga, show)[0], :fair).status() == 204
+
+    wider = `{"title":"Spring","walls":[{"name":"North","width_mm":4000,"height_mm":1000}]}`
+    wanted.walls[0].width_mm = 4000
+    corrected = olga.put(show, wider)
+    expect corrected.status() == 200 and corrected.json_at("settings") == json.encode(wanted)
+    kill()
+    start([])
+    expect settings_of(olga, show) == wanted
+
+    resized = olga.put(show, wider.replace(`"walls"`, `"selection_size":12,"walls"`))
+    expect resized.status() == 409 and resized.text_at("error") == "wrong_phase"
+    expect olga.put(show, wider.replace(`"walls"`, `"gap_mm":50,"walls"`)).status() == 200
+    expect settings_of(olga, show) == Settings { ..wanted, gap_mm: 50 }
+    expect olga.post("{show}/close", "").text_at("left_out.0.reason") == "below_pass_grade"
+
+    new = settings_of(olga, new_show(olga, wider))
+    expect (new.gap_mm, new.selection_size, new.min_grades, new.pass_grade) == (50, 12, 3, :fair)
+  })
+}
+
+test "a correction needs the title and the walls, and takes no null or bad value" {
+  with_server(() => {
+    olga = organizer()
+    show = new_show(olga)
+    before = olga.get(show).body
+    var bodies: List<Text> = [
+      `{"title":"Spring"}`,
+      `{"title":"Spring","walls":null}`,
+      small_show.replace(`"title":"Spring",`, ""),
+      small_show.replace(`"Spring"`, "null"),
+    ]
+
+    for name in ["gap_mm", "selection_size", "min_grades", "pass_grade", "unknown"] {
+      for value in ["null", "-1", "1001", `""`] {
+        bodies.push(small_show.replace(`"walls"`, "\"{name}\":{value},\"walls\""))
+      }
+    }
+
+    for body in bodies {
+      refused = olga.put(show, body)
+      expect (refused.status(), refused.body) == (400, olga.post("/shows", body).body)
+    }
+
+    expect olga.get(show).body == before
   })
 }
