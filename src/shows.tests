@@ -1,4 +1,6 @@
 import json
+import random
+import tasks
 import server/scenarios { TestClient, anonymous, kill, start }
 import ./scenes {
   draw_numbers, entry_of, grade, organizer, member, new_show, small_show, small_show_with,
@@ -134,5 +136,79 @@ test "a correction needs the title and the walls, and takes no null or bad value
     }
 
     expect olga.get(show).body == before
+  })
+}
+
+// Each setting's name, and some values as JSON. The first is a new show's, and the first two
+// settings are always sent. The test fails if a show has a setting that isn't listed.
+const choices: List<(Text, List<Text>)> = [
+  ("title", [`"Spring"`, `"Autumn"`]),
+  (
+    "walls",
+    [
+      `[{"name":"North","width_mm":1300,"height_mm":600}]`,
+      `[{"name":"South","width_mm":900,"height_mm":700}]`,
+    ],
+  ),
+  ("gap_mm", ["50", "0", "100"]),
+  ("selection_size", ["12", "5"]),
+  ("min_grades", ["3", "1", "2"]),
+  ("pass_grade", [`"fair"`, `"poor"`, `"good"`]),
+]
+
+fn object_of(fields: Map<Text, Text>) -> Text {
+  "\{" + fields.map((name, value) => "{json.quote(name)}:{value}").join(",") + "}"
+}
+
+test "whatever is called, each setting of each show is the last that was sent for it" (seed: Int) {
+  with_server(() => {
+    var rng = random.new(seed)
+    olga = organizer()
+    var shows = List.filled_by(2, _ => {
+      path = new_show(olga)
+      _ = olga.post("{path}/entries", entry_of("Fog", 1))
+      (path, Map.of(choices, ((name, values)) => (copy name, copy values[0])))
+    })
+
+    for _ in 0..20 {
+      edit show = shows[rng.below(2)]
+      match rng.below(10) {
+        0 | 1 => _ = olga.post("{show.0}/open-grading", "")
+        2 => _ = olga.post("{show.0}/close?force=true", "")
+        3 => _ = olga.post("{show.0}/entries", entry_of("Tide", 1))
+        else => {
+          var sent = Map<Text, Text>()
+          for at, (name, values) in choices {
+            if at < 2 or rng.below(2) == 0 { sent[name] = values[rng.below(values.size)] }
+          }
+
+          phase = olga.get(show.0).text_at("phase")
+          is_resized = sent.has("selection_size")
+            and sent.get("selection_size") != show.1.get("selection_size")
+          is_refused = phase == "closed" or (phase == "grading" and is_resized)
+          expect olga.put(show.0, object_of(sent)).status() == if is_refused { 409 } else { 200 }
+          if not is_refused {
+            for name, value in sent { show.1[name] = value }
+          }
+        }
+      }
+
+      for (path, last_sent) in shows {
+        expect olga.get(path).json_at("settings") == object_of(last_sent)
+      }
+    }
+  })
+}
+
+test "two corrections at once, to different settings, are both kept" {
+  with_server(() => {
+    olga = organizer()
+    show = new_show(olga)
+    bodies =
+      [`"gap_mm":0,"walls"`, `"min_grades":1,"walls"`].map(it => small_show.replace(`"walls"`, it))
+    statuses =
+      simulate(only: [], () => tasks.map_index(2, at => olga.put(show, bodies[at]).status()))
+    kept = settings_of(olga, show)
+    expect statuses == [200, 200] and (kept.gap_mm, kept.min_grades) == (0, 1)
   })
 }
