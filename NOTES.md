@@ -39,6 +39,7 @@
     the withdrawal would call that work up.
 20. Grading ends with an entry that's too large for every wall, and isn't withdrawn, only if the
     organizer expressly allows that.
+21. A show's setting changes only when it's sent.
 
 ## Other rules
 - Rules 2, 15 and 19 are about what a reply says. The order of calling up may still hint at a maker,

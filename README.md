@@ -161,7 +161,7 @@ The organizer can try every number, and members don't see that they have.
 | `PUT`, `DELETE /members/:id` | organizer | Admits or dismisses an account |
 | `POST /members/:id/reset` | organizer | Returns a `code` for another account's forgotten password |
 | `POST /reset` | anyone | Takes the `code` and a new `password`, and replies as `/login` does |
-| `POST /shows`, `PUT /shows/:show` | organizer | Creates a show, or replaces its settings |
+| `POST /shows`, `PUT /shows/:show` | organizer | Creates a show, or changes the settings that are sent |
 | `GET /shows`, `/shows/:show` | member | The shows, with their settings and `phase` |
 | `POST /shows/:show/entries` | member | Enters a `title` with 1 to 10 `frames`. Several are a series |
 | `GET /shows/:show/entries` | member | Their own entries, whether each is `withdrawn`, and later the `numbers` to label the prints with |
@@ -179,9 +179,11 @@ The organizer can try every number, and members don't see that they have.
 The grades are `poor`, `fair`, `good`, `very_good`, `excellent` and `outstanding`. A show's settings
 are its `title` and 1 to 50 `walls`, and optionally `gap_mm` between frames (50), `selection_size`
 (12), `min_grades` for each print (3) and `pass_grade` (fair). They can change until closing, except
-that once grading opens, another `selection_size` gets 409 `wrong_phase`. Leaving it out means 12, so
-send it again if yours is different. The two lists of accounts and shows come in pages: pass `next`
-as `?from=`. A refusal is `{"error":…,"message":…}`. NOTES.md has the finer rules.
+that once grading opens, another `selection_size` gets 409 `wrong_phase`. `PUT` always needs the
+`title` and the `walls`. Each of the others keeps its value if it's left out, and a null gets 400.
+
+The two lists of accounts and shows come in pages: pass `next` as `?from=`. A refusal is
+`{"error":…,"message":…}`. NOTES.md has the finer rules.
 
 ## What's checked
 

@@ -17,11 +17,13 @@ fn State.show_in(self, id: Str, phase: Phase) -> Show {
   show
 }
 
-pub fn State.replace_settings(edit self, id: Str, settings: Settings) {
+pub fn State.correct_settings(edit self, id: Str, correction: Correction) {
   show = @show(id)
   if show.phase is :counting | :closed {
     fail error.conflict("grading has ended", code: "wrong_phase")
   }
+
+  settings = correction.applied_to(show.settings)
 
   // The organizer could otherwise size a selection to hold just one member's prints.
   if show.phase is :grading and settings.selection_size != show.settings.selection_size {

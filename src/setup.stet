@@ -18,3 +18,26 @@ pub data Settings is Json {
 pub fn Settings.has_wall_for(self, frames: Frames) -> Bool {
   @walls.any(wall => wall.has_room_for(frames, @gap_mm))
 }
+
+// What the organizer sends to change a show. A setting that's none was left out.
+pub data Correction {
+  title: Name,
+  walls: Walls,
+  gap_mm: Gap? = none,
+  selection_size: Count? = none,
+  min_grades: Count? = none,
+  pass_grade: Grade? = none,
+}
+
+pub Correction is Json { null_is_none = false }
+
+pub fn Correction.applied_to(self, current: Settings) -> Settings {
+  Settings {
+    title: @title,
+    walls: @walls,
+    gap_mm: @gap_mm else current.gap_mm,
+    selection_size: @selection_size else current.selection_size,
+    min_grades: @min_grades else current.min_grades,
+    pass_grade: @pass_grade else current.pass_grade,
+  }
+}

@@ -3,14 +3,14 @@ import json { Json }
 import server/http { Created, Reply, Request, Response, Staff }
 import server/verbs { Verbs }
 import ./accounts { PageWanted }
-import ./setup { Settings }
+import ./setup { Correction, Settings }
 import ./state { database, Member, Phase, Show }
 
 pub fn add_routes(edit router: http.Router<Text>) {
   router.read("GET /shows", list)
   router.read("GET /shows/:show", get)
   router.write("POST /shows", create)
-  router.write("PUT /shows/:show", replace_settings)
+  router.write("PUT /shows/:show", correct_settings)
   router.write("POST /shows/:show/open-grading", open_grading)
 }
 
@@ -42,14 +42,14 @@ fn create(organizer: Staff<Text>, request: Request, settings: Settings) -> Respo
   })
 }
 
-fn replace_settings(
+fn correct_settings(
   organizer: Staff<Text>,
   request: Request,
   show: Str,
-  settings: Settings,
+  correction: Correction,
 ) -> Response {
   database.write(request, organizer, (state, _) => {
-    state.replace_settings(show, settings)
+    state.correct_settings(show, correction)
     http.json_of(200, reply_for(show, state.show(show)))
   })
 }

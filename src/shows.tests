@@ -58,7 +58,8 @@ test "the size of a selection is fixed once grading opens, and the other setting
     expect olga.post("{show}/open-grading", "").status() == 200
 
     before = olga.get(show).body
-    for resized in [small_show_with(selection_size: 3, min_grades: 3), small_show] {
+    for size in [3, 12] {
+      resized = small_show_with(selection_size: size, min_grades: 3)
       refused = olga.put(show, resized.replace("Spring", "Autumn"))
       expect refused.status() == 409 and refused.text_at("error") == "wrong_phase"
       expect olga.get(show).body == before

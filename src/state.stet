@@ -11,7 +11,7 @@ import server/verbs
 import ./grades { Grade, Tally }
 import ./plan { JudgedEntry, JudgedPrint, Plan }
 import ./sizes { Frames, Gap, Name, Wall }
-import ./setup { Settings }
+import ./setup { Correction, Settings }
 
 // An account starts with role 0, which may do nothing until the organizer admits it.
 pub const member_role = 1

@@ -212,8 +212,8 @@ test "a reset changes nothing in any show" {
 
 test "while a show is counting, its settings and withdrawals are refused, and it has no plan yet" {
   var state = sample_state(:counting)
-  settings = show_in(:counting).settings
-  expect state.replace_settings("s", settings) fails error.Error { status: 409, .. }
+  correction = Correction { title: "Autumn", walls: show_in(:counting).settings.walls }
+  expect state.correct_settings("s", correction) fails error.Error { status: 409, .. }
   tx = saved_state.fake_tx("ann", Moment.epoch(), member_role)
   expect state.withdraw_by_number(tx, "s", 1) fails error.Error { status: 409, .. }
   expect state.plan("s") fails error.Error { status: 409, .. }
