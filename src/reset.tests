@@ -1,8 +1,10 @@
 import json
 import random
+import shlex
 import tasks
 import server/scenarios {
-  Reply, TestClient, anonymous, as_user, count_files_containing, kill, start, wait,
+  Reply, TestClient, anonymous, as_user, checkpoint, count_files_containing, kill, start,
+  start_command, stored_rows, wait,
 }
 import ./scenes {
   admitted, code_for, reset_with, rows_of_shows, draw_numbers, entry_of, grade, log_in, member,
@@ -194,6 +196,103 @@ test "a member who has been guessing their password can reset it by a form, with
       reply = keyed.post("/reset", "code={code_for(olga, id)}&password={password}", :form)
       expect as_user("ann").with_login(reply).get("/shows").status() == 200
     }
+  })
+}
+
+// ## The organizer's password
+
+// The variables stay set for later starts.
+fn restart_with(password: Str, resets: Bool) {
+  start(["ORGANIZER_PASSWORD={password}", "ORGANIZER_RESET={resets}"])
+}
+
+test "ORGANIZER_RESET takes back the organizer's password, their sessions and every code" {
+  with_server(() => {
+    olga = organizer()
+    olga_id = olga.get("/accounts").text_at("accounts.0.id")
+    (ann, ann_id) = admitted(olga, "ann")
+    show = new_show(olga)
+    _ = olga.post("{show}/entries", entry_of("Fog", 1))
+    codes = [code_for(olga, ann_id), code_for(olga, sign_up("bob").1)]
+    rows = rows_of_shows()
+
+    start(["ORGANIZER_PASSWORD=a new password"])
+    expect login_status("olga", "olga password") == 200
+    expect login_status("olga", "a new password") == 401
+
+    since = checkpoint()
+    start(["ORGANIZER_RESET=true"])
+    expect login_status("olga", "olga password") == 401 and olga.get("/shows").status() == 401
+    login = anonymous().post("/login", login_body("olga", "a new password"))
+    expect login.status() == 200 and login.text_at("id") == olga_id
+    back = as_user("olga").with_login(login)
+    expect back.get("{show}/entries").text_at("entries.0.title") == "Fog"
+    expect back.post("/members/{olga_id}/reset", "").status() == 403
+    for code in codes { expect is_bad_code(reset_with(code, "a stolen password")) }
+    expect login_status("ann", "ann password") == 200 and ann.get("/shows").status() == 200
+    expect rows_of_shows() == rows and since.places_reached("a new password") == []
+
+    restart_with("olga password", resets: false)
+    expect login_status("olga", "olga password") == 401
+    expect login_status("olga", "a new password") == 200 and back.get("/shows").status() == 200
+  })
+}
+
+test "ORGANIZER_RESET finds a name as a login does, and leaves another organizer alone" {
+  with_server(() => {
+    olga = organizer()
+    start(["ORGANIZER_NAME=otto@example.com", "ORGANIZER_PASSWORD=otto password"])
+    start([
+      "ORGANIZER_NAME=Otto@Example.com",
+      "ORGANIZER_PASSWORD=a new password",
+      "ORGANIZER_RESET=true",
+    ])
+    expect login_status("otto@example.com", "a new password") == 200
+    expect login_status("olga", "olga password") == 200
+    expect olga.get("/accounts").int_at("accounts.size") == 2
+  })
+}
+
+// Tries a reset with one variable changed, while the server is stopped. Returns why it's refused.
+fn refusal_of(variable: Str) -> Text {
+  (name, value) = variable.cut('=')
+  usual = "ORGANIZER_RESET=true ORGANIZER_PASSWORD='a new password'"
+  server = start_command("{usual} {name}={shlex.quote(value else "")}")
+  expect server.wait_for_exit(10s) is some(code) and code != 0
+  server.stderr()
+}
+
+test "a start that can't reset the organizer says why, fails, and changes no account or code" {
+  with_server(() => {
+    olga = organizer()
+    (ann, id) = admitted(olga, "ann")
+    code = code_for(olga, id)
+    start(["ORGANIZER_NAME=the other organizer"])
+    accounts = olga.get("/accounts").body
+    kill()
+
+    rows = stored_rows()
+    for variable in [
+      "ORGANIZER_NAME=ann",
+      "ORGANIZER_NAME=nobody",
+      "ORGANIZER_NAME=",
+      "ORGANIZER_PASSWORD=x",
+      "ORGANIZER_PASSWORD=",
+      "ORGANIZER_PASSWORD=password",
+      "ORGANIZER_PASSWORD=The Other Organizer",
+      "ORGANIZER_RESET=1",
+      "ORGANIZER_RESET=no",
+      "ORGANIZER_RESET=TRUE",
+      "ORGANIZER_RESET=true ",
+      "ORGANIZER_RESET=",
+    ] {
+      expect refusal_of(variable).contains(variable.cut('=').0)
+    }
+
+    start([])
+    expect stored_rows() == rows and olga.get("/accounts").body == accounts
+    for client in [ann, log_in("ann"), organizer()] { expect client.get("/shows").status() == 200 }
+    expect reset_with(code, "a new password").status() == 200
   })
 }
 
