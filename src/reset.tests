@@ -327,13 +327,24 @@ test "whatever fails, a reset either happens whole or leaves the code to try aga
   })
 }
 
+test "whatever fails, ORGANIZER_RESET takes back the password, the sessions and the codes together" {
+  with_server(() => {
+    olga = organizer()
+    code = code_for(olga, admitted(olga, "ann").1)
+    simulate(() => restart_with("a new password", resets: true))
+    restart_with("a new password", resets: false)
+    expect login_status("olga", "a new password") == 200
+    expect olga.get("/shows").status() == 401 and is_bad_code(reset_with(code, "a stolen password"))
+  })
+}
+
 // What should work for one account. `code` is its live one, with its age in hours.
 data Access { name: Text, id: Text, password: Text, session: TestClient, code: (Text, Int)? = none }
 
-test "a password changes only by its account's live code, and no show changes" (seed: Int) {
+test "a password changes only by a live code or ORGANIZER_RESET, and no show changes" (seed: Int) {
   with_server(() => {
     var rng = random.new(seed)
-    olga = organizer()
+    var olga = organizer(), olga_password = "olga password"
     show = new_show(olga)
     var people = ["ann", "bob"].map(name => {
       (session, id) = admitted(olga, name)
@@ -348,8 +359,8 @@ test "a password changes only by its account's live code, and no show changes" (
 
     rows = rows_of_shows()
     var issued: List<Text> = ["never issued"]
-    for step in 0..20 {
-      match rng.below(6) {
+    for step in 0..24 {
+      match rng.below(7) {
         0 | 1 => {
           edit person = people[rng.below(2)]
           code = code_for(olga, person.id)
@@ -362,6 +373,20 @@ test "a password changes only by its account's live code, and no show changes" (
             if person.code is some((code, age)) {
               person.code = if age + 13 > 24 { none } else { (copy code, age + 13) }
             }
+          }
+        }
+        // Whoever had Olga's access before a reset keeps none of it, even if her password is
+        // reused.
+        3 => {
+          (password, resets) = ("olga password {rng.below(2)}", rng.below(2) == 0)
+          restart_with(password, resets)
+          if resets {
+            expect olga.get(show).status() == 401
+            if password != olga_password { expect login_status("olga", olga_password) == 401 }
+            login = anonymous().post("/login", login_body("olga", password))
+            olga = as_user("olga").with_login(login)
+            olga_password = password
+            for edit person in people { person.code = none }
           }
         }
         else => {
@@ -382,7 +407,8 @@ test "a password changes only by its account's live code, and no show changes" (
         if step % 2 == 1 { expect login_status(person.name, person.password) == 200 }
       }
 
-      expect rows_of_shows() == rows
+      if step % 2 == 1 { expect login_status("olga", olga_password) == 200 }
+      expect olga.get("/accounts").status() == 200 and rows_of_shows() == rows
     }
   })
 }
