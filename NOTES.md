@@ -26,7 +26,8 @@
 11. Nobody is dealt a print while one that they could be dealt, and that comes earlier in the order
     of dealing, is passed over.
 12. A show's `selection_size` doesn't change once grading opens.
-13. A password changes only by that account's live code, and a reset changes nothing in any show.
+13. A password changes only by that account's live code, or an organizer's by `ORGANIZER_RESET`.
+    Neither changes anything in any show.
 14. A withdrawal never moves or drops another entry that hangs, and what's withdrawn never hangs
     again.
 15. A withdrawal tells nobody who made work that has never hung, unless it calls that work up.
@@ -46,8 +47,12 @@
   as README.md warns.
 - Anyone can make an account, but only those whom the organizer admits are members. Otherwise a
   second account would let someone grade their own print.
-- A reset code works once, for 24 hours, and a newer one for that account ends it. Nothing else does,
-  so it outlasts a login or a dismissal. A reset ends the account's sessions, and admits nobody.
+- A reset code works once, for 24 hours, and a newer one for that account ends it. So does
+  `ORGANIZER_RESET`. It outlasts a login or a dismissal. A reset ends the account's sessions, and
+  admits nobody.
+- `ORGANIZER_RESET` has to be exactly `true` or `false`, so `TRUE`, `1` and an empty value are refused.
+  It finds the name in any case, never makes an account, and leaves other organizers' passwords and
+  sessions alone. It ends the sessions and codes even if the password is the same as before.
 - No organizer gets a reset code, even from another organizer.
 - `/reset` checks the code before the password, so a request with both wrong gets 401 `bad_code`.
   A NUL in either gets 400, though `/join` takes a password that has one.

@@ -73,10 +73,21 @@ code works once, for 24 hours, and a newer one for that account ends it. Any oth
 **The organizer could use a code themselves,** and so see that member's entries and grades, and act
 as them. The member would notice, since their password would stop working.
 
-**If you're the organizer, keep your password safe.** Organizers get no reset code, so there's no way
-back into that account, and whoever learns the password can get a code for any member. Starting the
-server with a new `ORGANIZER_NAME` makes another organizer, but that's a second account. It can be
-dealt the first one's prints, and doesn't have its entries or grades.
+**If you're the organizer, keep your password safe.** Whoever learns it can get a code for any
+member. Organizers get no reset code, and another `ORGANIZER_PASSWORD` does nothing by itself. If yours
+has leaked or you've forgotten it, stop the server and start it once like this:
+
+    ORGANIZER_RESET=true ORGANIZER_NAME=olga ORGANIZER_PASSWORD='another long one' tmp/main
+
+You keep your account, with its entries and grades. Its sessions end, and so does every account's
+unused code. If the name isn't an organizer's, `/join` would refuse the password, or `ORGANIZER_RESET`
+is neither `true` nor `false`, the server says why and exits, and no account or code changes.
+
+**Then unset `ORGANIZER_RESET`,** or every start will do that again. It doesn't undo what an intruder
+has done, so give a new code to any member whose password has stopped working.
+
+Starting the server with a new `ORGANIZER_NAME` and no reset makes another organizer, but that's a
+second account. It can be dealt the first one's prints, and doesn't have its entries or grades.
 
 ## Who gets the room
 

@@ -544,3 +544,17 @@ pub fn State.use_code(edit self, edit tx: Tx, hash: [u8; 32], password: members.
   @reset_codes.remove(account_id)
   members.set_password(edit tx, account_id, password, members.allowed_by_app(), database)
 }
+
+// Gives an organizer a new password, which ends their sessions. Every code ends too, since whoever
+// had the old password could have issued it.
+pub fn State.reset_organizer(edit self, edit tx: Tx, id: Str, password: members.PasswordHash) {
+  require tx.members.get(id) is some(account) and account.role >= organizer_role
+  claim before members.set_password(_, changed, _, _, _) { changed == id }
+  claim identical(self, State { ..old self, reset_codes: @reset_codes })
+  claim if succeeds {
+    every account_id: Text { @reset_codes.row(account_id) is none }
+  }
+
+  @reset_codes.clear()
+  members.set_password(edit tx, id, password, members.allowed_by_app(), database)
+}

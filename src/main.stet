@@ -18,12 +18,16 @@ import ./reset
 import ./shows
 import ./state { State, database, organizer_role }
 
-// Of the library's ways to change a password, only one is used, and only with a reset code.
-claim never uses members.set_password except [State.use_code]
+// Of the library's ways to change a password, only one is used, and only with a reset code or for
+// ORGANIZER_RESET.
+claim never uses members.set_password except [State.use_code, State.reset_organizer]
+claim before State.reset_organizer(_, _, _, _) { reset.wants_organizer_reset returned true }
 claim never uses members.new_password
 claim never uses password_reset.finish
 
 fn add_routes(edit router: http.Router<Text>) {
+  claim never uses State.reset_organizer
+
   accounts.add_routes(edit router)
   reset.add_routes(edit router)
   shows.add_routes(edit router)
@@ -45,8 +49,14 @@ pub fn main() {
 
   // Check the settings first, since opening the data may upgrade it, and that can't be undone.
   http_config.validate(host)
+  resets_organizer = reset.wants_organizer_reset()
   with saved_state.Store = database.open() {
-    members.add_admin_from_env("ORGANIZER_NAME", "ORGANIZER_PASSWORD", database, organizer_role)
+    if resets_organizer {
+      reset.reset_organizer()
+    } else {
+      members.add_admin_from_env("ORGANIZER_NAME", "ORGANIZER_PASSWORD", database, organizer_role)
+    }
+
     cores.each(config.core_count(port), _ => {
       http.serve(
         host,

@@ -1,5 +1,7 @@
-// The routes that let a member back in after a forgotten password.
+// The routes that let a member back in after a forgotten password, and the start that does so for
+// an organizer.
 import error
+import settings
 import sha256
 import unicode
 import server/account
@@ -34,9 +36,15 @@ fn reset(_: Anyone<NoLimit>, request: Request) -> Response {
   id = database.state().account_of_code(code_hash, Clock.now())
   name = database.members().get(id)?.name else panic("an account is never removed")
 
-  // Hashing applies all of a sign-up's rules for a password, but for the one about the name.
   login = members.Login(name, account.password_in(request))
-  password = account.text_in(request, "password")
+  hashed = hash_new_password(name, account.text_in(request, "password"))
+  database.change(rules.no_caller(), (state, tx) => state.use_code(edit tx, code_hash, hashed))
+  members.log_in(request, login, database, (_, member) => member.to_response())
+}
+
+// Fails if a sign-up with this name would refuse the password.
+fn hash_new_password(name: Str, password: Str) -> members.PasswordHash {
+  // Hashing applies all of a sign-up's rules for a password, but for the one about the name.
   if unicode.name_key(password) == unicode.name_key(name) {
     fail error.bad_request(
       "the password can't be the name that you sign in with",
@@ -44,7 +52,42 @@ fn reset(_: Anyone<NoLimit>, request: Request) -> Response {
     )
   }
 
-  hashed = members.hash_password(password, database)
-  database.change(rules.no_caller(), (state, tx) => state.use_code(edit tx, code_hash, hashed))
-  members.log_in(request, login, database, (_, member) => member.to_response())
+  members.hash_password(password, database)
+}
+
+// ## The organizer's password
+
+// `settings.bool` would also take an empty value, and words such as "yes" and "0".
+pub fn wants_organizer_reset() -> Bool {
+  value = Env.get("ORGANIZER_RESET") else return false
+  if value != "true" and value != "false" {
+    fail settings.invalid("ORGANIZER_RESET", "it has to be true or false")
+  }
+
+  value == "true"
+}
+
+pub fn reset_organizer() {
+  name =
+    settings.text("ORGANIZER_NAME") else fail settings.invalid("ORGANIZER_NAME", "it isn't set")
+  if database.members().by_name(name) is not some(organizer) or organizer.role < organizer_role {
+    fail settings.invalid("ORGANIZER_NAME", "no organizer has that name")
+  }
+
+  given = settings.secret("ORGANIZER_PASSWORD")
+    else fail settings.invalid("ORGANIZER_PASSWORD", "it isn't set")
+  bytes = given.expose().exact_bytes()
+  password = bytes.utf8() else fail settings.invalid("ORGANIZER_PASSWORD", "it isn't UTF-8")
+  hashed = hash_new_password(organizer.name, password) catch e {
+    fail settings.invalid("ORGANIZER_PASSWORD", "{e}")
+  }
+
+  database.change(rules.no_caller(), (state, tx) => {
+    // allow(slow-guard): it looks up one account, once in a run
+    state.reset_organizer(edit tx, organizer.id, hashed)
+  })
+
+  Log.line(
+    "the organizer's password was reset. Unset ORGANIZER_RESET, or each start will do it again"
+  )
 }

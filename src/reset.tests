@@ -216,25 +216,25 @@ test "ORGANIZER_RESET takes back the organizer's password, their sessions and ev
     codes = [code_for(olga, ann_id), code_for(olga, sign_up("bob").1)]
     rows = rows_of_shows()
 
-    start(["ORGANIZER_PASSWORD=a new password"])
+    start(["ORGANIZER_PASSWORD=fixer and toner"])
     expect login_status("olga", "olga password") == 200
-    expect login_status("olga", "a new password") == 401
+    expect login_status("olga", "fixer and toner") == 401
 
     since = checkpoint()
     start(["ORGANIZER_RESET=true"])
     expect login_status("olga", "olga password") == 401 and olga.get("/shows").status() == 401
-    login = anonymous().post("/login", login_body("olga", "a new password"))
+    login = anonymous().post("/login", login_body("olga", "fixer and toner"))
     expect login.status() == 200 and login.text_at("id") == olga_id
     back = as_user("olga").with_login(login)
     expect back.get("{show}/entries").text_at("entries.0.title") == "Fog"
     expect back.post("/members/{olga_id}/reset", "").status() == 403
     for code in codes { expect is_bad_code(reset_with(code, "a stolen password")) }
     expect login_status("ann", "ann password") == 200 and ann.get("/shows").status() == 200
-    expect rows_of_shows() == rows and since.places_reached("a new password") == []
+    expect rows_of_shows() == rows and since.places_reached("fixer and toner") == []
 
     restart_with("olga password", resets: false)
     expect login_status("olga", "olga password") == 401
-    expect login_status("olga", "a new password") == 200 and back.get("/shows").status() == 200
+    expect login_status("olga", "fixer and toner") == 200 and back.get("/shows").status() == 200
   })
 }
 
