@@ -199,6 +199,43 @@ test "a member who has been guessing their password can reset it by a form, with
   })
 }
 
+// Keeps sending wrong passwords for Ann for three minutes. Returns the last reply that was a 429.
+fn keep_guessing() -> Reply? {
+  started = Clock.monotonic()
+  var limited: Reply? = none
+  while Clock.monotonic() - started < 3m {
+    reply = anonymous().with_timeout(2m).post("/login", login_body("ann", "was it this one"))
+    if reply.status() == 429 { limited = reply }
+    wait(1s)
+  }
+
+  limited
+}
+
+test "a reset gets 200, with no token, while guessers have used up the logins for that name" {
+  with_server(() => {
+    olga = organizer()
+    ((ann, ann_id), (_, bob_id)) = (admitted(olga, "ann"), admitted(olga, "bob"))
+    (anns, bobs) = (code_for(olga, ann_id), code_for(olga, bob_id))
+    replies = tasks.map_index(6, at => {
+      if at >= 2 { return keep_guessing() }
+      wait(100s)
+      some(reset_with(if at == 0 { anns } else { bobs }, "a new password"))
+    })
+
+    [some(by_ann), some(by_bob), ..] = replies else panic("both were sent")
+    expect replies[2..].any(limited => limited is not none)
+    expect by_ann.status() == 200 and by_ann.text_at("id") == ann_id
+    expect not by_ann.contains("token")
+    expect as_user("bob").with_login(by_bob).get("/shows").status() == 200
+    expect ann.get("/shows").status() == 401 and is_bad_code(reset_with(anns, "a new password"))
+
+    wait(1m)
+    login = anonymous().post("/login", login_body("ann", "a new password"))
+    expect login.body == by_ann.body.replace("}", ",\"token\":\"{login.text_at("token")}\"}")
+  })
+}
+
 // ## The organizer's password
 
 // The variables stay set for later starts.
