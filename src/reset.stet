@@ -9,6 +9,7 @@ import server/auth
 import server/http { Anyone, NoLimit, Request, Response, Staff }
 import server/members
 import server/rules
+import server/saved_state
 import server/verbs { Verbs }
 import ./state { database, organizer_role }
 
@@ -32,6 +33,9 @@ fn issue_code(organizer: Staff<Text>, request: Request, id: Str) -> Response {
 // A code is too long to guess, and nothing is hashed without one, so this needs no rate limit. Like
 // a login, it ignores an idempotency key.
 fn reset(_: Anyone<NoLimit>, request: Request) -> Response {
+  // Once the new password is saved, the request isn't refused, whatever else goes wrong.
+  claim if saved_state.Database.change returned _ { succeeds }
+
   code_hash = sha256.sha256(account.text_in(request, "code"))
   id = database.state().account_of_code(code_hash, Clock.now())
   name = database.members().get(id)?.name else panic("an account is never removed")

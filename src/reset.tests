@@ -364,6 +364,16 @@ test "whatever fails, a reset either happens whole or leaves the code to try aga
   })
 }
 
+// A crash or a failed sync can leave the server unsure of what it saved, but a full disk can't.
+test "whenever the disk fills, a reset gets 200 exactly if it changed the password" {
+  with_server(() => {
+    olga = organizer()
+    code = code_for(olga, admitted(olga, "ann").1)
+    reply = simulate(only: [:disk_full], () => reset_with(code, "a new password"))
+    expect (reply.status() == 200) == (login_status("ann", "a new password") == 200)
+  })
+}
+
 test "whatever fails, ORGANIZER_RESET takes back the password, the sessions and the codes together" {
   with_server(() => {
     olga = organizer()
