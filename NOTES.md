@@ -41,6 +41,7 @@
 20. Grading ends with an entry that's too large for every wall, and isn't withdrawn, only if the
     organizer expressly allows that.
 21. A show's setting changes only when it's sent.
+22. A reset that changes the password replies 200, unless it's cut off or can't tell that it saved.
 
 ## Other rules
 - Rules 2, 15 and 19 are about what a reply says. The order of calling up may still hint at a maker,
@@ -56,8 +57,10 @@
 - No organizer gets a reset code, even from another organizer.
 - `/reset` checks the code before the password, so a request with both wrong gets 401 `bad_code`.
   A NUL in either gets 400, though `/join` takes a password that has one.
-- If a reset is cut off, the password may have changed with no token sent. The code is then used up,
-  and the member logs in with the new password.
+- A reset waits its turn under the limit on logins. Its reply has no `token` whatever kept the session
+  from starting, which may also be a full disk or a busy server.
+- If a reset is cut off, or the disk fails as it's saved, the password may have changed with no 200
+  sent. The code is then used up, and the member logs in with the new password.
 - An entry qualifies if each of its prints has the show's `min_grades`, and the entry's middle grade
   reaches its `pass_grade`. The organizer sets both.
 - A series' prints are graded and ranked one by one, and the series stands where its middle print

@@ -70,6 +70,9 @@ password, which ends the old one and all of their sessions. Until then, the old 
 code works once, for 24 hours, and a newer one for that account ends it. Any other gets 401
 `bad_code`. A dismissed member stays dismissed.
 
+A reset that changes the password gets 200. If it can't start a session just then, as when someone's
+guesses have used up the limit on logins, the reply has no `token`, and the member logs in later.
+
 **The organizer could use a code themselves,** and so see that member's entries and grades, and act
 as them. The member would notice, since their password would stop working.
 
@@ -171,7 +174,7 @@ The organizer can try every number, and members don't see that they have.
 | `GET /accounts` | organizer | Lists the accounts |
 | `PUT`, `DELETE /members/:id` | organizer | Admits or dismisses an account |
 | `POST /members/:id/reset` | organizer | Returns a `code` for another account's forgotten password |
-| `POST /reset` | anyone | Takes the `code` and a new `password`, and replies as `/login` does |
+| `POST /reset` | anyone | Takes the `code` and a new `password`, and replies as `/login` does, but may have no `token` |
 | `POST /shows`, `PUT /shows/:show` | organizer | Creates a show, or changes the settings that are sent |
 | `GET /shows`, `/shows/:show` | member | The shows, with their settings and `phase` |
 | `POST /shows/:show/entries` | member | Enters a `title` with 1 to 10 `frames`. Several are a series |

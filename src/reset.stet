@@ -38,12 +38,15 @@ fn reset(_: Anyone<NoLimit>, request: Request) -> Response {
 
   code_hash = sha256.sha256(account.text_in(request, "code"))
   id = database.state().account_of_code(code_hash, Clock.now())
-  name = database.members().get(id)?.name else panic("an account is never removed")
+  member = database.members().get(id) else panic("an account is never removed")
 
-  login = members.Login(name, account.password_in(request))
-  hashed = hash_new_password(name, account.text_in(request, "password"))
+  login = members.Login(member.name, account.password_in(request))
+  hashed = hash_new_password(member.name, account.text_in(request, "password"))
   database.change(rules.no_caller(), (state, tx) => state.use_code(edit tx, code_hash, hashed))
-  members.log_in(request, login, database, (_, member) => member.to_response())
+  members.log_in(request, login, database, (_, logged_in) => logged_in.to_response()) catch e {
+    Log.line("{id} has no session after their reset: {e}")
+    member.to_response()
+  }
 }
 
 // Fails if a sign-up with this name would refuse the password.
