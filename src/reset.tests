@@ -138,6 +138,35 @@ test "a reset admits nobody" {
   })
 }
 
+test "a dismissal ends that account's code for good, but not another's or a later one" {
+  with_server(() => {
+    olga = organizer()
+    ((_, bob), (_, cat)) = (admitted(olga, "bob"), admitted(olga, "cat"))
+    (bobs, cats) = (code_for(olga, bob), code_for(olga, cat))
+    expect olga.delete("/members/{cat}").status() == 204
+    expect is_bad_code(reset_with(cats, "a new password"))
+    kill()
+    start([])
+    expect is_bad_code(reset_with(cats, "a new password"))
+    expect olga.put("/members/{cat}", "").status() == 204
+    expect is_bad_code(reset_with(cats, "a new password"))
+    expect login_status("cat", "cat password") == 200
+
+    expect login_status("bob", "bob password") == 200
+    expect reset_with(bobs, "a new password").status() == 200
+
+    expect olga.delete("/members/{cat}").status() == 204
+    reply = reset_with(code_for(olga, cat), "a new password")
+    expect reply.status() == 200
+    expect as_user("cat").with_login(reply).get("/shows").status() == 403
+
+    // She's already dismissed.
+    last = code_for(olga, cat)
+    expect olga.delete("/members/{cat}").status() == 204
+    expect is_bad_code(reset_with(last, "a third password"))
+  })
+}
+
 // A password that passes gets /join as far as finding that the name is taken.
 test "a reset takes the passwords that a sign-up takes, and refuses the others in the same words" {
   with_server(() => {
