@@ -377,6 +377,21 @@ test "of two resets at once with one code, just one sets the password" {
   })
 }
 
+test "a reset that races a dismissal comes before it, or is refused" {
+  with_server(() => {
+    olga = organizer()
+    (_, id) = admitted(olga, "cat")
+    code = code_for(olga, id)
+    reply = simulate(only: [], () => tasks.map_index(2, at => {
+      if at == 0 { reset_with(code, "a new password") } else { olga.delete("/members/{id}") }
+    }))[0]
+
+    expect reply.status() == 200 or is_bad_code(reply)
+    expect login_status("cat", "a new password") == reply.status()
+    expect is_bad_code(reset_with(code, "a third password"))
+  })
+}
+
 test "whatever fails, a reset either happens whole or leaves the code to try again" {
   with_server(() => {
     olga = organizer()
@@ -415,7 +430,14 @@ test "whatever fails, ORGANIZER_RESET takes back the password, the sessions and 
 }
 
 // What should work for one account. `code` is its live one, with its age in hours.
-data Access { name: Text, id: Text, password: Text, session: TestClient, code: (Text, Int)? = none }
+data Access {
+  name: Text,
+  id: Text,
+  password: Text,
+  session: TestClient,
+  code: (Text, Int)? = none,
+  is_member: Bool = true,
+}
 
 test "a password changes only by a live code or ORGANIZER_RESET, and no show changes" (seed: Int) {
   with_server(() => {
@@ -435,8 +457,8 @@ test "a password changes only by a live code or ORGANIZER_RESET, and no show cha
 
     rows = rows_of_shows()
     var issued: List<Text> = ["never issued"]
-    for step in 0..24 {
-      match rng.below(7) {
+    for step in 0..28 {
+      match rng.below(8) {
         0 | 1 => {
           edit person = people[rng.below(2)]
           code = code_for(olga, person.id)
@@ -465,6 +487,13 @@ test "a password changes only by a live code or ORGANIZER_RESET, and no show cha
             for edit person in people { person.code = none }
           }
         }
+        4 => {
+          edit person = people[rng.below(2)]
+          person.is_member = rng.below(2) == 0
+          method = if person.is_member { "PUT" } else { "DELETE" }
+          expect olga.call(method, "/members/{person.id}", "").status() == 204
+          if not person.is_member { person.code = none }
+        }
         else => {
           code = issued[issued.size - 1 - rng.below(min(issued.size, 3))]
           reply = reset_with(code, "new password {step}")
@@ -479,7 +508,7 @@ test "a password changes only by a live code or ORGANIZER_RESET, and no show cha
       }
 
       for person in people {
-        expect person.session.get(show).status() == 200
+        expect person.session.get(show).status() == if person.is_member { 200 } else { 403 }
         if step % 2 == 1 { expect login_status(person.name, person.password) == 200 }
       }
 

@@ -209,6 +209,10 @@ pub State is saved_state.Stored {
 
     tx.guard_rule("only the organizer issues a reset code", issued_by_organizer)
 
+    dismissed_have_none =
+      tx.members.new_roles().all(new => new.role >= member_role or not reset_codes.has(new.id))
+    tx.guard_rule("a dismissal ends that account's reset code", dismissed_have_none)
+
     shows_left_alone = reset_codes.all_changes(before.reset_codes, (_, _, _) => false)
       or (shows.all_changes(before.shows, (_, _, _) => false)
         and entries.all_changes(before.entries, (_, _, _) => false)

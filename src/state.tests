@@ -193,6 +193,18 @@ test "only the organizer issues a reset code" {
   expect not is_allowed(each("ann", "bo", ""), :grading, add_code)
 }
 
+test "a dismissal ends that account's reset code" {
+  (role, keeps_code) = (each(0, member_role), each(false, true))
+  var tx = saved_state.fake_tx("olga", Moment.epoch(), organizer_role)
+  id = members.add_account(edit tx, "cat", members.no_password(), database).id
+  var before = State {}
+  before.issue_code(tx, id, [7; 32])
+
+  members.set_role(edit tx, id, role, members.allowed_by_app(), database)
+  saved_state.run_rules(before, if keeps_code { copy before } else { State {} }, edit tx)
+  expect (tx.broken_rule is none) == (role == member_role or not keeps_code)
+}
+
 // Olga may make each of these edits by itself.
 test "a reset changes nothing in any show" {
   (table_name, with_code) = (each("shows", "entries", "ballots", "withdrawals"), each(false, true))
