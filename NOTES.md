@@ -42,15 +42,16 @@
     organizer expressly allows that.
 21. A show's setting changes only when it's sent.
 22. A reset that changes the password replies 200, unless it's cut off or can't tell that it saved.
+23. A dismissal ends that account's reset code for good.
 
 ## Other rules
 - Rules 2, 15 and 19 are about what a reply says. The order of calling up may still hint at a maker,
   as README.md warns.
 - Anyone can make an account, but only those whom the organizer admits are members. Otherwise a
   second account would let someone grade their own print.
-- A reset code works once, for 24 hours, and a newer one for that account ends it. So does
-  `ORGANIZER_RESET`. It outlasts a login or a dismissal. A reset ends the account's sessions, and
-  admits nobody.
+- A reset code works once, for 24 hours, and a newer one for that account ends it. So do a
+  dismissal, even of an account that isn't a member, and `ORGANIZER_RESET`. Nothing else does, so it
+  outlasts a login or an admission. A reset ends the account's sessions, and admits nobody.
 - `ORGANIZER_RESET` has to be exactly `true` or `false`, so `TRUE`, `1` and an empty value are refused.
   It finds the name in any case, never makes an account, and leaves other organizers' passwords and
   sessions alone. It ends the sessions and codes even if the password is the same as before.

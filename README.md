@@ -67,8 +67,9 @@ two accounts can be dealt their own prints, and gets two turns in each round.
 So a member who forgets their password keeps their account. Get a code from
 `POST /members/:id/reset`, and hand it to them in person. They send it to `POST /reset` with a new
 password, which ends the old one and all of their sessions. Until then, the old one still works. A
-code works once, for 24 hours, and a newer one for that account ends it. Any other gets 401
-`bad_code`. A dismissed member stays dismissed.
+code works once, for 24 hours, and a newer one for that account ends it. So does dismissing the account,
+even if it's already dismissed, and admitting it again doesn't bring the code back. A code that isn't
+live gets 401 `bad_code`. One that's issued after a dismissal works, but the member stays dismissed.
 
 A reset that changes the password gets 200. If it can't start a session just then, as when someone's
 guesses have used up the limit on logins, the reply has no `token`, and the member logs in later.
@@ -172,7 +173,7 @@ The organizer can try every number, and members don't see that they have.
 | `POST /join`, `/login` | anyone | Take a `name` and a `password`, and return a `token` |
 | `POST /logout` | any account | Ends the session |
 | `GET /accounts` | organizer | Lists the accounts |
-| `PUT`, `DELETE /members/:id` | organizer | Admits or dismisses an account |
+| `PUT`, `DELETE /members/:id` | organizer | Admits an account, or dismisses it and ends its reset code |
 | `POST /members/:id/reset` | organizer | Returns a `code` for another account's forgotten password |
 | `POST /reset` | anyone | Takes the `code` and a new `password`, and replies as `/login` does, but may have no `token` |
 | `POST /shows`, `PUT /shows/:show` | organizer | Creates a show, or changes the settings that are sent |

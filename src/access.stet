@@ -515,6 +515,8 @@ pub fn State.issue_code(edit self, tx: Tx, account_id: Str, hash: [u8; 32]) {
   @reset_codes.put(account_id, ResetCode { hash, issued: tx.now })
 }
 
+pub fn State.end_code(edit self, account_id: Str) { @reset_codes.remove(account_id) }
+
 spec fn State.has_live_code(self, account_id: Str, hash: [u8; 32], now: Moment) -> Bool {
   @reset_codes.row(account_id) is some(code) and code.hash == hash and now - code.issued <= 24h
 }

@@ -55,8 +55,9 @@ fn dismiss(organizer: Staff<Text>, request: Request, id: Str) -> Response {
 }
 
 fn set_role(organizer: Staff<Text>, request: Request, id: Str, role: Int) -> Response {
-  database.write(request, organizer, (_, tx) => {
+  database.write(request, organizer, (state, tx) => {
     members.set_role(edit tx, id, role, members.as_staff(organizer), database)
+    if role < member_role { state.end_code(id) }
     http.empty(204)
   })
 }
