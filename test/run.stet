@@ -23,7 +23,7 @@ const entries_each = 20
 const no_body = "\{}"
 
 // Starts the server, and waits until it says that it's ready.
-fn start() -> exec.Child {
+fn start(resets_organizer: Bool = false) -> exec.Child {
   program = settings.program("PROGRAM") else panic("PROGRAM isn't set")
   options = exec.Start {
     output: :pipe,
@@ -32,6 +32,10 @@ fn start() -> exec.Child {
     settings: [
       exec.EnvVar { name: "ORGANIZER_NAME", value: "olga" },
       exec.EnvVar { name: "ORGANIZER_PASSWORD", value: "a long password" },
+      exec.EnvVar {
+        name: "ORGANIZER_RESET",
+        value: if resets_organizer { "true" } else { "false" },
+      },
     ],
   }
 
@@ -107,7 +111,24 @@ fn run_show(
     }
   })
 
+  close_on_mistyped_walls(olga, id, wanted)
   (id, timed("closing", () => olga.post_json<Plan>("/shows/{id}/close", no_body)))
+}
+
+// Lowers every wall too far, which has to stop a closing, and then corrects them.
+fn close_on_mistyped_walls(olga: web.Client, id: Str, wanted: Settings) {
+  var mistyped = copy wanted
+  for edit wall in mistyped.walls { wall.height_mm = 100 }
+  put(olga, "/shows/{id}", json.encode(mistyped))
+  refused = timed("refusing to close", () => {
+    olga.send("/shows/{id}/close?force=true", web.Request { method: "POST" })
+  })
+
+  if not (refused is :response(reply) and reply.body.contains("every wall: 1000\"")) {
+    panic("every entry should be too large")
+  }
+
+  put(olga, "/shows/{id}", json.encode(wanted))
 }
 
 fn timed<T, E>(step: Str, f: fn() -> T fails E) -> T {
@@ -246,4 +267,11 @@ fn main() {
   if olga.get_json<Plan>("/shows/{id}/plan") != changed { panic("the plan didn't survive a kill") }
   preview_and_withdraw(olga, id, changed)
   if exec.stop(server, :term, 10s) is not :exited(0) { panic("the server didn't stop cleanly") }
+
+  server = start(resets_organizer: true)
+  stale = olga.send("/shows", web.Request {})
+  if not (stale is :response(reply) and reply.status == 401) { panic("Olga's session should end") }
+  (back, _) = signed_in("/login", "olga")
+  _ = back.get_json<Plan>("/shows/{id}/plan")
+  _ = exec.stop(server, :term, 10s)
 }
