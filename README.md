@@ -214,6 +214,15 @@ Of every route:
 - A password only changes by using up that account's reset code, which is at most 24 hours old.
   Issuing or using a code changes nothing in any show.
 
+Of passwords:
+- Once `/reset` knows that it has saved the new password, it doesn't fail, whatever its login does.
+- The only other way that one changes is the organizer's reset, which no route can reach. That sets
+  just one account's password, leaves no reset code, and changes nothing in any show.
+
+Of the step in a closing that ends the grading:
+- It goes ahead while an entry that isn't withdrawn is too large for every wall only if it's told to
+  allow that. Nothing else stops it if it's forced. How an entry is measured is only tested.
+
 Of the dealing:
 - A selection never passes over a print that the member could be dealt for one that comes later in
   NOTES.md's order of dealing. That goes by the counts of how often each was dealt and graded. Those
@@ -288,8 +297,9 @@ Of secrecy:
 - "Best to worst" uses the code's own comparison. How the shares settle a tie is only tested.
 
 ### Checked at run time
-That only the organizer changes a show's settings or phase, or issues a reset code, and that no two
-prints in a plan share a number. The proofs of the plan rely on the last check.
+That only the organizer changes a show's settings or phase, or issues a reset code, that a dismissal
+leaves that account no code, that `ORGANIZER_RESET` is used on an organizer, and that no two prints in
+a plan share a number. The proofs of the plan rely on the last check.
 
 ### Only tested
 - That no route tells a maker or a grade before closing, or after it who gave which grade or who
@@ -307,6 +317,11 @@ prints in a plan share a number. The proofs of the plan rely on the last check.
 - The rest of a reset: that a live code works and a newer one ends it, which passwords are refused,
   that the old password and sessions end, that the account keeps its role and its work, and that no
   organizer gets a code. That a code can't be guessed rests on the library's random tokens.
+- That `ORGANIZER_RESET` is read rightly, which names and passwords it refuses, and that the old
+  password and sessions end. Drawn runs mix it with codes, resets, dismissals and ordinary restarts.
+- That closing goes by the `force` and `allow_too_large` that were sent, the count and the order of its
+  refusals, and that no other route ends grading. That a setting changes only when it's sent. Drawn
+  runs try these with mixed walls, entries and settings.
 - That no print goes short if the club gives enough grades in all. The graders in that test have no
   prints of their own. One more test has 30 members who all do.
 - Who may call each route, that a refused write changes nothing, the numbering, the limits, races,

@@ -1,5 +1,8 @@
 # Reviews
 
+Gaps 1, 10, 11, 13 and 14 have since been decided, and README.md says what happens now. The others stay
+as built.
+
 ## 2027-01-07, at e85cede
 
 **No bug found.** All of this was tried on the built server.
