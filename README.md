@@ -1,15 +1,23 @@
 # Darkroom Members' Show
 
-An HTTP service where a darkroom's members grade each other's unsigned prints in words, and the best
-by middle grade are fitted onto the gallery's limited walls.
+A community darkroom has more prints than wall space for its annual show. With this HTTP service,
+members enter their work and then grade each other's numbered, unsigned prints in words. The service
+ranks the prints by their middle grade, fits the best onto the gallery's walls, and returns a hanging
+plan that names the makers of the work that hangs. It stores titles and frame sizes, but no pictures.
 
-## Running it
+## Running a show
+
+Build the server and start it. The first start creates the organizer's account.
 
     stet build
     ORGANIZER_NAME=olga ORGANIZER_PASSWORD='a long password' tmp/main
 
-It listens on 127.0.0.1:8080 (`HOST`, `PORT`) and keeps its data in data/ (`DATA`). The first start
-creates the organizer's account. This runs a very small show:
+It listens on 127.0.0.1:8080 and keeps its data in data/, unless you set `HOST`, `PORT` or `DATA`. The
+commands below run a very small show on a new server. Paste them in order into a second terminal.
+
+**1. Admit the members.** Anyone can make an account, but only those whom the organizer admits take
+part. [Admit just one for each person](#accounts-and-passwords). The organizer is a member too, and
+sees no more of makers or grades than the others do.
 
 ```sh
 call() { curl -s -X "$2" "127.0.0.1:8080$3" ${1:+-H "Authorization: Bearer $1"} ${4:+--json "$4"}; }
@@ -19,18 +27,45 @@ olga=$(call '' POST /login '{"name":"olga","password":"a long password"}' | fiel
 joined=$(call '' POST /join '{"name":"Ann Lee","password":"another long one"}')
 ann=$(echo "$joined" | field token)
 call $olga PUT /members/$(echo "$joined" | field id)
+```
 
+**2. Create the show, and take entries.** A new show is in the phase `entering`. An entry is a single
+print or a series, and is refused if it's too large for every wall. Its maker can remove it until
+grading opens.
+
+```sh
 show=/shows/$(call $olga POST /shows '{"title":"Spring","min_grades":1,
   "walls":[{"name":"North","width_mm":3000,"height_mm":1000}]}' | field id)
 call $ann POST $show/entries '{"title":"Fog","frames":[{"width_mm":400,"height_mm":500}]}'
+```
 
+**3. Open the grading,** once there's at least one entry. The phase becomes `grading`, the entries are
+final, and the prints are numbered by lot. Members look up their own numbers to label their prints.
+
+```sh
 call $olga POST $show/open-grading
+call $ann GET $show/entries
+```
+
+**4. Let everyone grade.** Each member draws a selection of other people's prints, and can draw more
+once those are graded. The grades are `poor`, `fair`, `good`, `very_good`, `excellent` and
+`outstanding`, and can be changed until closing. The progress says how many prints still need grades.
+
+```sh
 call $olga POST $show/selection
 call $olga PUT $show/selection/1 '{"grade":"very_good"}'
+call $olga GET $show/progress
+```
+
+**5. Close the show.** [Check the walls first](#before-you-close), since this can't be undone. The phase
+is `counting` while the plan is made, and then `closed`. If a closing is cut off, the show stays in
+`counting`, with its grades final, until you close it again.
+
+```sh
 call $olga POST $show/close
 ```
 
-The last call returns the plan. A position is measured from the wall's top left corner to the frame's.
+That returns the plan. A position is measured from the wall's top left corner to the frame's.
 
 ```json
 {"walls":[{"wall":{"name":"North","width_mm":3000,"height_mm":1000},
@@ -40,83 +75,95 @@ The last call returns the plan. A position is measured from the wall's top left 
  "left_out":[],"changes":[]}
 ```
 
-Each of `left_out` has its prints' `numbers` and a `reason`: `too_few_grades`, `below_pass_grade`,
-`no_room` or `withdrawn`.
+An entry in `left_out` has no maker or title. It has its prints' `numbers`, and a `reason` that is
+`too_few_grades`, `below_pass_grade`, `no_room` or `withdrawn`. Before you promise members secrecy, read
+[what can give away a maker or a grade](#what-can-give-away-a-maker-or-a-grade).
 
-**In a very small club, the published counts can give away a member's grade.** The ranking has each
-print's median, and how many grades were above and below it. If only two members could have
-graded a print, for example, each can often tell from those what the other gave it.
+## Routes
 
-**The plan can hint at who made work that found no room.** If a print finds no room while one of the
-same size hangs that ranks lower, it must have been in a later round. So its maker has an entry that
-ranks higher still, and if just one member does, that gives them away.
+| Route | Who | What it does |
+|-|-|-|
+| `POST /join`, `/login` | anyone | Take a `name` and a `password`, and return the account's `id` and a `token` |
+| `POST /logout` | any account | Ends that session |
+| `GET /accounts` | organizer | Lists the accounts |
+| `PUT`, `DELETE /members/:id` | organizer | Admits an account, or dismisses it and ends its reset code |
+| `POST /members/:id/reset` | organizer | Returns a `code` for another account's forgotten password |
+| `POST /reset` | anyone | Takes the `code` and a new `password`, and replies as `/login` does, but may have no `token` |
+| `POST /shows`, `PUT /shows/:show` | organizer | Creates a show, or changes the settings that are sent |
+| `GET /shows`, `/shows/:show` | member | Return the shows, with their settings and `phase` |
+| `POST /shows/:show/entries` | member | Enters a `title` with its `frames`. Several are a series |
+| `GET /shows/:show/entries` | member | Lists their own entries, whether each is `withdrawn`, and later its `numbers` |
+| `DELETE /shows/:show/entries/:id` | member | Removes their entry, until grading opens |
+| `POST /shows/:show/open-grading` | organizer | Ends the entries, and numbers the prints by lot |
+| `POST /shows/:show/selection` | member | Deals them others' prints, and more once those are graded |
+| `GET /shows/:show/selection` | member | Lists their prints to grade, and the grades they gave |
+| `PUT /shows/:show/selection/:number` | member | Gives or changes a `grade` |
+| `GET /shows/:show/progress` | member | Says how many prints still need grades |
+| `POST /shows/:show/close` | organizer | Ends the grading, and makes the plan |
+| `GET /shows/:show/plan` | member | Returns the plan, once the show has closed |
+| `POST /shows/:show/prints/:number/withdraw` | its maker, organizer | Withdraws that print's entry, in `grading` or `closed` |
+| `GET /shows/:show/prints/:number/withdrawal-preview` | its maker, organizer | Returns the plan as it would be after that withdrawal, in `closed` |
 
-**How often a print was dealt or graded can give away its maker,** since nobody gets their own. If
-Ann is the first to draw and goes through all the others' prints, the next member's selection
-includes hers. If `selection_size` is no more than the number of her prints, it has nothing else. The
-organizer can't change that size once grading opens, but chooses it before, and can still change
-`min_grades`, which affects what's dealt first. And if everyone but Ann grades all that they can, her
-prints have a `total` one higher than the rest in the ranking, even those that are left out.
+The lists of accounts and shows come in pages of 50, or of a `?limit=` from 1 to 200. Pass a page's
+`next` as `?from=` to get the one after it. A refusal is `{"error":…,"message":…}`. NOTES.md has the
+finer rules, such as the order of dealing and how ties are settled.
 
-## Accounts and forgotten passwords
+## Settings and limits
 
-**Admit one account for each person, and check its id with that person.** Names can look alike: "Ann
-Lee" with a Cyrillic A is another name. `/join` and `/login` show people their `id`. Someone who has
-two accounts can be dealt their own prints, and gets two turns in each round.
+| Setting | What it is | Default |
+|-|-|-|
+| `title` | The show's name | It's required |
+| `walls` | 1 to 50 walls, each with a `name`, a `width_mm` and a `height_mm` | They're required |
+| `gap_mm` | The least space between two frames, from 0 to 1,000 | 50 |
+| `selection_size` | How many prints a member is dealt at a time, from 1 to 1,000 | 12 |
+| `min_grades` | How many grades a print needs to be ranked, from 1 to 1,000 | 3 |
+| `pass_grade` | The lowest middle grade with which an entry may hang | `fair` |
 
-So a member who forgets their password keeps their account. Get a code from
-`POST /members/:id/reset`, and hand it to them in person. They send it to `POST /reset` with a new
-password, which ends the old one and all of their sessions. Until then, the old one still works. A
-code works once, for 24 hours, and a newer one for that account ends it. So does dismissing the account,
-even if it's already dismissed, and admitting it again doesn't bring the code back. A code that isn't
-live gets 401 `bad_code`. One that's issued after a dismissal works, but the member stays dismissed.
+The settings can change until closing, except that once grading opens, another `selection_size` gets 409
+`wrong_phase`. `PUT` always needs the `title` and the `walls`. Each of the others keeps its value if
+it's left out, and a null gets 400.
 
-A reset that changes the password gets 200. If it can't start a session just then, as when someone's
-guesses have used up the limit on logins, the reply has no `token`, and the member logs in later.
+A member may have 20 entries in a show, and a show may have 1,000. An entry has 1 to 10 frames. A size
+is 1 to 100,000 mm, and a title or a wall's name has 1 to 80 characters.
 
-**The organizer could use a code themselves,** and so see that member's entries and grades, and act
-as them. The member would notice, since their password would stop working.
+### Before you close
 
-**If you're the organizer, keep your password safe.** Whoever learns it can get a code for any
-member. Organizers get no reset code, and another `ORGANIZER_PASSWORD` does nothing by itself. If yours
-has leaked or you've forgotten it, stop the server and start it once like this:
+**Check the walls,** since they can't be corrected afterward. A change to the walls or the gap is
+accepted even if it leaves an entry too large for every wall. Closing is refused in these two cases, in
+this order, and then changes nothing. Each option overrides only its own refusal.
 
-    ORGANIZER_RESET=true ORGANIZER_NAME=olga ORGANIZER_PASSWORD='another long one' tmp/main
-
-You keep your account, with its entries and grades. Its sessions end, and so does every account's
-unused code. If the name isn't an organizer's, `/join` would refuse the password, or `ORGANIZER_RESET`
-is neither `true` nor `false`, the server says why and exits, and no account or code changes.
-
-**Then unset `ORGANIZER_RESET`,** or every start will do that again. It doesn't undo what an intruder
-has done, so give a new code to any member whose password has stopped working.
-
-Starting the server with a new `ORGANIZER_NAME` and no reset makes another organizer, but that's a
-second account. It can be dealt the first one's prints, and doesn't have its entries or grades.
-
-## Who gets the room
-
-Entries are considered in rounds: everyone's best, then everyone's second, and so on, and down the
-ranking in each round. An entry's size is the width of its frames side by side, with the gaps between
-them, by the height of its tallest frame.
-
-An entry is never left out as `no_room` while a later one hangs that's at least as wide and at least
-as tall. Where there's such a place, the earlier entry gets it. That holds for single prints and
-series, within a round and between rounds. A later entry that's narrower or lower may still fill a
-space that an earlier one can't use.
-
-The search tries a few arrangements and not all, so it can leave out an entry that a cleverer
-arrangement would fit. On walls of 1000 × 1000 and 2300 × 1000, for example, it leaves out the last of
-500 × 700, 1050 × 500, 700 × 500 and 500 × 700, though all four would hang with the third on the small
-wall. Nor does it ever put two small frames one above the other beside a tall one.
-
-**Check the walls before you close,** since they can't be corrected afterward. While an entry that
-isn't withdrawn is too large for every wall, by the present walls and gap, closing gets 409
-`too_large` and changes nothing. The message says how many there are, whatever their grades. This
-comes before `too_few_grades`, and `force` doesn't override it. Correct the settings, or close with
-`?allow_too_large=true`, which overrides nothing else.
+- It gets 409 `too_large` while an entry that isn't withdrawn is too large for every wall. The message
+  says how many there are, whatever their grades. Correct the settings, or close with
+  `?allow_too_large=true`.
+- It gets 409 `too_few_grades` while prints still need grades. Wait for them, or close with
+  `?force=true`.
 
 **That can't catch every slip.** A wall that's typed too large gets through, and so does one that's
 too small if each entry would still fit on some wall by itself.
+
+## Who gets the room
+
+An entry qualifies if each of its prints has `min_grades` grades, and its middle grade reaches the
+`pass_grade`. A series' prints are graded and ranked one by one, and the series stands where its middle
+print does, or the lower of two middle ones. So one strong print can't carry a weak series, but **a
+series can hang a print that's below the pass grade.** One that's graded poor, excellent and excellent
+hangs whole, and can keep out a single print that's very good.
+
+Entries are considered in rounds: everyone's best, then everyone's second, and so on, and down the
+ranking in each round. Frames hang in rows that are spread evenly over their wall, and are never turned.
+A series hangs side by side in the order entered. So an entry's size is the width of its frames and the
+gaps between them, by the height of its tallest frame.
+
+An entry is never left out as `no_room` while a later one hangs that's at least as wide and at least
+as tall. Where there's such a place, the earlier entry gets it. A later entry that's narrower or lower
+may still fill a space that an earlier one can't use, so one member's second entry can hang while
+another's only print finds no room.
+
+**The search tries a few arrangements and not all,** so it can leave out an entry that a cleverer
+arrangement would fit. On walls of 1000 × 1000 and 2300 × 1000, for example, it leaves out the last of
+500 × 700, 1050 × 500, 700 × 500 and 500 × 700, though all four would hang with the third on the small
+wall. Nor does it ever put two small frames one above the other beside a tall one, so one tall frame
+can halve what a wall holds.
 
 ## Withdrawing a print
 
@@ -127,7 +174,7 @@ other member gets the same 404 as for an unknown number, and a second withdrawal
 the only exception to entries and plans being final.
 
 During grading, its prints leave every selection, and are never dealt, counted in the progress or
-ranked. The entry doesn't use up its maker's turn.
+ranked. The entry doesn't use up its maker's turn. While the show is `counting`, a withdrawal is refused.
 
 After closing, the ranking and the other frames stay as they are. If the entry hung, its place is the
 smallest rectangle around its frames, and is offered to the reserves, which are the `no_room` entries.
@@ -137,21 +184,12 @@ smallest rectangle around its frames, and is offered to the reserves, which are 
 - The row may be larger than the place, if it stays on the wall and keeps the gap from the rectangle
   around each other entry. For that it slides sideways as little as needed, but has to reach the
   place's center.
+- The row never moves up or down, so **withdrawals can leave a wall bare though a reserve would fit it.**
 
 Those called up hang under their makers' names and titles, where the withdrawn entry was in the
 wall's list, and can be withdrawn in turn. The plan's `changes` tells the hanging crew what's new. It
 has an item for each withdrawal since closing, oldest first, with each entry as its prints' numbers:
 `{"withdrawn":[7],"called_up":[[12],[3,9]]}`.
-
-**The maker of withdrawn work that once hung is already known.** Their name leaves the plan, but
-members have seen it beside those numbers.
-
-**The organizer could unmask reserves by calling them up,** since each then hangs under its maker's
-name. Every member would see that in `changes`.
-
-**Calling up can hint at who made a reserve that's passed over,** as the plan at closing can. If it
-ranks higher than one of the same size that's called up, it was in a later round. So its maker had an
-entry that ranks higher still, and if just one member did, that gives them away.
 
 ### Looking first
 
@@ -163,42 +201,75 @@ the same refusals, except that it also gets 409 `wrong_phase` during grading.
 A reserve that would be called up has its numbers and positions, but its `maker` and `title` are empty
 unless it's the caller's own. It's still left out, and may never hang.
 
-**A preview gives the same hint as calling up,** since it shows which reserves would be passed over.
-The organizer can try every number, and members don't see that they have.
+## Accounts and passwords
 
-## Routes
+**Admit one account for each person, and check its id with that person.** Names can look alike: "Ann
+Lee" with a Cyrillic A is another name. `/join` and `/login` show people their `id`. Someone who has
+two accounts can be dealt their own prints, and gets two turns in each round.
 
-| Route | Who | What it does |
-|-|-|-|
-| `POST /join`, `/login` | anyone | Take a `name` and a `password`, and return a `token` |
-| `POST /logout` | any account | Ends the session |
-| `GET /accounts` | organizer | Lists the accounts |
-| `PUT`, `DELETE /members/:id` | organizer | Admits an account, or dismisses it and ends its reset code |
-| `POST /members/:id/reset` | organizer | Returns a `code` for another account's forgotten password |
-| `POST /reset` | anyone | Takes the `code` and a new `password`, and replies as `/login` does, but may have no `token` |
-| `POST /shows`, `PUT /shows/:show` | organizer | Creates a show, or changes the settings that are sent |
-| `GET /shows`, `/shows/:show` | member | The shows, with their settings and `phase` |
-| `POST /shows/:show/entries` | member | Enters a `title` with 1 to 10 `frames`. Several are a series |
-| `GET /shows/:show/entries` | member | Their own entries, whether each is `withdrawn`, and later the `numbers` to label the prints with |
-| `DELETE /shows/:show/entries/:id` | member | Removes their entry, until grading opens |
-| `POST /shows/:show/open-grading` | organizer | Ends the entries, and numbers the prints by lot |
-| `POST /shows/:show/selection` | member | Deals them others' prints, and more once those are graded |
-| `GET /shows/:show/selection` | member | Their prints to grade, and the grades they gave |
-| `PUT /shows/:show/selection/:number` | member | Gives or changes a `grade` |
-| `GET /shows/:show/progress` | member | How many prints still need grades |
-| `POST /shows/:show/close` | organizer | Makes the plan. While prints need grades, it takes `?force=true`, and while an entry fits no wall, `?allow_too_large=true` |
-| `GET /shows/:show/plan` | member | The plan, once the show has closed |
-| `POST /shows/:show/prints/:number/withdraw` | its maker, organizer | Withdraws that print's entry, in `grading` or `closed` |
-| `GET /shows/:show/prints/:number/withdrawal-preview` | its maker, organizer | The plan as it would be after that withdrawal, in `closed` |
+**An account's name is never freed or changed,** and the plan signs work with it. Accounts aren't
+deleted, so a stranger who joins under a member's name keeps it, even if they're never admitted.
 
-The grades are `poor`, `fair`, `good`, `very_good`, `excellent` and `outstanding`. A show's settings
-are its `title` and 1 to 50 `walls`, and optionally `gap_mm` between frames (50), `selection_size`
-(12), `min_grades` for each print (3) and `pass_grade` (fair). They can change until closing, except
-that once grading opens, another `selection_size` gets 409 `wrong_phase`. `PUT` always needs the
-`title` and the `walls`. Each of the others keeps its value if it's left out, and a null gets 400.
+**A dismissed member needs the organizer to withdraw their work.** They lose access, but their entries
+and grades still count, and their work can hang under their name. Ask them for its numbers, since you
+aren't told those until it hangs.
 
-The two lists of accounts and shows come in pages: pass `next` as `?from=`. A refusal is
-`{"error":…,"message":…}`. NOTES.md has the finer rules.
+### If a member forgets their password
+
+They keep their account. Get a code from `POST /members/:id/reset`, and hand it to them in person. They
+send it to `POST /reset` with a new password, which ends the old one and all of their sessions. Until
+then, the old one still works.
+
+A code works once, for 24 hours, and a newer one for that account ends it. So does dismissing the
+account, even if it's already dismissed, and admitting it again doesn't bring the code back. A code that
+isn't live gets 401 `bad_code`. One that's issued after a dismissal works, but a reset admits nobody.
+
+A reset that changes the password gets 200. If it can't start a session just then, as when someone's
+guesses have used up the limit on logins, the reply has no `token`, and the member logs in later.
+
+### If the organizer's password is lost or leaks
+
+**Keep your password safe,** since whoever learns it can get a code for any member. An organizer gets
+no reset code, even from another organizer, and a new `ORGANIZER_PASSWORD` does nothing by itself. To
+change yours, stop the server and start it once like this:
+
+    ORGANIZER_RESET=true ORGANIZER_NAME=olga ORGANIZER_PASSWORD='another long one' tmp/main
+
+You keep your account, with its entries and grades. Its sessions end, and so does every account's
+unused code. If the name isn't an organizer's, `/join` would refuse the password, or `ORGANIZER_RESET`
+isn't exactly `true` or `false`, the server says why and exits, and no account or code changes.
+
+**Then unset `ORGANIZER_RESET`,** or every start will do that again. It doesn't undo what an intruder
+has done, so give a new code to any member whose password has stopped working.
+
+Starting the server with a new `ORGANIZER_NAME` and no reset makes another organizer, but that's a
+second account. It can be dealt the first one's prints, and doesn't have its entries or grades.
+
+## What can give away a maker or a grade
+
+No reply names a grader, or the maker of someone else's work that has never hung. People can still
+work some of that out, and the organizer can find out more.
+
+- **The ranking's counts can give away a grade in a very small club.** The ranking has each print's
+  median, and how many grades were above and below it. If only two members could have graded a print,
+  each can often tell what the other gave it.
+- **Those counts can give away a maker too,** since nobody grades their own. If everyone but Ann grades
+  all that they can, her prints have a `total` one higher than the rest, even those that are left out.
+- **The dealing can give away a maker.** If Ann is the first to draw and goes through all the others'
+  prints, the next member's selection includes hers. If `selection_size` is no more than the number of
+  her prints, it has nothing else. The organizer chooses that size before grading opens, and can still
+  change `min_grades`, which affects what's dealt first.
+- **The plan can hint at who made work that found no room.** If a print is passed over while one of the
+  same size hangs that ranks lower, it must have been in a later round. So its maker has an entry that
+  ranks higher still, and if just one member does, that gives them away.
+- **Calling up reserves gives the same hint, and so does a preview,** since both show which reserves are
+  passed over. The organizer can preview every number, and members don't see that they have.
+- **The maker of withdrawn work that once hung is already known.** Their name leaves the plan, but
+  members have seen it beside those numbers.
+- **The organizer could unmask reserves by calling them up,** since each then hangs under its maker's
+  name. Every member would see that in `changes`.
+- **The organizer could use a member's reset code,** and so see their entries and grades, and act as
+  them. The member would notice, since their password would stop working.
 
 ## What's checked
 
