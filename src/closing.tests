@@ -5,9 +5,10 @@ import server/scenarios { kill, start, TestClient }
 import ./grades { Grade }
 import ./plain
 import ./plan { HungEntry, JudgedEntry, LeftOut, Plan }
+import ./samples { settings_with }
 import ./scenes {
-  draw_numbers, entry_of, grade, list_at, member, new_show, numbers_of, organizer, preview,
-  small_show, with_server, withdraw,
+  draw_numbers, entry_of, grade, list_at, member, minimal_settings_json, new_show, numbers_of,
+  organizer, preview, put_settings, with_server, withdraw,
 }
 import ./setup { Settings }
 import ./sizes { Frame, Wall }
@@ -15,15 +16,11 @@ import ./state { OwnEntry }
 
 with scenarios
 
-fn show_needing(olga: TestClient, min_grades: Int) -> Text {
-  new_show(olga, small_show.replace(`"walls"`, "\"min_grades\":{min_grades},\"walls\""))
-}
-
 test "a show runs from entries to a signed plan, which outlasts a crash" {
   with_server(() => {
     olga = organizer()
     (ann, bo, cy) = (member(olga, "ann"), member(olga, "bo"), member(olga, "cy"))
-    show = show_needing(olga, 3)
+    show = new_show(olga, settings_with(min_grades: 3))
     _ = ann.post(
       "{show}/entries",
       entry_of("Tide", 2).replace(`400,"height_mm":500}]`, `300,"height_mm":400}]`),
@@ -76,7 +73,7 @@ test "a show runs from entries to a signed plan, which outlasts a crash" {
 
 // Returns a show whose only print is Olga's, and has been dealt to Ann.
 fn one_print_show(olga: TestClient, ann: TestClient) -> Text {
-  show = show_needing(olga, 1)
+  show = new_show(olga, settings_with(min_grades: 1))
   _ = olga.post("{show}/entries", entry_of("Fog", 1))
   _ = olga.post("{show}/open-grading", "")
   expect draw_numbers(ann, show) == [1]
@@ -107,7 +104,7 @@ test "a show closes once, and then nothing changes" {
     refused = [
       grade(ann, show, 1, :poor),
       ann.post("{show}/selection", ""),
-      olga.put(show, small_show),
+      olga.put(show, minimal_settings_json),
       olga.post("{show}/open-grading", ""),
       olga.post("{show}/close", ""),
     ]
@@ -271,7 +268,7 @@ test "each of two shows at once gets the plain version's plan for its own grades
     olga = organizer()
     members = [olga, member(olga, names[1]), member(olga, names[2]), member(olga, names[3])]
     var shows =
-      List.filled_by(2, _ => ShowModel { path: new_show(olga, small_show.replace("1300", "1600")) })
+      List.filled_by(2, _ => ShowModel { path: new_show(olga, settings_with(width_mm: 1600)) })
     for at in 0..14 {
       (maker, path) = (members[rng.below(4)], shows[at % 2].path)
       id = maker.post("{path}/entries", some_entry(edit rng, "Entry {at}")).text_at("id")
@@ -296,7 +293,7 @@ test "each of two shows at once gets the plain version's plan for its own grades
       ]
 
       settings = Settings { title: "Autumn", walls, gap_mm: 30, min_grades: 1 + rng.below(2) }
-      expect olga.put(show.path, json.encode(settings)).status() == 200
+      expect put_settings(olga, show.path, settings).status() == 200
       expected = json.encode(show.plain_plan(settings))
       expect olga.post("{show.path}/close?force=true&allow_too_large=true", "").body == expected
       expect members[1].get("{show.path}/plan").body == expected
@@ -312,9 +309,9 @@ test "each of two shows gets the plain version's plan after each of its withdraw
     olga = organizer()
     members = [olga, member(olga, names[1]), member(olga, names[2]), member(olga, names[3])]
     var shows =
-      List.filled_by(2, _ => ShowModel { path: new_show(olga, small_show.replace("1300", "1600")) })
-    walls: setup.Walls = [Wall { name: "North", width_mm: 1700, height_mm: 1100 }]
-    settings = Settings { title: "Autumn", walls, gap_mm: 30, min_grades: 1, pass_grade: :poor }
+      List.filled_by(2, _ => ShowModel { path: new_show(olga, settings_with(width_mm: 1600)) })
+    settings =
+      settings_with(width_mm: 1700, height_mm: 1100, gap_mm: 30, min_grades: 1, pass_grade: :poor)
     for edit show in shows {
       for at in 0..9 {
         _ = members[rng.below(4)].post("{show.path}/entries", some_entry(edit rng, "Entry {at}"))
@@ -331,7 +328,7 @@ test "each of two shows gets the plain version's plan after each of its withdraw
         if at % 2 == 1 { show.withdraw_one(members, edit rng) }
       }
 
-      expect olga.put(show.path, json.encode(settings)).status() == 200
+      expect put_settings(olga, show.path, settings).status() == 200
     }
 
     for edit show in shows {

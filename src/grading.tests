@@ -1,16 +1,17 @@
 import random
 import tasks
 import server/scenarios { TestClient }
+import ./samples { settings_with }
 import ./scenes {
-  draw_numbers, entry_of, grade, member, new_show, numbers_of, organizer, small_show,
-  small_show_with, with_server,
+  draw_numbers, entry_of, grade, member, new_show, numbers_of, organizer, put_settings, with_server,
 }
+import ./setup { Settings }
 
 with scenarios
 
 // Each maker enters three prints, and grading opens with selections of `size`.
 fn open_show(olga: TestClient, makers: [TestClient], size: Int, min_grades: Int = 3) -> Text {
-  show = new_show(olga, small_show_with(size, min_grades))
+  show = new_show(olga, settings_with(selection_size: size, min_grades: min_grades))
   for maker in makers { _ = maker.post("{show}/entries", entry_of("Fog", 3)) }
   expect olga.post("{show}/open-grading", "").status() == 200
   show
@@ -106,7 +107,7 @@ test "the organizer can't shrink a selection to draw just the first grader's pri
     makers = ["ann", "bo", "cy", "di", "ed"].map(name => member(olga, name))
     show = open_show(olga, makers, 12)
     expect draw_numbers(makers[0], show).size == 12
-    _ = olga.put(show, small_show_with(selection_size: 3, min_grades: 3))
+    _ = put_settings(olga, show, settings_with(selection_size: 3))
     expect draw_numbers(olga, show).size == 12
   })
 }
@@ -118,7 +119,7 @@ fn grade_all(client: TestClient, show: Str, numbers: [Int]) {
 }
 
 // Each maker enters this many single prints, and grading opens.
-fn open_singles(olga: TestClient, settings: Str, makers: [TestClient], count: Int) -> Text {
+fn open_singles(olga: TestClient, settings: Settings, makers: [TestClient], count: Int) -> Text {
   show = new_show(olga, settings)
   for maker in makers {
     for _ in 0..count {
@@ -134,7 +135,7 @@ test "if six members grade early and 24 then draw together, every print gets 3 t
   with_server(() => {
     olga = organizer()
     club = List.filled_by(30, at => member(olga, "member{at}"))
-    show = open_singles(olga, small_show, club, 3)
+    show = open_singles(olga, settings_with(), club, 3)
     for early in club[..6] { grade_all(early, show, draw_numbers(early, show)) }
     drawn = club[6..].map(late => draw_numbers(late, show))
     for at, late in club[6..] { grade_all(late, show, drawn[at]) }
@@ -152,7 +153,7 @@ test "of the prints that need grades, the least dealt goes first, and then the l
   with_server(() => {
     olga = organizer()
     (ann, bob) = (member(olga, "ann"), member(olga, "bob"))
-    show = open_singles(olga, small_show_with(selection_size: 1, min_grades: 2), [ann], 2)
+    show = open_singles(olga, settings_with(selection_size: 1, min_grades: 2), [ann], 2)
     a = draw_numbers(bob, show)
     b = numbers_of(ann, show).filter(number => not a.has(number))
     grade_all(bob, show, a)
@@ -164,7 +165,7 @@ test "an abandoned print goes before one that has enough grades, however often i
   with_server(() => {
     olga = organizer()
     (ann, bob, cat) = (member(olga, "ann"), member(olga, "bob"), member(olga, "cat"))
-    show = open_singles(olga, small_show_with(selection_size: 1, min_grades: 1), [ann], 2)
+    show = open_singles(olga, settings_with(selection_size: 1, min_grades: 1), [ann], 2)
     (a, b) = (draw_numbers(bob, show), draw_numbers(cat, show))
     expect a != b
     grade_all(cat, show, b)
@@ -228,7 +229,12 @@ test "if the club gives enough grades in all, no print goes short, whenever each
     olga = organizer()
     (prints, min_grades) = (2 + rng.below(5), 1 + rng.below(3))
     size = 1 + rng.below(prints)
-    show = open_singles(olga, small_show_with(size, min_grades), [olga], prints)
+    show = open_singles(
+      olga,
+      settings_with(selection_size: size, min_grades: min_grades),
+      [olga],
+      prints,
+    )
     var holding = List<(TestClient, List<Int>)>()
     for at in 0..(prints * min_grades).ceil_div(size) {
       client = member(olga, "member{at}")

@@ -1,11 +1,13 @@
 // Tests of the whole server: who may call what, and what survives a failure.
+import json
 import tasks
 import server/access_test { Customer }
 import server/request_search
 import server/scenarios { TestClient, as_user }
+import ./samples { settings_with }
 import ./scenes {
-  admitted, code_for, reset_with, rows_of_shows, draw_numbers, entry_of, grade, member, new_show,
-  numbers_of, organizer, preview, small_show, with_server, withdraw,
+  admitted, code_for, draw_numbers, entry_of, grade, member, minimal_settings_json, new_show,
+  numbers_of, organizer, preview, reset_with, rows_of_shows, with_server, withdraw,
 }
 import ./state { Phase }
 
@@ -74,8 +76,8 @@ fn writes_to_new_show(olga: TestClient, ann: TestClient, phase: Phase) -> List<(
   number = if phase == :entering { 1 } else { draw_numbers(ann, show)[0] }
   if phase == :closed { _ = olga.post("{show}/close?force=true", "") }
   [
-    ("POST", "/shows", small_show),
-    ("PUT", copy show, small_show.replace("Spring", "Autumn")),
+    ("POST", "/shows", minimal_settings_json),
+    ("PUT", copy show, json.encode(settings_with(title: "Autumn"))),
     ("POST", "{show}/entries", entry_of("Gate", 1)),
     ("DELETE", "{show}/entries/{id}", ""),
     ("POST", "{show}/open-grading", ""),
@@ -115,7 +117,7 @@ test "whatever fails, an acknowledged grade counts once, and a closed show has i
   with_server(() => {
     olga = organizer()
     graders = [member(olga, "ann"), member(olga, "bo")]
-    show = new_show(olga, small_show.replace(`"walls"`, `"min_grades":2,"walls"`))
+    show = new_show(olga, settings_with(min_grades: 2))
     _ = olga.post("{show}/entries", entry_of("Fog", 1))
     _ = olga.post("{show}/open-grading", "")
     for grader in graders { _ = draw_numbers(grader, show) }

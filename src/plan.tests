@@ -1,12 +1,12 @@
 import random
 import ./grades { Grade }
 import ./plain { print_with }
+import ./samples { settings_with }
 import ./sizes { Frame, Length }
 
 // One wall with room for `slots` frames in a row.
 fn settings_for(slots: Int) -> Settings {
-  walls: setup.Walls = [Wall { name: "North", width_mm: 450 * slots - 50, height_mm: 500 }]
-  Settings { title: "Spring", walls, min_grades: 2 }
+  settings_with(width_mm: 450 * slots - 50, height_mm: 500, min_grades: 2)
 }
 
 fn agreed(number: Int, grade: Grade) -> JudgedPrint { print_with(number, [grade, grade]) }

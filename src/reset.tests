@@ -7,8 +7,8 @@ import server/scenarios {
   start_command, stored_rows, wait,
 }
 import ./scenes {
-  admitted, code_for, reset_with, rows_of_shows, draw_numbers, entry_of, grade, log_in, member,
-  new_show, numbers_of, organizer, sign_up, with_server,
+  admitted, code_for, draw_numbers, entry_of, grade, log_in, member, new_show, numbers_of,
+  organizer, reset_with, rows_of_shows, sign_up, with_server,
 }
 
 with scenarios

@@ -3,6 +3,8 @@ import json
 import server/scenarios { Reply, StoredRow, TestClient, anonymous, as_user, stored_rows }
 import ./grades { Grade }
 import ./main
+import ./samples { settings_with }
+import ./setup { Settings }
 import ./sizes { Frame }
 import ./state { DealtPrint, OwnEntry }
 
@@ -43,18 +45,17 @@ pub fn reset_with(code: Str, password: Str) -> Reply {
   anonymous().post("/reset", json.object().put("code", code).put("password", password).finish())
 }
 
-// A show with one wall, which has room for a row of three frames that are 400 by 500.
-pub const small_show =
+// The JSON for `settings_with()`, with every optional setting left out.
+pub const minimal_settings_json =
   `{"title":"Spring","walls":[{"name":"North","width_mm":1300,"height_mm":600}]}`
 
-pub fn small_show_with(selection_size: Int, min_grades: Int) -> Text {
-  counts = "\"selection_size\":{selection_size},\"min_grades\":{min_grades}"
-  small_show.replace(`"walls"`, counts + `,"walls"`)
+// Returns the new show's path.
+pub fn new_show(olga: TestClient, settings: Settings = settings_with()) -> Text {
+  "/shows/{olga.post("/shows", json.encode(settings)).text_at("id")}"
 }
 
-// Returns the new show's path.
-pub fn new_show(olga: TestClient, settings: Str = small_show) -> Text {
-  "/shows/{olga.post("/shows", settings).text_at("id")}"
+pub fn put_settings(client: TestClient, show: Str, settings: Settings) -> Reply {
+  client.put(show, json.encode(settings))
 }
 
 // The body for an entry of this many frames, each 400 by 500.

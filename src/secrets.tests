@@ -4,9 +4,10 @@
 import server/scenarios { TestClient, anonymous }
 import server/two_worlds
 import ./plan { Reason }
+import ./samples { settings_with }
 import ./scenes {
-  draw_numbers, entry_of, grade, member, new_show, numbers_of, organizer, preview, small_show,
-  with_server, small_show_with, withdraw,
+  draw_numbers, entry_of, grade, member, minimal_settings_json, new_show, numbers_of, organizer,
+  preview, put_settings, with_server, withdraw,
 }
 import ./state { Phase }
 
@@ -20,7 +21,7 @@ const withdraw_route = "POST /shows/:show/prints/:number/withdraw"
 fn try_to_change(outsiders: [TestClient], show: Str, id: Str) {
   for outsider in outsiders {
     _ = outsider.delete("{show}/entries/{id}")
-    _ = outsider.put(show, small_show)
+    _ = outsider.put(show, minimal_settings_json)
     _ = outsider.post("/reset", `{"code":"a guess","password":"a new password"}`)
   }
 }
@@ -115,7 +116,7 @@ test "after closing, not even the organizer can tell who made work that's left o
   two_worlds.run(with_server, worlds => {
     olga = organizer()
     (ann, bo, cy) = (member(olga, "ann"), member(olga, "bo"), member(olga, "cy"))
-    show = new_show(olga, small_show.replace(`"walls"`, `"min_grades":1,"walls"`))
+    show = new_show(olga, settings_with(min_grades: 1))
     _ = bo.post("{show}/entries", entry_of("Gate", 3))
     entered = worlds.secretly_either(
       owner: ann,
@@ -160,8 +161,7 @@ test "a withdrawal doesn't tell who made work that has never hung" {
   two_worlds.run(with_server, worlds => {
     olga = organizer()
     (ann, bo, cy) = (member(olga, "ann"), member(olga, "bo"), member(olga, "cy"))
-    settings = small_show_with(selection_size: 12, min_grades: 1)
-    show = new_show(olga, settings.replace("600", "700"))
+    show = new_show(olga, settings_with(height_mm: 700, min_grades: 1))
     _ = bo.post("{show}/entries", entry_of("Gate", 3))
     _ = bo.post("{show}/entries", entry_of("Moss", 1))
     entered = worlds.secretly_either(
@@ -171,7 +171,7 @@ test "a withdrawal doesn't tell who made work that has never hung" {
       () => cy.post("{show}/entries", entry_of("Tide", 1).replace("500", "700")),
     )
 
-    _ = olga.put(show, settings)
+    _ = put_settings(olga, show, settings_with(height_mm: 600, min_grades: 1))
     _ = olga.post("{show}/open-grading", "")
     bos = numbers_of(bo, show)
     dealt = draw_numbers(olga, show)

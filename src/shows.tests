@@ -2,8 +2,9 @@ import json
 import random
 import tasks
 import server/scenarios { TestClient, anonymous, kill, start }
+import ./samples { settings_with }
 import ./scenes {
-  draw_numbers, entry_of, grade, organizer, member, new_show, small_show, small_show_with,
+  draw_numbers, entry_of, grade, member, minimal_settings_json, new_show, organizer, put_settings,
   with_server,
 }
 import ./setup { Settings }
@@ -13,20 +14,25 @@ with scenarios
 
 test "only the organizer creates a show" {
   with_server(() => {
-    created = organizer().post("/shows", small_show)
+    created = organizer().post("/shows", minimal_settings_json)
     expect created.status() == 201
     expect created.text_at("phase") == "entering" and created.int_at("settings.gap_mm") == 50
-    expect member(organizer(), "ann").post("/shows", small_show).status() == 403
-    expect anonymous().post("/shows", small_show).status() == 401
+    expect member(organizer(), "ann").post("/shows", minimal_settings_json).status() == 403
+    expect anonymous().post("/shows", minimal_settings_json).status() == 401
   })
 }
 
 test "a show needs a title and walls of a real size" {
   with_server(() => {
     olga = organizer()
-    expect olga.post("/shows", `{"title":"Spring","walls":[]}`).status() == 400
-    for (good, bad) in [("Spring", " "), ("1300", "0"), ("1300", "100001"), ("600", "-600")] {
-      expect olga.post("/shows", small_show.replace(good, bad)).status() == 400
+    for body in [
+      `{"title":"Spring","walls":[]}`,
+      `{"title":" ","walls":[{"name":"North","width_mm":1300,"height_mm":600}]}`,
+      `{"title":"Spring","walls":[{"name":"North","width_mm":0,"height_mm":600}]}`,
+      `{"title":"Spring","walls":[{"name":"North","width_mm":100001,"height_mm":600}]}`,
+      `{"title":"Spring","walls":[{"name":"North","width_mm":1300,"height_mm":-600}]}`,
+    ] {
+      expect olga.post("/shows", body).status() == 400
     }
   })
 }
@@ -35,8 +41,8 @@ test "members see the shows, newest first, with their latest settings" {
   with_server(() => {
     olga = organizer()
     (ann, spring) = (member(olga, "ann"), new_show(olga))
-    _ = new_show(olga, small_show.replace("Spring", "Autumn"))
-    expect olga.put(spring, small_show.replace("1300", "2000")).status() == 200
+    _ = new_show(olga, settings_with(title: "Autumn"))
+    expect put_settings(olga, spring, settings_with(width_mm: 2000)).status() == 200
     expect ann.get(spring).int_at("settings.walls.0.width_mm") == 2000
 
     first = ann.get("/shows?limit=1")
@@ -44,7 +50,7 @@ test "members see the shows, newest first, with their latest settings" {
     expect ann.get("/shows?from={first.text_at("next")}").text_at("shows.0.settings.title")
       == "Spring"
     expect ann.get("/shows/none").status() == 404
-    expect olga.put("/shows/none", small_show).status() == 404
+    expect put_settings(olga, "/shows/none", settings_with()).status() == 404
   })
 }
 
@@ -52,21 +58,20 @@ test "the size of a selection is fixed once grading opens, and the other setting
   with_server(() => {
     olga = organizer()
     show = new_show(olga)
-    five = small_show_with(selection_size: 5, min_grades: 3)
-    expect olga.put(show, five).int_at("settings.selection_size") == 5
+    five = settings_with(selection_size: 5)
+    expect put_settings(olga, show, five).int_at("settings.selection_size") == 5
     _ = olga.post("{show}/entries", entry_of("Fog", 1))
     expect olga.post("{show}/open-grading", "").status() == 200
 
     before = olga.get(show).body
     for size in [3, 12] {
-      resized = small_show_with(selection_size: size, min_grades: 3)
-      refused = olga.put(show, resized.replace("Spring", "Autumn"))
+      refused = put_settings(olga, show, settings_with(selection_size: size, title: "Autumn"))
       expect refused.status() == 409 and refused.text_at("error") == "wrong_phase"
       expect olga.get(show).body == before
     }
 
-    two_walls = five.replace("}]", `},{"name":"South","width_mm":900,"height_mm":600}]`)
-    expect olga.put(show, two_walls).status() == 200
+    walls = five.walls + [Wall { name: "South", width_mm: 900, height_mm: 600 }]
+    expect put_settings(olga, show, Settings { ..five, walls }).status() == 200
     expect olga.get(show).int_at("settings.walls.size") == 2
   })
 }
@@ -77,19 +82,24 @@ fn settings_of(client: TestClient, show: Str) -> Settings {
   json.decode<Settings>(client.get(show).json_at("settings")) catch e { panic("{e}") }
 }
 
+// Adds a field to a JSON object. `value` is JSON too.
+fn with_field(object: Str, name: Str, value: Str) -> Text {
+  "\{{json.quote(name)}:{value},{object[1..]}"
+}
+
 test "correcting a wall leaves the other settings as they were" {
   with_server(() => {
     olga = organizer()
-    var wanted = Settings {
-      title: "Spring",
-      walls: [Wall { name: "North", width_mm: 3000, height_mm: 1000 }],
+    var wanted = settings_with(
+      width_mm: 3000,
+      height_mm: 1000,
       gap_mm: 100,
       selection_size: 5,
       min_grades: 1,
       pass_grade: :good,
-    }
+    )
 
-    show = new_show(olga, json.encode(wanted))
+    show = new_show(olga, wanted)
     _ = member(olga, "ann").post("{show}/entries", entry_of("Fog", 1))
     _ = olga.post("{show}/open-grading", "")
     expect grade(olga, show, draw_numbers(olga, show)[0], :fair).status() == 204
@@ -102,13 +112,13 @@ test "correcting a wall leaves the other settings as they were" {
     start([])
     expect settings_of(olga, show) == wanted
 
-    resized = olga.put(show, wider.replace(`"walls"`, `"selection_size":12,"walls"`))
+    resized = olga.put(show, with_field(wider, "selection_size", "12"))
     expect resized.status() == 409 and resized.text_at("error") == "wrong_phase"
-    expect olga.put(show, wider.replace(`"walls"`, `"gap_mm":50,"walls"`)).status() == 200
+    expect olga.put(show, with_field(wider, "gap_mm", "50")).status() == 200
     expect settings_of(olga, show) == Settings { ..wanted, gap_mm: 50 }
     expect olga.post("{show}/close", "").text_at("left_out.0.reason") == "below_pass_grade"
 
-    new = settings_of(olga, new_show(olga, wider))
+    new = settings_of(olga, "/shows/{olga.post("/shows", wider).text_at("id")}")
     expect (new.gap_mm, new.selection_size, new.min_grades, new.pass_grade) == (50, 12, 3, :fair)
   })
 }
@@ -121,13 +131,13 @@ test "a correction needs the title and the walls, and takes no null or bad value
     var bodies: List<Text> = [
       `{"title":"Spring"}`,
       `{"title":"Spring","walls":null}`,
-      small_show.replace(`"title":"Spring",`, ""),
-      small_show.replace(`"Spring"`, "null"),
+      `{"walls":[{"name":"North","width_mm":1300,"height_mm":600}]}`,
+      `{"title":null,"walls":[{"name":"North","width_mm":1300,"height_mm":600}]}`,
     ]
 
     for name in ["gap_mm", "selection_size", "min_grades", "pass_grade", "unknown"] {
       for value in ["null", "-1", "1001", `""`] {
-        bodies.push(small_show.replace(`"walls"`, "\"{name}\":{value},\"walls\""))
+        bodies.push(with_field(minimal_settings_json, name, value))
       }
     }
 
@@ -205,8 +215,11 @@ test "two corrections at once, to different settings, are both kept" {
   with_server(() => {
     olga = organizer()
     show = new_show(olga)
-    bodies =
-      [`"gap_mm":0,"walls"`, `"min_grades":1,"walls"`].map(it => small_show.replace(`"walls"`, it))
+    bodies = [
+      with_field(minimal_settings_json, "gap_mm", "0"),
+      with_field(minimal_settings_json, "min_grades", "1"),
+    ]
+
     statuses =
       simulate(only: [], () => tasks.map_index(2, at => olga.put(show, bodies[at]).status()))
     kept = settings_of(olga, show)

@@ -2,13 +2,10 @@
 // would notice if a rule were weakened or removed.
 import ./grades { Standing }
 import ./plan { LeftOut, RankedPrint }
+import ./samples { settings_with }
 import ./sizes { Frame }
-import ./setup { Settings }
 
-fn show_in(phase: Phase) -> Show {
-  walls: setup.Walls = [Wall { name: "North", width_mm: 3000, height_mm: 1000 }]
-  Show { settings: Settings { title: "Spring", walls }, phase }
-}
+fn show_in(phase: Phase) -> Show { Show { settings: settings_with(), phase } }
 
 fn entry_by(maker: Str) -> Entry {
   Entry { maker, title: "Fog", frames: [Frame { width_mm: 400, height_mm: 500 }] }

@@ -5,23 +5,22 @@ import tasks
 import server/scenarios { Reply, TestClient }
 import ./grades { Grade }
 import ./plan { LeftOut }
+import ./samples { settings_with }
 import ./scenes {
-  draw_numbers, entry_of, grade, list_at, member, new_show, numbers_of, organizer, rows_of_shows,
-  with_server, withdraw,
+  draw_numbers, entry_of, grade, list_at, member, new_show, numbers_of, organizer, put_settings,
+  rows_of_shows, with_server, withdraw,
 }
 import ./setup { Settings }
-import ./sizes { Frame, Gap, Length, Wall }
+import ./sizes { Frame, Wall }
 import ./state { OwnEntry }
 
 with scenarios
 
-fn one_wall(width_mm: Length, height_mm: Length, gap_mm: Gap = 50) -> Text {
-  walls: setup.Walls = [Wall { name: "North", width_mm, height_mm }]
-  json.encode(Settings { title: "Spring", walls, gap_mm, min_grades: 1 })
-}
+const large_wall = settings_with(width_mm: 3000, height_mm: 1000, min_grades: 1)
+const mistyped_wall = settings_with(width_mm: 3000, height_mm: 100, min_grades: 1)
 
 // Returns a show whose grading has opened. Each entry is a maker and a count of frames.
-fn opened_show(olga: TestClient, settings: Str, entered: [(TestClient, Size)]) -> Text {
+fn opened_show(olga: TestClient, settings: Settings, entered: [(TestClient, Size)]) -> Text {
   show = new_show(olga, settings)
   for (maker, frame_count) in entered {
     expect maker.post("{show}/entries", entry_of("Fog", frame_count)).status() == 201
@@ -46,9 +45,9 @@ test "a mistyped wall stops a closing, even a forced one, and can then be correc
   with_server(() => {
     olga = organizer()
     makers = ["ann", "bob", "cat"].map(name => (member(olga, name), Size(1)))
-    show = opened_show(olga, one_wall(3000, 1000), makers)
+    show = opened_show(olga, large_wall, makers)
     grade_all_good(olga, show)
-    expect olga.put(show, one_wall(3000, 100)).status() == 200
+    expect put_settings(olga, show, mistyped_wall).status() == 200
 
     before = rows_of_shows()
     for query in ["", "?force=true", "?allow_too_large=false"] {
@@ -58,7 +57,7 @@ test "a mistyped wall stops a closing, even a forced one, and can then be correc
     expect rows_of_shows() == before and olga.get(show).text_at("phase") == "grading"
     expect grade(olga, show, 1, :excellent).status() == 204
 
-    expect olga.put(show, one_wall(3000, 1000)).status() == 200
+    expect put_settings(olga, show, large_wall).status() == 200
     closed = olga.post("{show}/close", "")
     expect closed.status() == 200 and closed.int_at("walls.0.entries.size") == 3
   })
@@ -66,8 +65,15 @@ test "a mistyped wall stops a closing, even a forced one, and can then be correc
 
 // Ann's series of two fitted exactly, until the gap was widened. Bob has a single print.
 fn show_with_wider_gap(olga: TestClient, ann: TestClient) -> Text {
-  show = opened_show(olga, one_wall(850, 500), [(ann, 2), (member(olga, "bob"), 1)])
-  expect olga.put(show, one_wall(850, 500, gap_mm: 51)).status() == 200
+  show = opened_show(olga, settings_with(width_mm: 850, height_mm: 500, min_grades: 1), [
+    (ann, 2),
+    (member(olga, "bob"), 1),
+  ])
+  expect put_settings(
+    olga,
+    show,
+    settings_with(width_mm: 850, height_mm: 500, gap_mm: 51, min_grades: 1),
+  ).status() == 200
   show
 }
 
@@ -108,7 +114,10 @@ test "entries that would each fit alone don't stop a closing" {
   with_server(() => {
     olga = organizer()
     (ann, bob) = (member(olga, "ann"), member(olga, "bob"))
-    show = opened_show(olga, one_wall(400, 500), [(ann, 1), (bob, 1)])
+    show = opened_show(olga, settings_with(width_mm: 400, height_mm: 500, min_grades: 1), [
+      (ann, 1),
+      (bob, 1),
+    ])
     grade_all_good(olga, show)
     expect grade(olga, show, numbers_of(ann, show)[0], :excellent).status() == 204
     closed = olga.post("{show}/close", "")
@@ -143,7 +152,7 @@ fn fits_some_wall(entry: OwnEntry, settings: Settings) -> Bool {
 
 // Ann enters four entries and withdraws some, and Olga may grade them all, passing or not.
 fn some_show(olga: TestClient, ann: TestClient, edit rng: random.Rng) -> Text {
-  show = new_show(olga, one_wall(3000, 1000))
+  show = new_show(olga, large_wall)
   for _ in 0..4 {
     frames = List.filled_by(1 + rng.below(3), _ => {
       Frame { width_mm: 100 * (1 + rng.below(3)), height_mm: 200 * (1 + rng.below(2)) }
@@ -174,7 +183,7 @@ test "grading ends with an entry that fits no wall only if that's expressly allo
       is_short = olga.get("{show}/progress").int_at("short_of_grades") > 0
       while olga.get(show).text_at("phase") == "grading" {
         settings = some_settings(edit rng)
-        expect olga.put(show, json.encode(settings)).status() == 200
+        expect put_settings(olga, show, settings).status() == 200
         too_large = entries.count(it => not it.withdrawn and not fits_some_wall(it, settings))
 
         (is_forced, is_allowed) = (rng.below(2) == 0, rng.below(4) == 0)
@@ -196,10 +205,10 @@ test "grading ends with an entry that fits no wall only if that's expressly allo
 test "a wall that shrinks as the show closes is either refused, or stops the closing" {
   with_server(() => {
     olga = organizer()
-    show = opened_show(olga, one_wall(3000, 1000), [(member(olga, "ann"), 1)])
+    show = opened_show(olga, large_wall, [(member(olga, "ann"), 1)])
     grade_all_good(olga, show)
     statuses = simulate(only: [], () => tasks.map_index(2, at => {
-      if at == 0 { return olga.put(show, one_wall(3000, 100)).status() }
+      if at == 0 { return put_settings(olga, show, mistyped_wall).status() }
       olga.post("{show}/close", "").status()
     }))
 

@@ -4,12 +4,12 @@ import tasks
 import server/scenarios { TestClient, anonymous, kill, start }
 import ./grades { Grade }
 import ./plan { Change, LeftOut, Plan }
+import ./samples { settings_with }
 import ./scenes {
   draw_numbers, entry_of, grade, list_at, member, new_show, numbers_of, organizer, preview,
-  rows_of_shows, sign_up, small_show_with, with_server, withdraw,
+  rows_of_shows, sign_up, with_server, withdraw,
 }
-import ./setup { Settings }
-import ./sizes { Frame, Length, Wall }
+import ./sizes { Frame, Length }
 import ./state { DealtPrint, OwnEntry, Phase }
 
 with scenarios
@@ -31,8 +31,7 @@ fn graded_show(
   size: (Length, Length),
   entered: [(TestClient, Str, Grade, List<Frame>)],
 ) -> Graded {
-  walls: setup.Walls = [Wall { name: "North", width_mm: size.0, height_mm: size.1 }]
-  path = new_show(olga, json.encode(Settings { title: "Spring", walls, min_grades: 1 }))
+  path = new_show(olga, settings_with(width_mm: size.0, height_mm: size.1, min_grades: 1))
   for (maker, title, _, sizes) in entered {
     body = json.object().put("title", title).put("frames", sizes).finish()
     expect maker.post("{path}/entries", body).status() == 201
@@ -144,7 +143,7 @@ test "a withdrawn series leaves the selections, the progress and the ranking" {
   with_server(() => {
     olga = organizer()
     (ann, bob, cat) = (member(olga, "ann"), member(olga, "bob"), member(olga, "cat"))
-    show = new_show(olga, small_show_with(selection_size: 12, min_grades: 1))
+    show = new_show(olga, settings_with(min_grades: 1))
     _ = ann.post("{show}/entries", entry_of("Tide", 2))
     _ = ann.post("{show}/entries", entry_of("Fog", 1))
     _ = bob.post("{show}/entries", entry_of("Gate", 1))
@@ -175,7 +174,7 @@ test "a withdrawn print doesn't hold up its grader's next draw" {
   with_server(() => {
     olga = organizer()
     (ann, bob) = (member(olga, "ann"), member(olga, "bob"))
-    show = new_show(olga, small_show_with(selection_size: 1, min_grades: 1))
+    show = new_show(olga, settings_with(selection_size: 1, min_grades: 1))
     for title in ["Fog", "Tide"] { _ = ann.post("{show}/entries", entry_of(title, 1)) }
     _ = olga.post("{show}/open-grading", "")
     [held] = draw_numbers(bob, show) else panic("a selection has one print")
