@@ -5,10 +5,10 @@ import server/scenarios { kill, start, TestClient }
 import ./grades { Grade }
 import ./plain
 import ./plan { HungEntry, JudgedEntry, LeftOut, Plan }
-import ./samples { settings_with }
+import ./samples { frames, settings_with }
 import ./scenes {
-  draw_numbers, entry_of, grade, list_at, member, minimal_settings_json, new_show, numbers_of,
-  organizer, preview, put_settings, with_server, withdraw,
+  add_entry, draw_numbers, grade, list_at, member, minimal_settings_json, new_show, numbers_of,
+  organizer, own_entries, preview, put_settings, with_server, withdraw,
 }
 import ./setup { Settings }
 import ./sizes { Frame, Wall }
@@ -21,13 +21,10 @@ test "a show runs from entries to a signed plan, which outlasts a crash" {
     olga = organizer()
     (ann, bo, cy) = (member(olga, "ann"), member(olga, "bo"), member(olga, "cy"))
     show = new_show(olga, settings_with(min_grades: 3))
-    _ = ann.post(
-      "{show}/entries",
-      entry_of("Tide", 2).replace(`400,"height_mm":500}]`, `300,"height_mm":400}]`),
-    )
-    _ = ann.post("{show}/entries", entry_of("Fog", 1))
-    _ = bo.post("{show}/entries", entry_of("Gate", 1))
-    _ = cy.post("{show}/entries", entry_of("Blur", 1))
+    _ = add_entry(ann, show, "Tide", frames() + frames(width_mm: 300, height_mm: 400))
+    _ = add_entry(ann, show, "Fog")
+    _ = add_entry(bo, show, "Gate")
+    _ = add_entry(cy, show, "Blur")
     _ = olga.post("{show}/open-grading", "")
 
     [tide_left, tide_right, fog] = numbers_of(ann, show) else panic("Ann has three prints")
@@ -74,7 +71,7 @@ test "a show runs from entries to a signed plan, which outlasts a crash" {
 // Returns a show whose only print is Olga's, and has been dealt to Ann.
 fn one_print_show(olga: TestClient, ann: TestClient) -> Text {
   show = new_show(olga, settings_with(min_grades: 1))
-  _ = olga.post("{show}/entries", entry_of("Fog", 1))
+  _ = add_entry(olga, show, "Fog")
   _ = olga.post("{show}/open-grading", "")
   expect draw_numbers(ann, show) == [1]
   show
@@ -194,12 +191,10 @@ data ShowModel {
 
 const names = ["olga", "ann", "bo", "cy"]
 
-fn some_entry(edit rng: random.Rng, title: Str) -> Text {
-  frames = List.filled_by(1 + rng.below(3), _ => {
+fn some_frames(edit rng: random.Rng) -> List<Frame> {
+  List.filled_by(1 + rng.below(3), _ => {
     Frame { width_mm: 200 + rng.below(300), height_mm: 200 + rng.below(400) }
   })
-
-  json.object().put("title", title).put("frames", frames).finish()
 }
 
 // The member leaves some prints ungraded, and changes their mind about some.
@@ -271,14 +266,14 @@ test "each of two shows at once gets the plain version's plan for its own grades
       List.filled_by(2, _ => ShowModel { path: new_show(olga, settings_with(width_mm: 1600)) })
     for at in 0..14 {
       (maker, path) = (members[rng.below(4)], shows[at % 2].path)
-      id = maker.post("{path}/entries", some_entry(edit rng, "Entry {at}")).text_at("id")
+      id = add_entry(maker, path, "Entry {at}", some_frames(edit rng)).text_at("id")
       if at == 5 { expect maker.delete("{path}/entries/{id}").status() == 204 }
     }
 
     for edit show in shows {
       _ = olga.post("{show.path}/open-grading", "")
       for at, maker in members {
-        own = list_at<OwnEntry>(maker.get("{show.path}/entries"), "entries")
+        own = own_entries(maker, show.path)
         show.entries += own.map(entry => (copy names[at], entry))
         show.grade_some(maker, edit rng)
       }
@@ -314,12 +309,12 @@ test "each of two shows gets the plain version's plan after each of its withdraw
       settings_with(width_mm: 1700, height_mm: 1100, gap_mm: 30, min_grades: 1, pass_grade: :poor)
     for edit show in shows {
       for at in 0..9 {
-        _ = members[rng.below(4)].post("{show.path}/entries", some_entry(edit rng, "Entry {at}"))
+        _ = add_entry(members[rng.below(4)], show.path, "Entry {at}", some_frames(edit rng))
       }
 
       _ = olga.post("{show.path}/open-grading", "")
       for at, maker in members {
-        own = list_at<OwnEntry>(maker.get("{show.path}/entries"), "entries")
+        own = own_entries(maker, show.path)
         show.entries += own.map(entry => (copy names[at], entry))
       }
 

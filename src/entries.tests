@@ -1,6 +1,7 @@
 import tasks
 import server/scenarios
-import ./scenes { entry_of, member, new_show, numbers_of, organizer, with_server }
+import ./samples { frames, settings_with }
+import ./scenes { add_entry, member, new_show, numbers_of, organizer, with_server }
 
 with scenarios
 
@@ -8,7 +9,7 @@ test "a member sees and withdraws only their own entries" {
   with_server(() => {
     olga = organizer()
     (ann, bo, show) = (member(olga, "ann"), member(olga, "bo"), new_show(olga))
-    id = ann.post("{show}/entries", entry_of("Fog", 2)).text_at("id")
+    id = add_entry(ann, show, "Fog", frames(count: 2)).text_at("id")
     expect ann.get("{show}/entries").int_at("entries.0.frames.size") == 2
     for other in [bo, olga] {
       expect other.get("{show}/entries").int_at("entries.size") == 0
@@ -23,26 +24,24 @@ test "a member sees and withdraws only their own entries" {
 test "an entry that could never hang is refused" {
   with_server(() => {
     olga = organizer()
-    path = "{new_show(olga)}/entries"
-    expect olga.post(path, entry_of("Just fits", 3).replace("500", "600")).status() == 201
-    expect olga.post(path, entry_of("Wide", 3).replace("400", "401")).text_at("error")
-      == "too_large"
-    expect olga.post(path, entry_of("Tall", 1).replace("500", "601")).text_at("error")
-      == "too_large"
-    expect olga.post(path, entry_of("Empty", 0)).status() == 400
-    expect olga.post(path, entry_of("Long", 11).replace("400", "4")).status() == 400
+    show = new_show(olga, settings_with(width_mm: 1300, height_mm: 600))
+    expect add_entry(olga, show, "Just fits", frames(height_mm: 600, count: 3)).status() == 201
+    for sizes in [frames(width_mm: 401, count: 3), frames(height_mm: 601)] {
+      expect add_entry(olga, show, "Large", sizes).text_at("error") == "too_large"
+    }
+
+    expect add_entry(olga, show, "Empty", []).status() == 400
+    expect add_entry(olga, show, "Long", frames(width_mm: 4, count: 11)).status() == 400
   })
 }
 
 test "two requests at once can't take a member past 20 entries" {
   with_server(() => {
     olga = organizer()
-    path = "{new_show(olga)}/entries"
-    for _ in 0..19 { expect olga.post(path, entry_of("Fog", 1)).status() == 201 }
-    statuses = simulate(
-      only: [],
-      () => tasks.map_index(2, _ => olga.post(path, entry_of("Fog", 1)).status()),
-    )
+    show = new_show(olga)
+    for _ in 0..19 { expect add_entry(olga, show, "Fog").status() == 201 }
+    statuses =
+      simulate(only: [], () => tasks.map_index(2, _ => add_entry(olga, show, "Fog").status()))
     expect statuses.sorted() == [201, 409]
   })
 }
@@ -52,14 +51,14 @@ test "opening grading numbers the prints by lot, and ends the entries" {
     olga = organizer()
     (ann, show) = (member(olga, "ann"), new_show(olga))
     expect olga.post("{show}/open-grading", "").text_at("error") == "no_entries"
-    ids = List.filled_by(4, _ => ann.post("{show}/entries", entry_of("Fog", 3)).text_at("id"))
+    ids = List.filled_by(4, _ => add_entry(ann, show, "Fog", frames(count: 3)).text_at("id"))
     expect ann.post("{show}/open-grading", "").status() == 403
     expect olga.post("{show}/open-grading", "").text_at("phase") == "grading"
 
     numbers = numbers_of(ann, show)
     expect numbers.sorted() == List.filled_by(12, at => at + 1) and not numbers.is_sorted()
     expect olga.post("{show}/open-grading", "").text_at("error") == "wrong_phase"
-    expect ann.post("{show}/entries", entry_of("Late", 1)).text_at("error") == "wrong_phase"
+    expect add_entry(ann, show, "Late").text_at("error") == "wrong_phase"
     expect ann.delete("{show}/entries/{ids[0]}").text_at("error") == "wrong_phase"
   })
 }
@@ -68,10 +67,10 @@ test "an entry that races the opening is either numbered or refused" {
   with_server(() => {
     olga = organizer()
     (ann, show) = (member(olga, "ann"), new_show(olga))
-    _ = olga.post("{show}/entries", entry_of("Early", 1))
+    _ = add_entry(olga, show, "Early")
     statuses = simulate(only: [], () => tasks.map_index(2, at => {
       if at == 0 {
-        ann.post("{show}/entries", entry_of("Late", 1)).status()
+        add_entry(ann, show, "Late").status()
       } else {
         olga.post("{show}/open-grading", "").status()
       }

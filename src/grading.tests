@@ -1,9 +1,10 @@
 import random
 import tasks
 import server/scenarios { TestClient }
-import ./samples { settings_with }
+import ./samples { frames, settings_with }
 import ./scenes {
-  draw_numbers, entry_of, grade, member, new_show, numbers_of, organizer, put_settings, with_server,
+  add_entry, draw_numbers, grade, member, new_show, numbers_of, organizer, put_settings,
+  with_server,
 }
 import ./setup { Settings }
 
@@ -12,7 +13,7 @@ with scenarios
 // Each maker enters three prints, and grading opens with selections of `size`.
 fn open_show(olga: TestClient, makers: [TestClient], size: Int, min_grades: Int = 3) -> Text {
   show = new_show(olga, settings_with(selection_size: size, min_grades: min_grades))
-  for maker in makers { _ = maker.post("{show}/entries", entry_of("Fog", 3)) }
+  for maker in makers { _ = add_entry(maker, show, "Fog", frames(count: 3)) }
   expect olga.post("{show}/open-grading", "").status() == 200
   show
 }
@@ -122,9 +123,7 @@ fn grade_all(client: TestClient, show: Str, numbers: [Int]) {
 fn open_singles(olga: TestClient, settings: Settings, makers: [TestClient], count: Int) -> Text {
   show = new_show(olga, settings)
   for maker in makers {
-    for _ in 0..count {
-      expect maker.post("{show}/entries", entry_of("Fog", 1)).status() == 201
-    }
+    for _ in 0..count { expect add_entry(maker, show, "Fog").status() == 201 }
   }
 
   expect olga.post("{show}/open-grading", "").status() == 200

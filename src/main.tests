@@ -4,10 +4,10 @@ import tasks
 import server/access_test { Customer }
 import server/request_search
 import server/scenarios { TestClient, as_user }
-import ./samples { settings_with }
+import ./samples { frames, settings_with }
 import ./scenes {
-  admitted, code_for, draw_numbers, entry_of, grade, member, minimal_settings_json, new_show,
-  numbers_of, organizer, preview, reset_with, rows_of_shows, with_server, withdraw,
+  add_entry, admitted, code_for, draw_numbers, entry_body, grade, member, minimal_settings_json,
+  new_show, numbers_of, organizer, preview, reset_with, rows_of_shows, with_server, withdraw,
 }
 import ./state { Phase }
 
@@ -22,15 +22,15 @@ fn set_up_member(name: Str) -> Customer {
 
   // The test tells two members' selections apart by their numbers, so the lot needs several.
   for show in [entering, being_graded] {
-    _ = client.post("{show}/entries", entry_of("{name} at dusk", 2))
-    _ = client.post("{show}/entries", entry_of("{name} at dawn", 3))
+    _ = add_entry(client, show, "{name} at dusk", frames(count: 2))
+    _ = add_entry(client, show, "{name} at dawn", frames(count: 3))
   }
 
   // Each show has its own numbers. With several prints here, another member's number could be one
   // of this member's too, and previewing it would look like a leak.
-  _ = client.post("{closed}/entries", entry_of("{name} at noon", 1))
+  _ = add_entry(client, closed, "{name} at noon")
   for show in [being_graded, closed] {
-    _ = olga.post("{show}/entries", entry_of("Fog", 1))
+    _ = add_entry(olga, show, "Fog")
     _ = olga.post("{show}/open-grading", "")
     _ = grade(client, show, draw_numbers(client, show)[0], :good)
   }
@@ -70,15 +70,15 @@ test "no sequence of requests breaks a rule" (seed: request_search.Seed) {
 // where Ann has an entry and, once grading opens, a print to grade.
 fn writes_to_new_show(olga: TestClient, ann: TestClient, phase: Phase) -> List<(Text, Text, Text)> {
   show = new_show(olga)
-  _ = olga.post("{show}/entries", entry_of("Fog", 1))
-  id = ann.post("{show}/entries", entry_of("Tide", 1)).text_at("id")
+  _ = add_entry(olga, show, "Fog")
+  id = add_entry(ann, show, "Tide").text_at("id")
   if phase != :entering { _ = olga.post("{show}/open-grading", "") }
   number = if phase == :entering { 1 } else { draw_numbers(ann, show)[0] }
   if phase == :closed { _ = olga.post("{show}/close?force=true", "") }
   [
     ("POST", "/shows", minimal_settings_json),
     ("PUT", copy show, json.encode(settings_with(title: "Autumn"))),
-    ("POST", "{show}/entries", entry_of("Gate", 1)),
+    ("POST", "{show}/entries", entry_body("Gate")),
     ("DELETE", "{show}/entries/{id}", ""),
     ("POST", "{show}/open-grading", ""),
     ("POST", "{show}/selection", ""),
@@ -99,7 +99,7 @@ test "a write that's refused changes nothing, whoever sends it and whatever its 
     spare = new_show(olga)
     for caller in [olga, ann] {
       used = caller.with_header("idempotency-key", "used")
-      expect used.post("{spare}/entries", entry_of("Fog", 1)).status() == 201
+      expect add_entry(used, spare, "Fog").status() == 201
       for at in 0..writes_to_new_show(olga, ann, phase).size {
         (method, path, body) = writes_to_new_show(olga, ann, phase)[at]
         sender = caller.with_header("idempotency-key", if key == "new" { "new-{at}" } else { key })
@@ -118,7 +118,7 @@ test "whatever fails, an acknowledged grade counts once, and a closed show has i
     olga = organizer()
     graders = [member(olga, "ann"), member(olga, "bo")]
     show = new_show(olga, settings_with(min_grades: 2))
-    _ = olga.post("{show}/entries", entry_of("Fog", 1))
+    _ = add_entry(olga, show, "Fog")
     _ = olga.post("{show}/open-grading", "")
     for grader in graders { _ = draw_numbers(grader, show) }
 

@@ -6,8 +6,9 @@ import server/scenarios {
   Reply, TestClient, anonymous, as_user, checkpoint, count_files_containing, kill, start,
   start_command, stored_rows, wait,
 }
+import ./samples { frames }
 import ./scenes {
-  admitted, code_for, draw_numbers, entry_of, grade, log_in, member, new_show, numbers_of,
+  add_entry, admitted, code_for, draw_numbers, grade, log_in, member, new_show, numbers_of,
   organizer, reset_with, rows_of_shows, sign_up, with_server,
 }
 
@@ -68,7 +69,7 @@ test "after a restart and a reset, a member has the same account, and isn't deal
     olga = organizer()
     ((ann, id), bob) = (admitted(olga, "ann"), member(olga, "bob"))
     show = new_show(olga)
-    for maker in [ann, ann, bob, bob] { _ = maker.post("{show}/entries", entry_of("Fog", 1)) }
+    for maker in [ann, ann, bob, bob] { _ = add_entry(maker, show, "Fog") }
     _ = olga.post("{show}/open-grading", "")
     dealt = draw_numbers(ann, show)
     expect dealt == numbers_of(bob, show).sorted()
@@ -278,7 +279,7 @@ test "ORGANIZER_RESET takes back the organizer's password, their sessions and ev
     olga_id = olga.get("/accounts").text_at("accounts.0.id")
     (ann, ann_id) = admitted(olga, "ann")
     show = new_show(olga)
-    _ = olga.post("{show}/entries", entry_of("Fog", 1))
+    _ = add_entry(olga, show, "Fog")
     codes = [code_for(olga, ann_id), code_for(olga, sign_up("bob").1)]
     rows = rows_of_shows()
 
@@ -446,7 +447,7 @@ test "a password changes only by a live code or ORGANIZER_RESET, and no show cha
     show = new_show(olga)
     var people = ["ann", "bob"].map(name => {
       (session, id) = admitted(olga, name)
-      _ = session.post("{show}/entries", entry_of("Fog", 2))
+      _ = add_entry(session, show, "Fog", frames(count: 2))
       Access { name, id, password: "{name} password", session }
     })
 

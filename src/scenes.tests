@@ -3,7 +3,7 @@ import json
 import server/scenarios { Reply, StoredRow, TestClient, anonymous, as_user, stored_rows }
 import ./grades { Grade }
 import ./main
-import ./samples { settings_with }
+import ./samples { frames, settings_with }
 import ./setup { Settings }
 import ./sizes { Frame }
 import ./state { DealtPrint, OwnEntry }
@@ -58,20 +58,25 @@ pub fn put_settings(client: TestClient, show: Str, settings: Settings) -> Reply 
   client.put(show, json.encode(settings))
 }
 
-// The body for an entry of this many frames, each 400 by 500.
-pub fn entry_of(title: Str, frame_count: Size) -> Text {
-  frames = List.filled(frame_count, Frame { width_mm: 400, height_mm: 500 })
-  json.object().put("title", title).put("frames", frames).finish()
+pub fn entry_body(title: Str, sizes: List<Frame> = frames()) -> Text {
+  json.object().put("title", title).put("frames", sizes).finish()
+}
+
+pub fn add_entry(maker: TestClient, show: Str, title: Str, sizes: List<Frame> = frames()) -> Reply {
+  maker.post("{show}/entries", entry_body(title, sizes))
 }
 
 pub fn list_at<T: json.Json + Owned>(reply: Reply, path: Str) -> List<T> {
   json.decode<List<T>>(reply.json_at(path)) catch e { panic("{e}") }
 }
 
+pub fn own_entries(client: TestClient, show: Str) -> List<OwnEntry> {
+  list_at<OwnEntry>(client.get("{show}/entries"), "entries")
+}
+
 // The numbers of a member's own prints, in the order that they were entered.
 pub fn numbers_of(client: TestClient, show: Str) -> List<Int> {
-  entries = list_at<OwnEntry>(client.get("{show}/entries"), "entries")
-  entries.flat_map(entry => entry.numbers)
+  own_entries(client, show).flat_map(entry => entry.numbers)
 }
 
 // Draws a selection, and returns the numbers of all the prints that the member has been dealt.

@@ -4,9 +4,9 @@
 import server/scenarios { TestClient, anonymous }
 import server/two_worlds
 import ./plan { Reason }
-import ./samples { settings_with }
+import ./samples { frames, settings_with }
 import ./scenes {
-  draw_numbers, entry_of, grade, member, minimal_settings_json, new_show, numbers_of, organizer,
+  add_entry, draw_numbers, grade, member, minimal_settings_json, new_show, numbers_of, organizer,
   preview, put_settings, with_server, withdraw,
 }
 import ./state { Phase }
@@ -37,8 +37,8 @@ test "before closing, not even the organizer can tell who made a print" {
       entered = worlds.secretly_either(
         owner: ann,
         outsiders: [bo, olga, anonymous()],
-        () => ann.post("{show}/entries", entry_of("Fog", 2)),
-        () => cy.post("{show}/entries", entry_of("Tide", 2)),
+        () => add_entry(ann, show, "Fog", frames(count: 2)),
+        () => add_entry(cy, show, "Tide", frames(count: 2)),
       )
 
       try_to_change([bo, olga, anonymous()], show, entered.text_at("id"))
@@ -59,7 +59,7 @@ test "before closing, not even the organizer can tell which grade a member gave"
       olga = organizer()
       (ann, bo, cy) = (member(olga, "ann"), member(olga, "bo"), member(olga, "cy"))
       show = new_show(olga)
-      id = bo.post("{show}/entries", entry_of("Fog", 1)).text_at("id")
+      id = add_entry(bo, show, "Fog").text_at("id")
       _ = olga.post("{show}/open-grading", "")
       for grader in [ann, cy] { expect draw_numbers(grader, show) == [1] }
       _ = worlds.secretly_either(
@@ -82,7 +82,7 @@ test "after closing, not even the organizer can tell who gave which grade" {
     olga = organizer()
     (ann, bo, cy) = (member(olga, "ann"), member(olga, "bo"), member(olga, "cy"))
     show = new_show(olga)
-    id = bo.post("{show}/entries", entry_of("Fog", 1)).text_at("id")
+    id = add_entry(bo, show, "Fog").text_at("id")
     _ = olga.post("{show}/open-grading", "")
     for grader in [ann, cy, olga] { expect draw_numbers(grader, show) == [1] }
     _ = grade(olga, show, 1, :good)
@@ -117,12 +117,12 @@ test "after closing, not even the organizer can tell who made work that's left o
     olga = organizer()
     (ann, bo, cy) = (member(olga, "ann"), member(olga, "bo"), member(olga, "cy"))
     show = new_show(olga, settings_with(min_grades: 1))
-    _ = bo.post("{show}/entries", entry_of("Gate", 3))
+    _ = add_entry(bo, show, "Gate", frames(count: 3))
     entered = worlds.secretly_either(
       owner: ann,
       outsiders: [bo, olga, anonymous()],
-      () => ann.post("{show}/entries", entry_of("Fog", 1)),
-      () => cy.post("{show}/entries", entry_of("Tide", 1)),
+      () => add_entry(ann, show, "Fog"),
+      () => add_entry(cy, show, "Tide"),
     )
 
     _ = olga.post("{show}/open-grading", "")
@@ -162,13 +162,13 @@ test "a withdrawal doesn't tell who made work that has never hung" {
     olga = organizer()
     (ann, bo, cy) = (member(olga, "ann"), member(olga, "bo"), member(olga, "cy"))
     show = new_show(olga, settings_with(height_mm: 700, min_grades: 1))
-    _ = bo.post("{show}/entries", entry_of("Gate", 3))
-    _ = bo.post("{show}/entries", entry_of("Moss", 1))
+    _ = add_entry(bo, show, "Gate", frames(count: 3))
+    _ = add_entry(bo, show, "Moss")
     entered = worlds.secretly_either(
       owner: ann,
       outsiders: [bo, olga, anonymous()],
-      () => ann.post("{show}/entries", entry_of("Fog", 1).replace("500", "700")),
-      () => cy.post("{show}/entries", entry_of("Tide", 1).replace("500", "700")),
+      () => add_entry(ann, show, "Fog", frames(height_mm: 700)),
+      () => add_entry(cy, show, "Tide", frames(height_mm: 700)),
     )
 
     _ = put_settings(olga, show, settings_with(height_mm: 600, min_grades: 1))

@@ -4,7 +4,7 @@ import tasks
 import server/scenarios { TestClient, anonymous, kill, start }
 import ./samples { settings_with }
 import ./scenes {
-  draw_numbers, entry_of, grade, member, minimal_settings_json, new_show, organizer, put_settings,
+  add_entry, draw_numbers, grade, member, minimal_settings_json, new_show, organizer, put_settings,
   with_server,
 }
 import ./setup { Settings }
@@ -60,7 +60,7 @@ test "the size of a selection is fixed once grading opens, and the other setting
     show = new_show(olga)
     five = settings_with(selection_size: 5)
     expect put_settings(olga, show, five).int_at("settings.selection_size") == 5
-    _ = olga.post("{show}/entries", entry_of("Fog", 1))
+    _ = add_entry(olga, show, "Fog")
     expect olga.post("{show}/open-grading", "").status() == 200
 
     before = olga.get(show).body
@@ -100,7 +100,7 @@ test "correcting a wall leaves the other settings as they were" {
     )
 
     show = new_show(olga, wanted)
-    _ = member(olga, "ann").post("{show}/entries", entry_of("Fog", 1))
+    _ = add_entry(member(olga, "ann"), show, "Fog")
     _ = olga.post("{show}/open-grading", "")
     expect grade(olga, show, draw_numbers(olga, show)[0], :fair).status() == 204
 
@@ -177,7 +177,7 @@ test "whatever is called, each setting of each show is the last that was sent fo
     olga = organizer()
     var shows = List.filled_by(2, _ => {
       path = new_show(olga)
-      _ = olga.post("{path}/entries", entry_of("Fog", 1))
+      _ = add_entry(olga, path, "Fog")
       (path, Map.of(choices, ((name, values)) => (copy name, copy values[0])))
     })
 
@@ -186,7 +186,7 @@ test "whatever is called, each setting of each show is the last that was sent fo
       match rng.below(10) {
         0 | 1 => _ = olga.post("{show.0}/open-grading", "")
         2 => _ = olga.post("{show.0}/close?force=true", "")
-        3 => _ = olga.post("{show.0}/entries", entry_of("Tide", 1))
+        3 => _ = add_entry(olga, show.0, "Tide")
         else => {
           var sent = Map<Text, Text>()
           for at, (name, values) in choices {

@@ -5,10 +5,10 @@ import tasks
 import server/scenarios { Reply, TestClient }
 import ./grades { Grade }
 import ./plan { LeftOut }
-import ./samples { settings_with }
+import ./samples { frames, settings_with }
 import ./scenes {
-  draw_numbers, entry_of, grade, list_at, member, new_show, numbers_of, organizer, put_settings,
-  rows_of_shows, with_server, withdraw,
+  add_entry, draw_numbers, grade, list_at, member, new_show, numbers_of, organizer, own_entries,
+  put_settings, rows_of_shows, with_server, withdraw,
 }
 import ./setup { Settings }
 import ./sizes { Frame, Wall }
@@ -23,7 +23,7 @@ const mistyped_wall = settings_with(width_mm: 3000, height_mm: 100, min_grades: 
 fn opened_show(olga: TestClient, settings: Settings, entered: [(TestClient, Size)]) -> Text {
   show = new_show(olga, settings)
   for (maker, frame_count) in entered {
-    expect maker.post("{show}/entries", entry_of("Fog", frame_count)).status() == 201
+    expect add_entry(maker, show, "Fog", frames(count: frame_count)).status() == 201
   }
 
   expect olga.post("{show}/open-grading", "").status() == 200
@@ -154,12 +154,11 @@ fn fits_some_wall(entry: OwnEntry, settings: Settings) -> Bool {
 fn some_show(olga: TestClient, ann: TestClient, edit rng: random.Rng) -> Text {
   show = new_show(olga, large_wall)
   for _ in 0..4 {
-    frames = List.filled_by(1 + rng.below(3), _ => {
+    sizes = List.filled_by(1 + rng.below(3), _ => {
       Frame { width_mm: 100 * (1 + rng.below(3)), height_mm: 200 * (1 + rng.below(2)) }
     })
 
-    body = json.object().put("title", "Fog").put("frames", frames).finish()
-    expect ann.post("{show}/entries", body).status() == 201
+    expect add_entry(ann, show, "Fog", sizes).status() == 201
   }
 
   _ = olga.post("{show}/open-grading", "")
@@ -179,7 +178,7 @@ test "grading ends with an entry that fits no wall only if that's expressly allo
     olga = organizer()
     ann = member(olga, "ann")
     for show in List.filled_by(2, _ => some_show(olga, ann, edit rng)) {
-      entries = list_at<OwnEntry>(ann.get("{show}/entries"), "entries")
+      entries = own_entries(ann, show)
       is_short = olga.get("{show}/progress").int_at("short_of_grades") > 0
       while olga.get(show).text_at("phase") == "grading" {
         settings = some_settings(edit rng)

@@ -4,23 +4,15 @@ import tasks
 import server/scenarios { TestClient, anonymous, kill, start }
 import ./grades { Grade }
 import ./plan { Change, LeftOut, Plan }
-import ./samples { settings_with }
+import ./samples { frames, settings_with }
 import ./scenes {
-  draw_numbers, entry_of, grade, list_at, member, new_show, numbers_of, organizer, preview,
-  rows_of_shows, sign_up, with_server, withdraw,
+  add_entry, draw_numbers, grade, list_at, member, new_show, numbers_of, organizer, own_entries,
+  preview, rows_of_shows, sign_up, with_server, withdraw,
 }
 import ./sizes { Frame, Length }
 import ./state { DealtPrint, OwnEntry, Phase }
 
 with scenarios
-
-fn own_entries(client: TestClient, show: Str) -> List<OwnEntry> {
-  list_at<OwnEntry>(client.get("{show}/entries"), "entries")
-}
-
-fn frames(width_mm: Length = 400, height_mm: Length = 500, count: Size = 1) -> List<Frame> {
-  List.filled(count, Frame { width_mm, height_mm })
-}
 
 // A show with one wall, whose prints Olga has all graded. `numbers` has each entry's, by its title.
 data Graded { path: Text, numbers: Map<Text, List<Int>> }
@@ -33,8 +25,7 @@ fn graded_show(
 ) -> Graded {
   path = new_show(olga, settings_with(width_mm: size.0, height_mm: size.1, min_grades: 1))
   for (maker, title, _, sizes) in entered {
-    body = json.object().put("title", title).put("frames", sizes).finish()
-    expect maker.post("{path}/entries", body).status() == 201
+    expect add_entry(maker, path, title, sizes).status() == 201
   }
 
   _ = olga.post("{path}/open-grading", "")
@@ -91,8 +82,8 @@ test "its maker or the organizer withdraws a whole entry by any of its numbers, 
   with_server(() => {
     olga = organizer()
     (ann, show) = (member(olga, "ann"), new_show(olga))
-    expect ann.post("{show}/entries", entry_of("Tide", 2)).json_at("withdrawn") == "false"
-    _ = ann.post("{show}/entries", entry_of("Fog", 1))
+    expect add_entry(ann, show, "Tide", frames(count: 2)).json_at("withdrawn") == "false"
+    _ = add_entry(ann, show, "Fog")
     _ = olga.post("{show}/open-grading", "")
     [tide, fog] = own_entries(ann, show) else panic("Ann has two entries")
 
@@ -108,7 +99,7 @@ test "another member gets the same 404 as for an unknown number, and a repeat ch
   with_server(() => {
     olga = organizer()
     (ann, bob, show) = (member(olga, "ann"), member(olga, "bob"), new_show(olga))
-    _ = ann.post("{show}/entries", entry_of("Tide", 2))
+    _ = add_entry(ann, show, "Tide", frames(count: 2))
     for client in [ann, bob, olga] {
       early = withdraw(client, show, 1)
       expect early.status() == 409 and early.text_at("error") == "wrong_phase"
@@ -144,9 +135,9 @@ test "a withdrawn series leaves the selections, the progress and the ranking" {
     olga = organizer()
     (ann, bob, cat) = (member(olga, "ann"), member(olga, "bob"), member(olga, "cat"))
     show = new_show(olga, settings_with(min_grades: 1))
-    _ = ann.post("{show}/entries", entry_of("Tide", 2))
-    _ = ann.post("{show}/entries", entry_of("Fog", 1))
-    _ = bob.post("{show}/entries", entry_of("Gate", 1))
+    _ = add_entry(ann, show, "Tide", frames(count: 2))
+    _ = add_entry(ann, show, "Fog")
+    _ = add_entry(bob, show, "Gate")
     _ = olga.post("{show}/open-grading", "")
     [first, second, fog] = numbers_of(ann, show) else panic("Ann has three prints")
     singles = [fog, numbers_of(bob, show)[0]].sorted()
@@ -175,7 +166,7 @@ test "a withdrawn print doesn't hold up its grader's next draw" {
     olga = organizer()
     (ann, bob) = (member(olga, "ann"), member(olga, "bob"))
     show = new_show(olga, settings_with(selection_size: 1, min_grades: 1))
-    for title in ["Fog", "Tide"] { _ = ann.post("{show}/entries", entry_of(title, 1)) }
+    for title in ["Fog", "Tide"] { _ = add_entry(ann, show, title) }
     _ = olga.post("{show}/open-grading", "")
     [held] = draw_numbers(bob, show) else panic("a selection has one print")
     expect withdraw(olga, show, held).status() == 204
@@ -436,7 +427,7 @@ test "there's no preview before closing, whoever asks and for whatever number" {
   with_server(() => {
     olga = organizer()
     (ann, bob, show) = (member(olga, "ann"), member(olga, "bob"), new_show(olga))
-    _ = ann.post("{show}/entries", entry_of("Fog", 1))
+    _ = add_entry(ann, show, "Fog")
     if phase == :grading { _ = olga.post("{show}/open-grading", "") }
     progress = ann.get("{show}/progress").body
     for client in [ann, bob, olga] {
