@@ -7,8 +7,8 @@ import ./plain
 import ./plan { HungEntry, JudgedEntry, LeftOut, Plan }
 import ./samples { frames, settings_with }
 import ./scenes {
-  add_entry, draw_numbers, grade, list_at, member, minimal_settings_json, new_show, numbers_of,
-  organizer, own_entries, preview, put_settings, with_server, withdraw,
+  Work, add_entry, draw_numbers, grade, list_at, member, minimal_settings_json, new_show,
+  numbers_of, open_show, organizer, own_entries, preview, put_settings, with_server, withdraw,
 }
 import ./setup { Settings }
 import ./sizes { Frame, Wall }
@@ -20,13 +20,14 @@ test "a show runs from entries to a signed plan, which outlasts a crash" {
   with_server(() => {
     olga = organizer()
     (ann, bo, cy) = (member(olga, "ann"), member(olga, "bo"), member(olga, "cy"))
-    show = new_show(olga, settings_with(min_grades: 3))
-    _ = add_entry(ann, show, "Tide", frames() + frames(width_mm: 300, height_mm: 400))
-    _ = add_entry(ann, show, "Fog")
-    _ = add_entry(bo, show, "Gate")
-    _ = add_entry(cy, show, "Blur")
-    _ = olga.post("{show}/open-grading", "")
+    entered = [
+      Work(ann, "Tide", frames() + frames(width_mm: 300, height_mm: 400)),
+      Work(ann, "Fog"),
+      Work(bo, "Gate"),
+      Work(cy, "Blur"),
+    ]
 
+    show = open_show(olga, entered, settings_with(min_grades: 3))
     [tide_left, tide_right, fog] = numbers_of(ann, show) else panic("Ann has three prints")
     (gate, blur) = (numbers_of(bo, show)[0], numbers_of(cy, show)[0])
     words = Map.of_pairs([
@@ -70,9 +71,7 @@ test "a show runs from entries to a signed plan, which outlasts a crash" {
 
 // Returns a show whose only print is Olga's, and has been dealt to Ann.
 fn one_print_show(olga: TestClient, ann: TestClient) -> Text {
-  show = new_show(olga, settings_with(min_grades: 1))
-  _ = add_entry(olga, show, "Fog")
-  _ = olga.post("{show}/open-grading", "")
+  show = open_show(olga, [Work(olga)], settings_with(min_grades: 1))
   expect draw_numbers(ann, show) == [1]
   show
 }
@@ -184,6 +183,7 @@ test "a closing that's refused for its key leaves the grading open" {
 // What the members were told of a show, and the grades that they gave, under each print's number.
 data ShowModel {
   path: Text,
+  members: List<TestClient>,  // in the order of `names`
   entries: List<(Text, OwnEntry)> = [],
   given: Map<Int, List<Grade>> = Map(),
   withdrawn: List<List<Int>> = [],  // oldest first
@@ -191,10 +191,28 @@ data ShowModel {
 
 const names = ["olga", "ann", "bo", "cy"]
 
-fn some_frames(edit rng: random.Rng) -> List<Frame> {
-  List.filled_by(1 + rng.below(3), _ => {
+// Two new shows, which have the same members.
+fn two_shows(olga: TestClient) -> List<ShowModel> {
+  members = names.map(name => if name == "olga" { olga } else { member(olga, name) })
+  List.filled_by(2, _ => ShowModel { path: new_show(olga, settings_with(width_mm: 1600)), members })
+}
+
+// Any member enters up to three frames. Returns that member, and the entry's id.
+fn ShowModel.enter_one(self, title: Str, edit rng: random.Rng) -> (TestClient, Text) {
+  maker = @members[rng.below(@members.size)]
+  sizes = List.filled_by(1 + rng.below(3), _ => {
     Frame { width_mm: 200 + rng.below(300), height_mm: 200 + rng.below(400) }
   })
+
+  (maker, add_entry(maker, @path, title, sizes).text_at("id"))
+}
+
+// The members then read their entries, which now have numbers.
+fn ShowModel.open_grading(edit self, olga: TestClient) {
+  expect olga.post("{@path}/open-grading", "").status() == 200
+  for at, maker in @members {
+    @entries += own_entries(maker, @path).map(entry => (copy names[at], entry))
+  }
 }
 
 // The member leaves some prints ungraded, and changes their mind about some.
@@ -207,9 +225,9 @@ fn ShowModel.grade_some(edit self, grader: TestClient, edit rng: random.Rng) {
 }
 
 // Its maker or Olga, who is the first of the members, withdraws an entry by any of its numbers.
-fn ShowModel.withdraw_one(edit self, members: [TestClient], edit rng: random.Rng) {
+fn ShowModel.withdraw_one(edit self, edit rng: random.Rng) {
   (maker, own) = @entries[rng.below(@entries.size)]
-  client = members[if rng.below(2) == 0 { 0 } else { names.find(maker) else panic("who's that?") }]
+  client = @members[if rng.below(2) == 0 { 0 } else { names.find(maker) else panic("who's that?") }]
   status = withdraw(client, @path, own.numbers[rng.below(own.numbers.size)]).status()
   expect status == if @withdrawn.has(own.numbers) { 409 } else { 204 }
   @withdrawn.push_unique(own.numbers)
@@ -226,17 +244,11 @@ fn ShowModel.plain_plan(self, settings: Settings, early: Size = 0) -> Plan {
 }
 
 // Each member previews an entry, and is answered from the plain version.
-fn ShowModel.preview_one(
-  self,
-  members: [TestClient],
-  settings: Settings,
-  early: Size,
-  edit rng: random.Rng,
-) {
+fn ShowModel.preview_one(self, settings: Settings, early: Size, edit rng: random.Rng) {
   (maker, own) = @entries[rng.below(@entries.size)]
   number = own.numbers[rng.below(own.numbers.size)]
   for at, viewer in names {
-    reply = preview(members[at], @path, number)
+    reply = preview(@members[at], @path, number)
     if viewer != maker and viewer != "olga" {
       expect reply.status() == 404
     } else if @withdrawn.has(own.numbers) {
@@ -261,22 +273,18 @@ test "each of two shows at once gets the plain version's plan for its own grades
   with_server(() => {
     var rng = random.new(seed)
     olga = organizer()
-    members = [olga, member(olga, names[1]), member(olga, names[2]), member(olga, names[3])]
-    var shows =
-      List.filled_by(2, _ => ShowModel { path: new_show(olga, settings_with(width_mm: 1600)) })
+    var shows = two_shows(olga)
     for at in 0..14 {
-      (maker, path) = (members[rng.below(4)], shows[at % 2].path)
-      id = add_entry(maker, path, "Entry {at}", some_frames(edit rng)).text_at("id")
-      if at == 5 { expect maker.delete("{path}/entries/{id}").status() == 204 }
+      show = shows[at % 2]
+      (maker, id) = show.enter_one("Entry {at}", edit rng)
+      if at == 5 {
+        expect maker.delete("{show.path}/entries/{id}").status() == 204
+      }
     }
 
     for edit show in shows {
-      _ = olga.post("{show.path}/open-grading", "")
-      for at, maker in members {
-        own = own_entries(maker, show.path)
-        show.entries += own.map(entry => (copy names[at], entry))
-        show.grade_some(maker, edit rng)
-      }
+      show.open_grading(olga)
+      for grader in copy show.members { show.grade_some(grader, edit rng) }
     }
 
     // A dismissed member's entries and grades still count.
@@ -291,7 +299,7 @@ test "each of two shows at once gets the plain version's plan for its own grades
       expect put_settings(olga, show.path, settings).status() == 200
       expected = json.encode(show.plain_plan(settings))
       expect olga.post("{show.path}/close?force=true&allow_too_large=true", "").body == expected
-      expect members[1].get("{show.path}/plan").body == expected
+      expect show.members[1].get("{show.path}/plan").body == expected
     }
   })
 }
@@ -302,25 +310,15 @@ test "each of two shows gets the plain version's plan after each of its withdraw
   with_server(() => {
     var rng = random.new(seed)
     olga = organizer()
-    members = [olga, member(olga, names[1]), member(olga, names[2]), member(olga, names[3])]
-    var shows =
-      List.filled_by(2, _ => ShowModel { path: new_show(olga, settings_with(width_mm: 1600)) })
+    var shows = two_shows(olga)
     settings =
       settings_with(width_mm: 1700, height_mm: 1100, gap_mm: 30, min_grades: 1, pass_grade: :poor)
     for edit show in shows {
-      for at in 0..9 {
-        _ = add_entry(members[rng.below(4)], show.path, "Entry {at}", some_frames(edit rng))
-      }
-
-      _ = olga.post("{show.path}/open-grading", "")
-      for at, maker in members {
-        own = own_entries(maker, show.path)
-        show.entries += own.map(entry => (copy names[at], entry))
-      }
-
-      for at, grader in members {
+      for at in 0..9 { _ = show.enter_one("Entry {at}", edit rng) }
+      show.open_grading(olga)
+      for at, grader in copy show.members {
         show.grade_some(grader, edit rng)
-        if at % 2 == 1 { show.withdraw_one(members, edit rng) }
+        if at % 2 == 1 { show.withdraw_one(edit rng) }
       }
 
       expect put_settings(olga, show.path, settings).status() == 200
@@ -331,8 +329,8 @@ test "each of two shows gets the plain version's plan after each of its withdraw
       expect olga.post("{show.path}/close?force=true", "").body
         == json.encode(show.plain_plan(settings, early))
       for _ in 0..6 {
-        show.preview_one(members, settings, early, edit rng)
-        show.withdraw_one(members, edit rng)
+        show.preview_one(settings, early, edit rng)
+        show.withdraw_one(edit rng)
         expect olga.get("{show.path}/plan").body == json.encode(show.plain_plan(settings, early))
       }
     }

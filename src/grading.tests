@@ -3,30 +3,23 @@ import tasks
 import server/scenarios { TestClient }
 import ./samples { frames, settings_with }
 import ./scenes {
-  add_entry, draw_numbers, grade, member, new_show, numbers_of, organizer, put_settings,
-  with_server,
+  Work, draw_numbers, grade, grade_all, member, new_show, numbers_of, open_show, organizer,
+  put_settings, with_server,
 }
-import ./setup { Settings }
 
 with scenarios
 
-// Each maker enters three prints, and grading opens with selections of `size`.
-fn open_show(olga: TestClient, makers: [TestClient], size: Int, min_grades: Int = 3) -> Text {
-  show = new_show(olga, settings_with(selection_size: size, min_grades: min_grades))
-  for maker in makers { _ = add_entry(maker, show, "Fog", frames(count: 3)) }
-  expect olga.post("{show}/open-grading", "").status() == 200
-  show
-}
+fn triptych_by(maker: TestClient) -> Work { Work(maker, sizes: frames(count: 3)) }
 
 test "a member can go on until they've graded every print but their own" {
   with_server(() => {
     olga = organizer()
     (ann, bo) = (member(olga, "ann"), member(olga, "bo"))
-    show = open_show(olga, [ann, bo, olga], 4)
+    show = open_show(olga, [ann, bo, olga].map(triptych_by), settings_with(selection_size: 4))
     for size in [4, 6, 6] {
       numbers = draw_numbers(ann, show)
       expect numbers.size == size
-      for number in numbers { expect grade(ann, show, number, :good).status() == 204 }
+      grade_all(ann, show, numbers, :good)
     }
 
     expect draw_numbers(ann, show) == (numbers_of(bo, show) + numbers_of(olga, show)).sorted()
@@ -38,7 +31,7 @@ test "a member can't choose which prints they grade" {
   with_server(() => {
     olga = organizer()
     ann = member(olga, "ann")
-    show = open_show(olga, [olga], 2)
+    show = open_show(olga, [triptych_by(olga)], settings_with(selection_size: 2))
     numbers = draw_numbers(ann, show)
     expect grade(ann, show, numbers[0], :good).status() == 204
     expect draw_numbers(ann, show) == numbers
@@ -53,7 +46,7 @@ test "a grade is a word, which its giver can read back and change" {
     olga = organizer()
     ann = member(olga, "ann")
     expect ann.post("{new_show(olga)}/selection", "").text_at("error") == "wrong_phase"
-    show = open_show(olga, [olga], 1)
+    show = open_show(olga, [triptych_by(olga)], settings_with(selection_size: 1))
     number = draw_numbers(ann, show)[0]
     expect ann.get("{show}/selection").json_at("prints")
       == "[\{\"number\":{number},\"grade\":null}]"
@@ -71,7 +64,7 @@ test "members who draw at the same time cover the prints evenly" {
   with_server(() => {
     olga = organizer()
     graders = ["ann", "bo", "cy"].map(name => member(olga, name))
-    show = open_show(olga, [olga, olga], 2)
+    show = open_show(olga, List.filled(2, triptych_by(olga)), settings_with(selection_size: 2))
 
     // Ann asks twice, and still gets one selection.
     drawn = simulate(only: [], () => tasks.map_index(4, at => draw_numbers(graders[at % 3], show)))
@@ -84,9 +77,9 @@ test "a print that someone drew and never graded goes out again first" {
   with_server(() => {
     olga = organizer()
     (ann, bo, cy) = (member(olga, "ann"), member(olga, "bo"), member(olga, "cy"))
-    show = open_show(olga, [olga, olga], 3)
+    show = open_show(olga, List.filled(2, triptych_by(olga)), settings_with(selection_size: 3))
     abandoned = draw_numbers(ann, show)
-    for number in draw_numbers(bo, show) { _ = grade(bo, show, number, :fair) }
+    grade_all(bo, show, draw_numbers(bo, show), :fair)
     expect draw_numbers(cy, show) == abandoned
   })
 }
@@ -96,7 +89,8 @@ test "where prints need grades equally, a selection goes by lot" {
   with_server(() => {
     olga = organizer()
     ann = member(olga, "ann")
-    drawn = List.filled_by(5, _ => draw_numbers(ann, open_show(olga, [olga, olga, olga, olga], 3)))
+    (entered, settings) = (List.filled(4, triptych_by(olga)), settings_with(selection_size: 3))
+    drawn = List.filled_by(5, _ => draw_numbers(ann, open_show(olga, entered, settings)))
     expect Set.of(drawn).size > 1
   })
 }
@@ -106,7 +100,7 @@ test "the organizer can't shrink a selection to draw just the first grader's pri
   with_server(() => {
     olga = organizer()
     makers = ["ann", "bo", "cy", "di", "ed"].map(name => member(olga, name))
-    show = open_show(olga, makers, 12)
+    show = open_show(olga, makers.map(triptych_by), settings_with(selection_size: 12))
     expect draw_numbers(makers[0], show).size == 12
     _ = put_settings(olga, show, settings_with(selection_size: 3))
     expect draw_numbers(olga, show).size == 12
@@ -115,29 +109,14 @@ test "the organizer can't shrink a selection to draw just the first grader's pri
 
 // ## Prints that are held, but not yet graded
 
-fn grade_all(client: TestClient, show: Str, numbers: [Int]) {
-  for number in numbers { expect grade(client, show, number, :good).status() == 204 }
-}
-
-// Each maker enters this many single prints, and grading opens.
-fn open_singles(olga: TestClient, settings: Settings, makers: [TestClient], count: Int) -> Text {
-  show = new_show(olga, settings)
-  for maker in makers {
-    for _ in 0..count { expect add_entry(maker, show, "Fog").status() == 201 }
-  }
-
-  expect olga.post("{show}/open-grading", "").status() == 200
-  show
-}
-
 test "if six members grade early and 24 then draw together, every print gets 3 to 5 grades" {
   with_server(() => {
     olga = organizer()
     club = List.filled_by(30, at => member(olga, "member{at}"))
-    show = open_singles(olga, settings_with(), club, 3)
-    for early in club[..6] { grade_all(early, show, draw_numbers(early, show)) }
+    show = open_show(olga, club.flat_map(maker => List.filled(3, Work(maker))))
+    for early in club[..6] { grade_all(early, show, draw_numbers(early, show), :good) }
     drawn = club[6..].map(late => draw_numbers(late, show))
-    for at, late in club[6..] { grade_all(late, show, drawn[at]) }
+    for at, late in club[6..] { grade_all(late, show, drawn[at], :good) }
 
     expect olga.get("{show}/progress").body == `{"prints":90,"short_of_grades":0}`
     closed = olga.post("{show}/close", "")
@@ -152,10 +131,10 @@ test "of the prints that need grades, the least dealt goes first, and then the l
   with_server(() => {
     olga = organizer()
     (ann, bob) = (member(olga, "ann"), member(olga, "bob"))
-    show = open_singles(olga, settings_with(selection_size: 1, min_grades: 2), [ann], 2)
+    show = open_show(olga, [Work(ann), Work(ann)], settings_with(selection_size: 1, min_grades: 2))
     a = draw_numbers(bob, show)
     b = numbers_of(ann, show).filter(number => not a.has(number))
-    grade_all(bob, show, a)
+    grade_all(bob, show, a, :good)
     expect ["cat", "dan", "eve"].map(name => draw_numbers(member(olga, name), show)) == [b, b, a]
   })
 }
@@ -164,10 +143,10 @@ test "an abandoned print goes before one that has enough grades, however often i
   with_server(() => {
     olga = organizer()
     (ann, bob, cat) = (member(olga, "ann"), member(olga, "bob"), member(olga, "cat"))
-    show = open_singles(olga, settings_with(selection_size: 1, min_grades: 1), [ann], 2)
+    show = open_show(olga, [Work(ann), Work(ann)], settings_with(selection_size: 1, min_grades: 1))
     (a, b) = (draw_numbers(bob, show), draw_numbers(cat, show))
     expect a != b
-    grade_all(cat, show, b)
+    grade_all(cat, show, b, :good)
     expect ["dan", "eve"].map(name => draw_numbers(member(olga, name), show)) == [a, a]
   })
 }
@@ -192,7 +171,8 @@ test "each selection is as large as it can be, and has the prints that need grad
     olga = organizer()
     graders = List.filled_by(10, at => if at == 0 { olga } else { member(olga, "member{at}") })
     (size, min_grades) = (1 + rng.below(4), 1 + rng.below(3))
-    show = open_show(olga, graders[1..4], size, min_grades)
+    settings = settings_with(selection_size: size, min_grades: min_grades)
+    show = open_show(olga, graders[1..4].map(triptych_by), settings)
     var cards = List<Card>()
     for _ in 0..100 {
       grader = rng.below(graders.size)
@@ -228,23 +208,19 @@ test "if the club gives enough grades in all, no print goes short, whenever each
     olga = organizer()
     (prints, min_grades) = (2 + rng.below(5), 1 + rng.below(3))
     size = 1 + rng.below(prints)
-    show = open_singles(
-      olga,
-      settings_with(selection_size: size, min_grades: min_grades),
-      [olga],
-      prints,
-    )
+    settings = settings_with(selection_size: size, min_grades: min_grades)
+    show = open_show(olga, List.filled(prints, Work(olga)), settings)
     var holding = List<(TestClient, List<Int>)>()
     for at in 0..(prints * min_grades).ceil_div(size) {
       client = member(olga, "member{at}")
       holding.push((client, draw_numbers(client, show)))
       while not holding.is_empty() and rng.below(3) == 0 {
         (grader, numbers) = holding.remove(rng.below(holding.size))
-        grade_all(grader, show, numbers)
+        grade_all(grader, show, numbers, :good)
       }
     }
 
-    for (grader, numbers) in holding { grade_all(grader, show, numbers) }
+    for (grader, numbers) in holding { grade_all(grader, show, numbers, :good) }
     expect olga.get("{show}/progress").int_at("short_of_grades") == 0
   })
 }

@@ -6,8 +6,9 @@ import server/request_search
 import server/scenarios { TestClient, as_user }
 import ./samples { frames, settings_with }
 import ./scenes {
-  add_entry, admitted, code_for, draw_numbers, entry_body, grade, member, minimal_settings_json,
-  new_show, numbers_of, organizer, preview, reset_with, rows_of_shows, with_server, withdraw,
+  Work, add_entry, admitted, code_for, draw_numbers, entry_body, grade, member,
+  minimal_settings_json, new_show, numbers_of, open_show, organizer, preview, reset_with,
+  rows_of_shows, with_server, withdraw,
 }
 import ./state { Phase }
 
@@ -117,9 +118,7 @@ test "whatever fails, an acknowledged grade counts once, and a closed show has i
   with_server(() => {
     olga = organizer()
     graders = [member(olga, "ann"), member(olga, "bo")]
-    show = new_show(olga, settings_with(min_grades: 2))
-    _ = add_entry(olga, show, "Fog")
-    _ = olga.post("{show}/open-grading", "")
+    show = open_show(olga, [Work(olga)], settings_with(min_grades: 2))
     for grader in graders { _ = draw_numbers(grader, show) }
 
     (graded, closed) = simulate(() => {

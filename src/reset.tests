@@ -8,8 +8,8 @@ import server/scenarios {
 }
 import ./samples { frames }
 import ./scenes {
-  add_entry, admitted, code_for, draw_numbers, grade, log_in, member, new_show, numbers_of,
-  organizer, reset_with, rows_of_shows, sign_up, with_server,
+  Work, add_entry, admitted, code_for, draw_numbers, grade, log_in, member, new_show, numbers_of,
+  open_show, organizer, reset_with, rows_of_shows, sign_up, with_server,
 }
 
 with scenarios
@@ -68,9 +68,7 @@ test "after a restart and a reset, a member has the same account, and isn't deal
   with_server(() => {
     olga = organizer()
     ((ann, id), bob) = (admitted(olga, "ann"), member(olga, "bob"))
-    show = new_show(olga)
-    for maker in [ann, ann, bob, bob] { _ = add_entry(maker, show, "Fog") }
-    _ = olga.post("{show}/open-grading", "")
+    show = open_show(olga, [Work(ann), Work(ann), Work(bob), Work(bob)])
     dealt = draw_numbers(ann, show)
     expect dealt == numbers_of(bob, show).sorted()
     _ = grade(ann, show, dealt[0], :good)

@@ -13,6 +13,8 @@ pub fn with_server(scene: fn()) {
   scenarios.run(main.main, settings: settings, scene)
 }
 
+// ## Accounts
+
 // Returns someone who hasn't been admitted yet, and their account's id.
 pub fn sign_up(name: Str) -> (TestClient, Text) {
   joined = anonymous().post("/join", "name={name}&password={name}+password", :form)
@@ -45,6 +47,8 @@ pub fn reset_with(code: Str, password: Str) -> Reply {
   anonymous().post("/reset", json.object().put("code", code).put("password", password).finish())
 }
 
+// ## Setting up a show
+
 // The JSON for `settings_with()`, with every optional setting left out.
 pub const minimal_settings_json =
   `{"title":"Spring","walls":[{"name":"North","width_mm":1300,"height_mm":600}]}`
@@ -66,6 +70,26 @@ pub fn add_entry(maker: TestClient, show: Str, title: Str, sizes: List<Frame> = 
   maker.post("{show}/entries", entry_body(title, sizes))
 }
 
+// An entry for `open_show`, and who enters it.
+pub data Work { maker: TestClient, title: Text, sizes: List<Frame> }
+
+pub fn Work.new(maker: TestClient, title: Str = "Fog", sizes: List<Frame> = frames()) -> Work {
+  Work { maker, title, sizes }
+}
+
+// Creates a show, enters this work in order and opens the grading. Returns the show's path.
+pub fn open_show(olga: TestClient, entered: [Work], settings: Settings = settings_with()) -> Text {
+  show = new_show(olga, settings)
+  for work in entered {
+    expect add_entry(work.maker, show, work.title, work.sizes).status() == 201
+  }
+
+  expect olga.post("{show}/open-grading", "").status() == 200
+  show
+}
+
+// ## Reading
+
 pub fn list_at<T: json.Json + Owned>(reply: Reply, path: Str) -> List<T> {
   json.decode<List<T>>(reply.json_at(path)) catch e { panic("{e}") }
 }
@@ -79,6 +103,14 @@ pub fn numbers_of(client: TestClient, show: Str) -> List<Int> {
   own_entries(client, show).flat_map(entry => entry.numbers)
 }
 
+pub fn rows_of_shows() -> List<StoredRow> {
+  ["shows", "entries", "prints", "ballots", "withdrawals", "plans"].flat_map(
+    table => stored_rows(table)
+  )
+}
+
+// ## Grading and withdrawing
+
 // Draws a selection, and returns the numbers of all the prints that the member has been dealt.
 pub fn draw_numbers(client: TestClient, show: Str) -> List<Int> {
   prints = list_at<DealtPrint>(client.post("{show}/selection", ""), "prints")
@@ -89,16 +121,14 @@ pub fn grade(client: TestClient, show: Str, number: Int, word: Grade) -> Reply {
   client.put("{show}/selection/{number}", json.object().put("grade", word).finish())
 }
 
+pub fn grade_all(client: TestClient, show: Str, numbers: [Int], word: Grade) {
+  for number in numbers { expect grade(client, show, number, word).status() == 204 }
+}
+
 pub fn withdraw(client: TestClient, show: Str, number: Int) -> Reply {
   client.post("{show}/prints/{number}/withdraw", "")
 }
 
 pub fn preview(client: TestClient, show: Str, number: Int) -> Reply {
   client.get("{show}/prints/{number}/withdrawal-preview")
-}
-
-pub fn rows_of_shows() -> List<StoredRow> {
-  ["shows", "entries", "prints", "ballots", "withdrawals", "plans"].flat_map(
-    table => stored_rows(table)
-  )
 }

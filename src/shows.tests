@@ -4,8 +4,8 @@ import tasks
 import server/scenarios { TestClient, anonymous, kill, start }
 import ./samples { settings_with }
 import ./scenes {
-  add_entry, draw_numbers, grade, member, minimal_settings_json, new_show, organizer, put_settings,
-  with_server,
+  Work, add_entry, draw_numbers, grade, member, minimal_settings_json, new_show, open_show,
+  organizer, put_settings, with_server,
 }
 import ./setup { Settings }
 import ./sizes { Wall }
@@ -99,9 +99,7 @@ test "correcting a wall leaves the other settings as they were" {
       pass_grade: :good,
     )
 
-    show = new_show(olga, wanted)
-    _ = add_entry(member(olga, "ann"), show, "Fog")
-    _ = olga.post("{show}/open-grading", "")
+    show = open_show(olga, [Work(member(olga, "ann"))], wanted)
     expect grade(olga, show, draw_numbers(olga, show)[0], :fair).status() == 204
 
     wider = `{"title":"Spring","walls":[{"name":"North","width_mm":4000,"height_mm":1000}]}`

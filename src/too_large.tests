@@ -7,8 +7,8 @@ import ./grades { Grade }
 import ./plan { LeftOut }
 import ./samples { frames, settings_with }
 import ./scenes {
-  add_entry, draw_numbers, grade, list_at, member, new_show, numbers_of, organizer, own_entries,
-  put_settings, rows_of_shows, with_server, withdraw,
+  Work, draw_numbers, grade, grade_all, list_at, member, numbers_of, open_show, organizer,
+  own_entries, put_settings, rows_of_shows, with_server, withdraw,
 }
 import ./setup { Settings }
 import ./sizes { Frame, Wall }
@@ -18,21 +18,6 @@ with scenarios
 
 const large_wall = settings_with(width_mm: 3000, height_mm: 1000, min_grades: 1)
 const mistyped_wall = settings_with(width_mm: 3000, height_mm: 100, min_grades: 1)
-
-// Returns a show whose grading has opened. Each entry is a maker and a count of frames.
-fn opened_show(olga: TestClient, settings: Settings, entered: [(TestClient, Size)]) -> Text {
-  show = new_show(olga, settings)
-  for (maker, frame_count) in entered {
-    expect add_entry(maker, show, "Fog", frames(count: frame_count)).status() == 201
-  }
-
-  expect olga.post("{show}/open-grading", "").status() == 200
-  show
-}
-
-fn grade_all_good(olga: TestClient, show: Str) {
-  for number in draw_numbers(olga, show) { expect grade(olga, show, number, :good).status() == 204 }
-}
 
 // The whole body is compared, so that it says nothing else about the entries.
 fn is_too_large(reply: Reply, count: Int) -> Bool {
@@ -44,9 +29,9 @@ fn is_too_large(reply: Reply, count: Int) -> Bool {
 test "a mistyped wall stops a closing, even a forced one, and can then be corrected" {
   with_server(() => {
     olga = organizer()
-    makers = ["ann", "bob", "cat"].map(name => (member(olga, name), Size(1)))
-    show = opened_show(olga, large_wall, makers)
-    grade_all_good(olga, show)
+    entered = ["ann", "bob", "cat"].map(name => Work(member(olga, name)))
+    show = open_show(olga, entered, large_wall)
+    grade_all(olga, show, draw_numbers(olga, show), :good)
     expect put_settings(olga, show, mistyped_wall).status() == 200
 
     before = rows_of_shows()
@@ -65,15 +50,9 @@ test "a mistyped wall stops a closing, even a forced one, and can then be correc
 
 // Ann's series of two fitted exactly, until the gap was widened. Bob has a single print.
 fn show_with_wider_gap(olga: TestClient, ann: TestClient) -> Text {
-  show = opened_show(olga, settings_with(width_mm: 850, height_mm: 500, min_grades: 1), [
-    (ann, 2),
-    (member(olga, "bob"), 1),
-  ])
-  expect put_settings(
-    olga,
-    show,
-    settings_with(width_mm: 850, height_mm: 500, gap_mm: 51, min_grades: 1),
-  ).status() == 200
+  exact = settings_with(width_mm: 850, height_mm: 500, gap_mm: 50, min_grades: 1)
+  show = open_show(olga, [Work(ann, sizes: frames(count: 2)), Work(member(olga, "bob"))], exact)
+  expect put_settings(olga, show, Settings { ..exact, gap_mm: 51 }).status() == 200
   show
 }
 
@@ -87,7 +66,7 @@ test "too_large comes before too_few_grades, and allowing it overrides nothing e
     refused = olga.post(allowing, "")
     expect refused.status() == 409 and refused.text_at("error") == "too_few_grades"
 
-    grade_all_good(olga, show)
+    grade_all(olga, show, draw_numbers(olga, show), :good)
     expect ann.post(allowing, "").status() == 403
     closed = olga.post(allowing, "")
     expect closed.status() == 200 and closed.text_at("walls.0.entries.0.maker") == "bob"
@@ -104,7 +83,7 @@ test "an entry that's withdrawn doesn't stop a closing" {
     olga = organizer()
     ann = member(olga, "ann")
     show = show_with_wider_gap(olga, ann)
-    grade_all_good(olga, show)
+    grade_all(olga, show, draw_numbers(olga, show), :good)
     expect withdraw(ann, show, numbers_of(ann, show)[0]).status() == 204
     expect olga.post("{show}/close", "").status() == 200
   })
@@ -114,11 +93,9 @@ test "entries that would each fit alone don't stop a closing" {
   with_server(() => {
     olga = organizer()
     (ann, bob) = (member(olga, "ann"), member(olga, "bob"))
-    show = opened_show(olga, settings_with(width_mm: 400, height_mm: 500, min_grades: 1), [
-      (ann, 1),
-      (bob, 1),
-    ])
-    grade_all_good(olga, show)
+    settings = settings_with(width_mm: 400, height_mm: 500, min_grades: 1)
+    show = open_show(olga, [Work(ann), Work(bob)], settings)
+    grade_all(olga, show, draw_numbers(olga, show), :good)
     expect grade(olga, show, numbers_of(ann, show)[0], :excellent).status() == 204
     closed = olga.post("{show}/close", "")
     expect closed.status() == 200 and closed.text_at("walls.0.entries.0.maker") == "ann"
@@ -152,16 +129,15 @@ fn fits_some_wall(entry: OwnEntry, settings: Settings) -> Bool {
 
 // Ann enters four entries and withdraws some, and Olga may grade them all, passing or not.
 fn some_show(olga: TestClient, ann: TestClient, edit rng: random.Rng) -> Text {
-  show = new_show(olga, large_wall)
-  for _ in 0..4 {
+  entered = List.filled_by(4, _ => {
     sizes = List.filled_by(1 + rng.below(3), _ => {
       Frame { width_mm: 100 * (1 + rng.below(3)), height_mm: 200 * (1 + rng.below(2)) }
     })
 
-    expect add_entry(ann, show, "Fog", sizes).status() == 201
-  }
+    Work(ann, sizes: sizes)
+  })
 
-  _ = olga.post("{show}/open-grading", "")
+  show = open_show(olga, entered, large_wall)
   if rng.below(2) == 0 {
     for number in draw_numbers(olga, show) {
       _ = grade(olga, show, number, Grade.all[rng.below(3)])
@@ -204,8 +180,8 @@ test "grading ends with an entry that fits no wall only if that's expressly allo
 test "a wall that shrinks as the show closes is either refused, or stops the closing" {
   with_server(() => {
     olga = organizer()
-    show = opened_show(olga, large_wall, [(member(olga, "ann"), 1)])
-    grade_all_good(olga, show)
+    show = open_show(olga, [Work(member(olga, "ann"))], large_wall)
+    grade_all(olga, show, draw_numbers(olga, show), :good)
     statuses = simulate(only: [], () => tasks.map_index(2, at => {
       if at == 0 { return put_settings(olga, show, mistyped_wall).status() }
       olga.post("{show}/close", "").status()

@@ -6,8 +6,8 @@ import ./grades { Grade }
 import ./plan { Change, LeftOut, Plan }
 import ./samples { frames, settings_with }
 import ./scenes {
-  add_entry, draw_numbers, grade, list_at, member, new_show, numbers_of, organizer, own_entries,
-  preview, rows_of_shows, sign_up, with_server, withdraw,
+  Work, add_entry, draw_numbers, grade, grade_all, list_at, member, new_show, numbers_of, open_show,
+  organizer, own_entries, preview, rows_of_shows, sign_up, with_server, withdraw,
 }
 import ./sizes { Frame, Length }
 import ./state { DealtPrint, OwnEntry, Phase }
@@ -17,24 +17,22 @@ with scenarios
 // A show with one wall, whose prints Olga has all graded. `numbers` has each entry's, by its title.
 data Graded { path: Text, numbers: Map<Text, List<Int>> }
 
-// Each entry is a maker, a title, the grade for all of its prints, and its frames.
+// The size is the wall's. Each entry is a maker, a title, the grade for all of its prints, and its
+// frames.
 fn graded_show(
   olga: TestClient,
-  size: (Length, Length),
+  width_mm: Length,
+  height_mm: Length,
   entered: [(TestClient, Str, Grade, List<Frame>)],
 ) -> Graded {
-  path = new_show(olga, settings_with(width_mm: size.0, height_mm: size.1, min_grades: 1))
-  for (maker, title, _, sizes) in entered {
-    expect add_entry(maker, path, title, sizes).status() == 201
-  }
-
-  _ = olga.post("{path}/open-grading", "")
+  work = entered.map(((maker, title, _, sizes)) => Work(maker, title, sizes))
+  path = open_show(olga, work, settings_with(width_mm, height_mm, min_grades: 1))
   _ = draw_numbers(olga, path)
   var numbers = Map<Text, List<Int>>()
   for (maker, title, word, _) in entered {
     own = own_entries(maker, path).first_where(entry => entry.title == title)
       else panic("it's gone")
-    for number in own.numbers { expect grade(olga, path, number, word).status() == 204 }
+    grade_all(olga, path, own.numbers, word)
     numbers[title] = own.numbers
   }
 
@@ -134,16 +132,13 @@ test "a withdrawn series leaves the selections, the progress and the ranking" {
   with_server(() => {
     olga = organizer()
     (ann, bob, cat) = (member(olga, "ann"), member(olga, "bob"), member(olga, "cat"))
-    show = new_show(olga, settings_with(min_grades: 1))
-    _ = add_entry(ann, show, "Tide", frames(count: 2))
-    _ = add_entry(ann, show, "Fog")
-    _ = add_entry(bob, show, "Gate")
-    _ = olga.post("{show}/open-grading", "")
+    entered = [Work(ann, "Tide", frames(count: 2)), Work(ann, "Fog"), Work(bob, "Gate")]
+    show = open_show(olga, entered, settings_with(min_grades: 1))
     [first, second, fog] = numbers_of(ann, show) else panic("Ann has three prints")
     singles = [fog, numbers_of(bob, show)[0]].sorted()
 
     expect draw_numbers(bob, show).size == 3
-    for number in [fog, first] { expect grade(bob, show, number, :good).status() == 204 }
+    grade_all(bob, show, [fog, first], :good)
     expect withdraw(ann, show, second).status() == 204
     expect list_at<DealtPrint>(bob.get("{show}/selection"), "prints")
       == [DealtPrint { number: fog, grade: :good }]
@@ -153,7 +148,7 @@ test "a withdrawn series leaves the selections, the progress and the ranking" {
       == [([first, second], true), ([fog], false)]
 
     expect draw_numbers(cat, show) == singles
-    for number in singles { expect grade(cat, show, number, :good).status() == 204 }
+    grade_all(cat, show, singles, :good)
     closed = olga.post("{show}/close", "")
     expect plan_in(closed).ranking.map(print => print.number) == singles
     expect plan_in(closed).left_out == [LeftOut { numbers: [first, second], reason: :withdrawn }]
@@ -165,9 +160,7 @@ test "a withdrawn print doesn't hold up its grader's next draw" {
   with_server(() => {
     olga = organizer()
     (ann, bob) = (member(olga, "ann"), member(olga, "bob"))
-    show = new_show(olga, settings_with(selection_size: 1, min_grades: 1))
-    for title in ["Fog", "Tide"] { _ = add_entry(ann, show, title) }
-    _ = olga.post("{show}/open-grading", "")
+    show = open_show(olga, [Work(ann), Work(ann)], settings_with(selection_size: 1, min_grades: 1))
     [held] = draw_numbers(bob, show) else panic("a selection has one print")
     expect withdraw(olga, show, held).status() == 204
     expect draw_numbers(bob, show) == [3 - held]
@@ -178,7 +171,7 @@ test "an entry that's withdrawn during grading doesn't use up its maker's turn" 
   with_server(() => {
     olga = organizer()
     (ann, bob) = (member(olga, "ann"), member(olga, "bob"))
-    show = graded_show(olga, (850, 500), [
+    show = graded_show(olga, width_mm: 850, height_mm: 500, [
       (ann, "A", :outstanding, frames()),
       (ann, "D", :good, frames()),
       (bob, "B", :excellent, frames()),
@@ -197,7 +190,9 @@ test "an entry that's withdrawn during grading doesn't use up its maker's turn" 
 test "a show whose only entry is withdrawn closes with bare walls" {
   with_server(() => {
     olga = organizer()
-    show = graded_show(olga, (850, 500), [(member(olga, "ann"), "A", :good, frames())])
+    show = graded_show(olga, width_mm: 850, height_mm: 500, [
+      (member(olga, "ann"), "A", :good, frames()),
+    ])
     show.withdraw(olga, "A")
     expect draw_numbers(olga, show.path) == []
     plan = show.close(olga)
@@ -213,7 +208,7 @@ test "reserves are called up in the closing's order, which a restart or a repeat
     olga = organizer()
     (ann, bob) = (member(olga, "ann"), member(olga, "bob"))
     (cat, dan) = (member(olga, "cat"), member(olga, "dan"))
-    show = graded_show(olga, (850, 500), [
+    show = graded_show(olga, width_mm: 850, height_mm: 500, [
       (ann, "A", :outstanding, frames()),
       (ann, "C", :very_good, frames()),
       (bob, "B", :excellent, frames()),
@@ -251,11 +246,11 @@ test "a reserve that doesn't fit is skipped, and stays unsigned" {
   with_server(() => {
     olga = organizer()
     ann = member(olga, "ann")
-    show = graded_show(olga, (1300, 500), [
+    show = graded_show(olga, width_mm: 1300, height_mm: 500, [
       (ann, "A", :outstanding, frames(count: 3)),
-      (member(olga, "bob"), "B", :excellent, frames(700, 400)),
-      (member(olga, "cat"), "C", :very_good, frames(600, 500)),
-      (member(olga, "dan"), "D", :good, frames(200, 300, count: 2)),
+      (member(olga, "bob"), "B", :excellent, frames(width_mm: 700, height_mm: 400)),
+      (member(olga, "cat"), "C", :very_good, frames(width_mm: 600, height_mm: 500)),
+      (member(olga, "dan"), "D", :good, frames(width_mm: 200, height_mm: 300, count: 2)),
     ])
 
     expect wall_of(show.close(olga)) == ["ann A (0, 0) (450, 0) (900, 0)"]
@@ -275,11 +270,11 @@ test "a row slides into the room that an earlier withdrawal left empty" {
   with_server(() => {
     olga = organizer()
     (ann, bob) = (member(olga, "ann"), member(olga, "bob"))
-    show = graded_show(olga, (1300, 500), [
+    show = graded_show(olga, width_mm: 1300, height_mm: 500, [
       (ann, "A", :outstanding, frames()),
       (bob, "B", :excellent, frames()),
       (member(olga, "cat"), "C", :very_good, frames()),
-      (member(olga, "dan"), "D", :good, frames(800, 400)),
+      (member(olga, "dan"), "D", :good, frames(width_mm: 800, height_mm: 400)),
     ])
 
     expect wall_of(show.close(olga)) == ["ann A (0, 0)", "bob B (450, 0)", "cat C (900, 0)"]
@@ -295,9 +290,9 @@ test "a reserve may be larger than the place, and the selections and the progres
   with_server(() => {
     olga = organizer()
     ann = member(olga, "ann")
-    show = graded_show(olga, (1000, 1000), [
-      (ann, "A", :outstanding, frames(600, 600)),
-      (member(olga, "bob"), "B", :excellent, frames(700, 701)),
+    show = graded_show(olga, width_mm: 1000, height_mm: 1000, [
+      (ann, "A", :outstanding, frames(width_mm: 600, height_mm: 600)),
+      (member(olga, "bob"), "B", :excellent, frames(width_mm: 700, height_mm: 701)),
     ])
 
     expect wall_of(show.close(olga)) == ["ann A (200, 200)"]
@@ -323,7 +318,7 @@ fn full_wall(
     (cat, "C", :very_good, frames()),
   ]
 
-  show = graded_show(olga, (1300, 500), hung + reserves)
+  show = graded_show(olga, width_mm: 1300, height_mm: 500, hung + reserves)
   expect wall_of(show.close(olga)) == ["ann A (0, 0)", "bob B (450, 0)", "cat C (900, 0)"]
   (ann, bob, cat, show)
 }
@@ -360,7 +355,7 @@ test "a series is previewed by any of its numbers, and its withdrawal then gives
   with_server(() => {
     olga = organizer()
     ann = member(olga, "ann")
-    show = graded_show(olga, (1300, 500), [
+    show = graded_show(olga, width_mm: 1300, height_mm: 500, [
       (ann, "A", :outstanding, frames(count: 2)),
       (member(olga, "bob"), "B", :excellent, frames()),
     ])
@@ -378,7 +373,7 @@ test "a reserve that doesn't fit stays one in a preview, and its maker can previ
   with_server(() => {
     olga = organizer()
     dan = member(olga, "dan")
-    (ann, _, _, show) = full_wall(olga, [(dan, "D", :good, frames(800, 400))])
+    (ann, _, _, show) = full_wall(olga, [(dan, "D", :good, frames(width_mm: 800, height_mm: 400))])
     by_ann = show.preview(ann, "A")
     expect by_ann.changes == [show.change("A", [])]
     expect by_ann.left_out.has(LeftOut { numbers: show.numbers_of("D"), reason: :no_room })
@@ -393,7 +388,7 @@ test "a preview follows the real withdrawals, and is refused for one of them" {
   with_server(() => {
     olga = organizer()
     dan = member(olga, "dan")
-    (_, _, cat, show) = full_wall(olga, [(dan, "D", :good, frames(800, 400))])
+    (_, _, cat, show) = full_wall(olga, [(dan, "D", :good, frames(width_mm: 800, height_mm: 400))])
     show.withdraw(dan, "D")
     expect show.preview(cat, "C").changes == [show.change("D", []), show.change("C", [])]
     expect show.plan(cat).changes == [show.change("D", [])]
@@ -445,7 +440,7 @@ test "a reserve that a preview calls up is signed only for its maker, until it r
   with_server(() => {
     olga = organizer()
     (ann, bob) = (member(olga, "ann"), member(olga, "bob"))
-    show = graded_show(olga, (1300, 500), [
+    show = graded_show(olga, width_mm: 1300, height_mm: 500, [
       (ann, "A", :outstanding, frames(count: 2)),
       (bob, "B", :excellent, frames()),
       (member(olga, "cat"), "C", :very_good, frames()),
@@ -468,7 +463,7 @@ test "a reserve that a preview calls up is signed only for its maker, until it r
 // A and B fill the wall, and C is the only reserve. Returns Ann, who made A, and the show.
 fn show_with_one_reserve(olga: TestClient) -> (TestClient, Graded) {
   ann = member(olga, "ann")
-  show = graded_show(olga, (850, 500), [
+  show = graded_show(olga, width_mm: 850, height_mm: 500, [
     (ann, "A", :outstanding, frames()),
     (member(olga, "bob"), "B", :excellent, frames()),
     (member(olga, "cat"), "C", :good, frames()),
