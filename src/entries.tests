@@ -1,7 +1,8 @@
 import tasks
 import server/scenarios
+import ./plan { LeftOut }
 import ./samples { frames, settings_with }
-import ./scenes { add_entry, member, new_show, numbers_of, organizer, with_server }
+import ./scenes { add_entry, list_at, member, new_show, numbers_of, organizer, with_server }
 
 with scenarios
 
@@ -32,6 +33,23 @@ test "an entry that could never hang is refused" {
 
     expect add_entry(olga, show, "Empty", []).status() == 400
     expect add_entry(olga, show, "Long", frames(width_mm: 4, count: 11)).status() == 400
+  })
+}
+
+test "a removed entry doesn't count toward a member's 20, and leaves no trace in the plan" {
+  with_server(() => {
+    olga = organizer()
+    (ann, show) = (member(olga, "ann"), new_show(olga, settings_with(min_grades: 1)))
+    ids = List.filled_by(20, _ => add_entry(ann, show, "Fog").text_at("id"))
+    refused = add_entry(ann, show, "Tide")
+    expect refused.status() == 409 and refused.text_at("error") == "too_many_entries"
+    expect ann.delete("{show}/entries/{ids[0]}").status() == 204
+    expect ann.delete("{show}/entries/{ids[0]}").status() == 404
+    expect add_entry(ann, show, "Tide").status() == 201
+
+    expect olga.post("{show}/open-grading", "").status() == 200
+    expect list_at<LeftOut>(olga.post("{show}/close?force=true", ""), "left_out")
+      == List.filled_by(20, at => LeftOut { numbers: [at + 1], reason: :too_few_grades })
   })
 }
 

@@ -37,6 +37,30 @@ test "a show needs a title and walls of a real size" {
   })
 }
 
+test "a show's or an entry's title has up to 80 characters, however many bytes they take" {
+  with_server(() => {
+    olga = organizer()
+    show = new_show(olga)
+    for (count, status) in [(80, 201), (81, 400)] {
+      title = "\u{e9}".repeat(count)
+      body = json.object().put("title", title).put("walls", settings_with().walls).finish()
+      expect olga.post("/shows", body).status() == status
+      expect add_entry(olga, show, title).status() == status
+    }
+  })
+}
+
+test "a show has up to 50 walls" {
+  with_server(() => {
+    olga = organizer()
+    for (count, status) in [(50, 201), (51, 400)] {
+      walls = List.filled(count, settings_with().walls[0])
+      body = json.object().put("title", "Spring").put("walls", walls).finish()
+      expect olga.post("/shows", body).status() == status
+    }
+  })
+}
+
 test "members see the shows, newest first, with their latest settings" {
   with_server(() => {
     olga = organizer()

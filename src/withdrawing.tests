@@ -6,8 +6,8 @@ import ./grades { Grade }
 import ./plan { Change, LeftOut, Plan }
 import ./samples { frames, settings_with }
 import ./scenes {
-  Work, add_entry, draw_numbers, grade, grade_all, list_at, member, new_show, numbers_of, open_show,
-  organizer, own_entries, preview, rows_of_shows, sign_up, with_server, withdraw,
+  Work, add_entry, admitted, draw_numbers, grade, grade_all, list_at, member, new_show, numbers_of,
+  open_show, organizer, own_entries, preview, rows_of_shows, sign_up, with_server, withdraw,
 }
 import ./sizes { Frame, Length }
 import ./state { DealtPrint, OwnEntry, Phase }
@@ -301,6 +301,46 @@ test "a reserve may be larger than the place, and the selections and the progres
     expect wall_of(show.plan(ann)) == ["bob B (150, 149)"]
     expect olga.get("{show.path}/selection").body == selection
     expect olga.get("{show.path}/progress").int_at("prints") == 2
+  })
+}
+
+test "a series hangs with its poor print, and needs the organizer to withdraw it after a dismissal" {
+  with_server(() => {
+    olga = organizer()
+    (ann, ann_id) = admitted(olga, "ann")
+    show = graded_show(olga, width_mm: 1300, height_mm: 500, [
+      (ann, "A", :excellent, frames(count: 3)),
+      (member(olga, "bob"), "B", :very_good, frames()),
+    ])
+
+    expect grade(olga, show.path, show.numbers_of("A")[0], :poor).status() == 204
+    closed = show.close(olga)
+    expect wall_of(closed) == ["ann A (0, 0) (450, 0) (900, 0)"]
+    expect closed.left_out == [LeftOut { numbers: show.numbers_of("B"), reason: :no_room }]
+
+    expect olga.delete("/members/{ann_id}").status() == 204
+    expect withdraw(ann, show.path, show.numbers_of("A")[0]).status() == 403
+    show.withdraw(olga, "A")
+    expect wall_of(show.plan(olga)) == ["bob B (450, 0)"]
+  })
+}
+
+test "withdrawals can leave a wall bare, though a reserve would fit it" {
+  with_server(() => {
+    olga = organizer()
+    (ann, bob) = (member(olga, "ann"), member(olga, "bob"))
+    show = graded_show(olga, width_mm: 1000, height_mm: 1000, [
+      (ann, "A", :outstanding, frames(width_mm: 900, height_mm: 400)),
+      (bob, "B", :excellent, frames(width_mm: 900, height_mm: 400)),
+      (member(olga, "cat"), "C", :good, frames(width_mm: 600, height_mm: 600)),
+    ])
+
+    expect wall_of(show.close(olga)) == ["ann A (50, 50)", "bob B (50, 550)"]
+    show.withdraw(ann, "A")
+    show.withdraw(bob, "B")
+    plan = show.plan(olga)
+    expect wall_of(plan) == [] and plan.changes == [show.change("A", []), show.change("B", [])]
+    expect plan.left_out.has(LeftOut { numbers: show.numbers_of("C"), reason: :no_room })
   })
 }
 
