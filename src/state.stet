@@ -1,6 +1,10 @@
-// The stored data, and the rules that every change has to follow. access.stet says who may see and
-// do what.
-part access, secrecy
+// The stored data. The tables that say who made or graded a print are private to this module, so
+// the routes get their rows from the functions in its parts, which go by who is asking.
+part state/shows, state/entries, state/numbering, state/dealing, state/grading, state/closing
+part state/withdrawals, state/reset_codes
+
+// These two never run.
+part state/preview_proof, state/secrecy_proofs
 
 import error
 import json { Json }
@@ -16,6 +20,9 @@ import ./setup { Correction, Settings }
 // An account starts with role 0, which may do nothing until the organizer admits it.
 pub const member_role = 1
 pub const organizer_role = 2
+
+// A caller whom the organizer has admitted, or the organizer.
+pub type Member = verbs.HasRole<Text, member_role>
 
 // While a show is `counting`, its grades and settings are final, and its plan is being made.
 pub type Phase = entering | grading | counting | closed
@@ -223,39 +230,6 @@ pub State is saved_state.Stored {
     kept_shows_left_alone = tx.keeps_rule("a reset changes nothing in any show", shows_left_alone)
     proved require kept_shows_left_alone
   }
-}
-
-fn State.is_in(self, show_id: Str, phase: Phase) -> Bool {
-  @shows.get(show_id) is some(show) and show.phase == phase
-}
-
-fn State.maker_of(self, show_id: Str, number: Int) -> Text? {
-  // The rules and the dealing both call this, so only this claim would notice a mistake in it.
-  claim if @prints.get((show_id, number)) is some(numbered)
-      and @entries.get((show_id, numbered.entry_id)) is some(entry) {
-    result == some(entry.maker)
-  } else {
-    result is none
-  }
-
-  print = try @prints.get((show_id, number))
-  @entries.get((show_id, print.entry_id))?.maker
-}
-
-// A withdrawal after closing doesn't count, since the grades and the ranking then stay as they are.
-fn State.has_left_grading(self, show_id: Str, entry_id: Str) -> Bool {
-  @withdrawals.get((show_id, entry_id))?.phase == some(:grading)
-}
-
-// Whether there's such a print, and it wasn't withdrawn during grading.
-fn State.is_in_grading(self, show_id: Str, number: Int) -> Bool {
-  // The rules, the claims and the code all call this, so only this claim would notice a mistake in
-  // it.
-  claim result
-    == (@prints.row((show_id, number)) is some(numbered)
-      and @withdrawals.row((show_id, numbered.entry_id))?.phase != some(:grading))
-
-  @prints.get((show_id, number)) is some(print) and not @has_left_grading(show_id, print.entry_id)
 }
 
 // A show's phase before and after a change to it. None means that the show doesn't exist.
