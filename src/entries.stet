@@ -9,7 +9,7 @@ import ./state { database, Member, OwnEntry }
 pub fn add_routes(edit router: http.Router<Text>) {
   router.read("GET /shows/:show/entries", list)
   router.write("POST /shows/:show/entries", enter)
-  router.write("DELETE /shows/:show/entries/:id", withdraw)
+  router.write("DELETE /shows/:show/entries/:id", remove)
 
   // After closing these rank the prints again, which takes about 0.1 s in the largest show.
   router.with(http.Options { cpu: 1s }, group => {
@@ -32,9 +32,9 @@ fn enter(member: Member, request: Request, show: Str, new: NewEntry) -> Response
   })
 }
 
-fn withdraw(member: Member, request: Request, show: Str, id: Str) -> Response {
+fn remove(member: Member, request: Request, show: Str, id: Str) -> Response {
   database.write(request, member.caller, (state, tx) => {
-    state.withdraw(tx, show, id)
+    state.remove_entry(tx, show, id)
     http.empty(204)
   })
 }

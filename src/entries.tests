@@ -6,7 +6,7 @@ import ./scenes { add_entry, list_at, member, new_show, numbers_of, organizer, w
 
 with scenarios
 
-test "a member sees and withdraws only their own entries" {
+test "a member sees and removes only their own entries" {
   with_server(() => {
     olga = organizer()
     (ann, bo, show) = (member(olga, "ann"), member(olga, "bo"), new_show(olga))

@@ -323,7 +323,7 @@ pub spec fn Position.is_on(self, wall: Wall) -> Bool {
 }
 
 // Whether this is at least a gap to the left of the other, or a gap above it.
-pub spec fn Position.is_clear_of(self, other: Position, gap: Int) -> Bool {
+pub spec fn Position.is_left_of_or_above(self, other: Position, gap: Int) -> Bool {
   @left_mm + @width_mm + gap <= other.left_mm or @top_mm + @height_mm + gap <= other.top_mm
 }
 
@@ -358,7 +358,7 @@ pub spec fn is_sound(hung: [Hung], wall: Wall, gap: Int, entries: [Frames]) -> B
     and every j in 0..hung.size {
       every i in 0..j {
         every a in hung[i].positions {
-          every b in hung[j].positions { a.is_clear_of(b, gap) }
+          every b in hung[j].positions { a.is_left_of_or_above(b, gap) }
         }
       }
     }

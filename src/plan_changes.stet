@@ -51,7 +51,7 @@ fn WallPlan.replace(edit self, at: Size, waiting: [JudgedEntry], gap: Gap) -> Li
     called_up.map(one => one.numbers()).has(entry.numbers()) == any one in row { one.entry == i }
   }
 
-  prove keep_gap(called_up, @wall, gap)
+  prove are_spaced_on(called_up, @wall, gap)
   prove every i, entry in @entries {
     if i != at {
       every one in called_up {

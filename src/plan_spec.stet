@@ -252,7 +252,7 @@ proof fn shown_as_often(walls: [WallPlan], hung: [List<Hung>], queued: [JudgedEn
 // ## What a withdrawal has to keep true
 
 spec fn are_apart(a: Position, b: Position, gap: Int) -> Bool {
-  a.is_clear_of(b, gap) or b.is_clear_of(a, gap)
+  a.is_left_of_or_above(b, gap) or b.is_left_of_or_above(a, gap)
 }
 
 // Its frames are on the wall, from left to right and at least the gap apart.
@@ -273,7 +273,7 @@ spec fn HungEntry.is_apart_from(self, other: HungEntry, gap: Int) -> Bool {
 }
 
 // Every frame is on this wall, and at least the gap from every other.
-spec fn keep_gap(entries: [HungEntry], wall: Wall, gap: Int) -> Bool {
+spec fn are_spaced_on(entries: [HungEntry], wall: Wall, gap: Int) -> Bool {
   every j, entry in entries {
     entry.is_on(wall, gap) and every i in 0..j { entries[i].is_apart_from(entry, gap) }
   }
@@ -281,7 +281,7 @@ spec fn keep_gap(entries: [HungEntry], wall: Wall, gap: Int) -> Bool {
 
 spec fn WallPlan.keeps_gap(self, gap: Int) -> Bool {
   opaque
-  keep_gap(@entries, @wall, gap)
+  are_spaced_on(@entries, @wall, gap)
 }
 
 spec fn Plan.hangs(self, numbers: [Int]) -> Bool { times_on_walls(@walls, numbers) > 0 }

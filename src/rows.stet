@@ -162,7 +162,8 @@ pub spec fn Spot.precedes(self, other: Spot) -> Bool {
   @top + @block.height <= other.top or @left + @block.width <= other.left
 }
 
-pub spec fn are_apart(spots: [Spot]) -> Bool {
+// Each precedes all the later ones, so no two overlap.
+pub spec fn are_in_reading_order(spots: [Spot]) -> Bool {
   every j in 0..spots.size {
     every i in 0..j { spots[i].precedes(spots[j]) }
   }
@@ -172,7 +173,7 @@ pub spec fn are_apart(spots: [Spot]) -> Bool {
 fn Row.spots(self, top: Int, room: Int) -> List<Spot> {
   proved require @width <= room
   claim every spot in result { spot.is_inside(top, room, top + @height) }
-  claim are_apart(result)
+  claim are_in_reading_order(result)
   claim result.map(spot => spot.block) == @blocks
   claim result.sum(spot => Int(spot.block.height)) >= @height
 
@@ -186,7 +187,7 @@ fn Row.spots(self, top: Int, room: Int) -> List<Spot> {
 // Returns a spot for each block, in reading order.
 pub fn Rows.spots(self) -> List<Spot> {
   claim every spot in result { spot.is_inside(0, @width, @height) }
-  claim are_apart(result)
+  claim are_in_reading_order(result)
   claim every block: Block { result.count(spot => spot.block == block) == @copies(block) }
 
   // There's space at least for whatever would fit below these blocks, if they were stacked.

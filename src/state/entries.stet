@@ -24,8 +24,8 @@ pub fn State.enter(edit self, edit tx: Tx, show_id: Str, title: Name, frames: Fr
   id
 }
 
-// Someone else's entry gets 404, as if it didn't exist.
-pub fn State.withdraw(edit self, tx: Tx, show_id: Str, id: Str) {
+// Unlike a withdrawal, this leaves no trace. Someone else's entry gets 404, as if it didn't exist.
+pub fn State.remove_entry(edit self, tx: Tx, show_id: Str, id: Str) {
   _ = @show_in(show_id, :entering)
   if @entries.get((show_id, id))?.maker != some(tx.user_id) { fail error.not_found() }
   @entries.remove((show_id, id))
