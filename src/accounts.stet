@@ -1,9 +1,9 @@
-// Signing up, logging in, and being admitted as a member.
+// Signing up, logging in, and being admitted as a member or dismissed.
 import json { Json }
 import server/http { Anyone, NoLimit, Request, Response, SignedIn, Staff }
 import server/members
 import server/verbs { Verbs }
-import ./state { database, member_role }
+import ./state { database, member_role, non_member_role }
 
 pub fn add_routes(edit router: http.Router<Text>) {
   router.write("POST /logout", log_out)
@@ -47,17 +47,16 @@ fn list(_: Staff<Text>, wanted: PageWanted) -> AccountsReply {
 }
 
 fn admit(organizer: Staff<Text>, request: Request, id: Str) -> Response {
-  set_role(organizer, request, id, member_role)
+  database.write(request, organizer, (_, tx) => {
+    members.set_role(edit tx, id, member_role, members.as_staff(organizer), database)
+    http.empty(204)
+  })
 }
 
 fn dismiss(organizer: Staff<Text>, request: Request, id: Str) -> Response {
-  set_role(organizer, request, id, 0)
-}
-
-fn set_role(organizer: Staff<Text>, request: Request, id: Str, role: Int) -> Response {
   database.write(request, organizer, (state, tx) => {
-    members.set_role(edit tx, id, role, members.as_staff(organizer), database)
-    if role < member_role { state.end_code(id) }
+    members.set_role(edit tx, id, non_member_role, members.as_staff(organizer), database)
+    state.end_code(id)
     http.empty(204)
   })
 }

@@ -18,7 +18,8 @@ import ./plan { JudgedEntry, JudgedPrint, Plan }
 import ./sizes { Frames, Gap, Name, Wall }
 import ./setup { Correction, Settings }
 
-// An account starts with role 0, which may do nothing until the organizer admits it.
+// An account is a non-member until the organizer admits it, and again once it's dismissed.
+pub const non_member_role = 0
 pub const member_role = 1
 pub const organizer_role = 2
 

@@ -191,7 +191,7 @@ test "only the organizer issues a reset code" {
 }
 
 test "a dismissal ends that account's reset code" {
-  (role, keeps_code) = (each(0, member_role), each(false, true))
+  (role, keeps_code) = (each(non_member_role, member_role), each(false, true))
   var tx = saved_state.fake_tx("olga", Moment.epoch(), organizer_role)
   id = members.add_account(edit tx, "cat", members.no_password(), database).id
   var before = State {}
