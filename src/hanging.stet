@@ -7,7 +7,7 @@ part never_dropped
 import json { Json }
 import ./pairwise { counts_agree, sums_agree }
 import ./rows { Block, Rows, Spot }
-import ./sizes { Frame, Frames, Gap, Wall }
+import ./sizes { Frame, Frames, Gap, Wall, height_of, width_of }
 
 // ## Choosing
 
@@ -16,8 +16,8 @@ fn block_for(entry: Size, frames: Frames, gap: Gap) -> Block {
   claim result.entry == entry
   claim result.width == width_of(frames, gap) + gap and result.height == height_of(frames) + gap
 
-  tallest = frames.map(frame => Int(frame.height_mm)).max() else panic("an entry has a frame")
-  Block { entry, width: u32(frames.sum(frame => frame.width_mm + gap)), height: u32(tallest + gap) }
+  extent = sizes.measure(frames, gap)
+  Block { entry, width: u32(extent.width + gap), height: u32(extent.height + gap) }
 }
 
 // How many times this block is on the walls.
@@ -362,20 +362,6 @@ pub spec fn is_sound(hung: [Hung], wall: Wall, gap: Int, entries: [Frames]) -> B
         }
       }
     }
-}
-
-// An entry is as wide as its frames with the gaps between them, and as tall as its tallest frame.
-pub spec fn width_of(frames: [Frame], gap: Int) -> Int {
-  frames.sum(frame => frame.width_mm + gap) - gap
-}
-
-pub spec fn height_of(frames: [Frame]) -> Int {
-  opaque
-
-  claim every frame in frames { frame.height_mm <= result }
-  claim frames.size == 0 or any frame in frames { frame.height_mm == result }
-
-  frames.map(frame => Int(frame.height_mm)).max() else 0
 }
 
 // Whether these frames would fit on the wall below its entries, even if each had a row to itself.

@@ -65,6 +65,12 @@ test "a later entry keeps its place if a space opens for the earlier, smaller on
   expect chosen_of(walls, 0, entries) == [0, 1, 2, 3, 4]
 }
 
+// This doesn't use `sizes.measure`, since `hang` does.
+fn fits_alone(frames: Frames, wall: Wall, gap: Gap) -> Bool {
+  frames.sum(frame => frame.width_mm) + gap * (frames.size - 1) <= wall.width_mm
+    and frames.all(frame => frame.height_mm <= wall.height_mm)
+}
+
 // Small sizes, so that entries often compete for the last room.
 type Side = Int where 1 <= it <= 6
 type SmallGap = Int where 0 <= it <= 2
@@ -99,7 +105,7 @@ test "no wall stays bare if an entry that was left out would fit on it" (
   chosen = chosen_of(walls, gap, entries)
   for wall_at, hung in hang(walls, gap, entries) {
     for at, frames in entries {
-      expect not hung.is_empty() or chosen.has(at) or not walls[wall_at].has_room_for(frames, gap)
+      expect not hung.is_empty() or chosen.has(at) or not fits_alone(frames, walls[wall_at], gap)
     }
   }
 }
@@ -130,7 +136,7 @@ fn CrowdedShow.could_replace(self, first: Size, second: Size) -> Bool {
   frames = @entries[second]
   width = frames.sum(frame => frame.width_mm) + @gap * (frames.size - 1)
   height = frames.map(frame => frame.height_mm).max() else panic("an entry has a frame")
-  wall_of(width, height).has_room_for(@entries[first], @gap)
+  fits_alone(@entries[first], wall_of(width, height), @gap)
 }
 
 test "no entry is left out while a later one hangs that's as wide and as tall" {

@@ -1,6 +1,6 @@
 // Calls up reserves for the place that a withdrawn entry leaves on a wall.
-import ./hanging { Hung, Position, height_of, width_of }
-import ./sizes { Frame, Frames, Gap, Wall }
+import ./hanging { Hung, Position }
+import ./sizes { Frame, Frames, Gap, Wall, height_of, width_of }
 
 // Each side is measured from the wall's top left corner.
 pub data Rectangle { left: Int, top: Int, right: Int, bottom: Int } where left < right
@@ -199,9 +199,9 @@ fn Vacancy.choose(self, reserves: [Frames]) -> Row {
     invariant row.width >= -@gap and every slot in row.slots { slot.entry < at }
     invariant every i in 0..at { row.has(i) or not @has_room_after(row, reserves[i]) }
 
-    (own_width, own_height) = size_of(frames, @gap)
+    own = sizes.measure(frames, @gap)
     offset = row.width + @gap
-    (width, height) = (offset + own_width, max(row.height, own_height))
+    (width, height) = (offset + own.width, max(row.height, own.height))
     left = @left_for(width, height) else continue
     prove every i in 0..at {
       if hanging.is_no_larger(reserves[i], frames, @gap) { @has_room_after(row, reserves[i]) }
@@ -214,13 +214,6 @@ fn Vacancy.choose(self, reserves: [Frames]) -> Row {
   }
 
   row
-}
-
-fn size_of(frames: Frames, gap: Gap) -> (Int, Int) {
-  claim result == (width_of(frames, gap), height_of(frames))
-
-  tallest = frames.map(frame => Int(frame.height_mm)).max() else panic("an entry has a frame")
-  (frames.sum(frame => frame.width_mm + gap) - gap, tallest)
 }
 
 // Returns the reserves that are called up, from left to right.

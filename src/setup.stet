@@ -16,7 +16,8 @@ pub data Settings is Json {
 }
 
 pub fn Settings.has_wall_for(self, frames: Frames) -> Bool {
-  @walls.any(wall => wall.has_room_for(frames, @gap_mm))
+  extent = sizes.measure(frames, @gap_mm)
+  @walls.any(wall => wall.has_room_for(extent))
 }
 
 // What the organizer sends to change a show. A setting that's none was left out.

@@ -5,7 +5,10 @@ part of state
 spec fn State.has_wall_for_each_entry(self, show_id: Str, settings: Settings) -> Bool {
   every id: Text {
     if @entries.row((show_id, id)) is some(entry) and not @has_left_grading(show_id, id) {
-      any wall in settings.walls { wall.has_room_for(entry.frames, settings.gap_mm) }
+      any wall in settings.walls {
+        sizes.width_of(entry.frames, settings.gap_mm) <= wall.width_mm
+          and sizes.height_of(entry.frames) <= wall.height_mm
+      }
     }
   }
 }
