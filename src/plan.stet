@@ -132,6 +132,34 @@ fn queue_of(entries: [JudgedEntry], verdicts: [Verdict]) -> List<Candidate> {
   ranking.in_turn(candidates)
 }
 
+fn is_numbered_once(entries: [JudgedEntry]) -> Bool {
+  claim result == has_distinct_numbers(entries)
+
+  prints = entries.flat_map(entry => entry.prints)
+  Map.of(prints, print => (print.number, ())).size == prints.size
+}
+
+// All that the grades decide, before any wall is looked at. `verdicts` has one for each entry.
+data Judging { ranked: List<RankedPrint>, verdicts: List<Verdict>, queued: List<JudgedEntry> }
+
+fn judge_show(settings: Settings, entries: [JudgedEntry]) -> Judging {
+  proved require has_distinct_numbers(entries)
+
+  ranked = rank_prints(entries, settings)
+  verdicts = judge(entries, ranked, settings)
+  queue = queue_of(entries, verdicts)
+  Judging { ranked, verdicts, queued: queue.map(one => entries[one.entry]) }
+}
+
+// The entries that qualify, in the order in which `make` considers them.
+pub fn closing_order(settings: Settings, entries: [JudgedEntry]) -> List<JudgedEntry> {
+  require is_numbered_once(entries)
+  claim result.all_distinct(entry => entry.numbers())
+
+  proof entries_are_distinct(entries)
+  judge_show(settings, entries).queued
+}
+
 fn JudgedEntry.signed(self, positions: [Position]) -> HungEntry {
   proved require hanging.has_sizes_of(positions, @frames)
   claim result.is_signed(self) and result.positions() == positions
@@ -236,13 +264,6 @@ fn left_out_of(entries: [JudgedEntry], verdicts: [Verdict], walls: [WallPlan]) -
   left_out
 }
 
-fn is_numbered_once(entries: [JudgedEntry]) -> Bool {
-  claim result == has_distinct_numbers(entries)
-
-  prints = entries.flat_map(entry => entry.prints)
-  Map.of(prints, print => (print.number, ())).size == prints.size
-}
-
 pub fn make(settings: Settings, entries: [JudgedEntry]) -> Plan {
   require is_numbered_once(entries)
   claim is_ranking_of(result.ranking, entries, settings)
@@ -279,12 +300,9 @@ pub fn make(settings: Settings, entries: [JudgedEntry]) -> Plan {
 
   claim is_by_first_number(result.left_out)
 
-  ranked = rank_prints(entries, settings)
-  verdicts = judge(entries, ranked, settings)
-  queue = queue_of(entries, verdicts)
-  prove is_queue_of(queue, entries, ranked, settings)  // The walls are filled in this order.
+  Judging { ranked, verdicts, queued } = judge_show(settings, entries)
   proof entries_are_distinct(entries)
 
-  walls = fill_walls(settings, queue.map(one => entries[one.entry]))
+  walls = fill_walls(settings, queued)
   Plan { left_out: left_out_of(entries, verdicts, walls), walls, ranking: ranked }
 }

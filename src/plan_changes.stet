@@ -19,16 +19,6 @@ pub fn Plan.list_as_withdrawn(edit self, numbers: [Int]) {
   @left_out.insert(at, LeftOut { numbers, reason: :withdrawn })
 }
 
-// The entries that qualified, in the order in which `make` considered them.
-pub fn closing_order(settings: Settings, entries: [JudgedEntry]) -> List<JudgedEntry> {
-  require is_numbered_once(entries)
-  claim result.all_distinct(entry => entry.numbers())
-
-  verdicts = judge(entries, rank_prints(entries, settings), settings)
-  proof entries_are_distinct(entries)
-  queue_of(entries, verdicts).map(one => entries[one.entry])
-}
-
 // Takes down the entry at this index, and returns those that are called up in its place.
 fn WallPlan.replace(edit self, at: Size, waiting: [JudgedEntry], gap: Gap) -> List<HungEntry> {
   require at < @entries.size
