@@ -175,7 +175,7 @@ fn JudgedEntry.signed(self, positions: [Position]) -> HungEntry {
 fn signed_wall(wall: Wall, hung: [Hung], queued: [JudgedEntry], gap: Gap) -> WallPlan {
   proved require hanging.is_sound(hung, wall, gap, frames_of(queued))
   claim result.wall == wall and result.shows(hung, queued)
-  claim result.keeps_frames_apart() and result.keeps_gap(gap)
+  claim result.keeps_gap(gap)
 
   WallPlan { wall, entries: hung.map(one => queued[one.entry].signed(one.positions)) }
 }
@@ -201,9 +201,7 @@ fn fill_walls(settings: Settings, queued: [JudgedEntry]) -> List<WallPlan> {
     )
   }
 
-  claim every wall in result {
-    wall.keeps_frames_apart() and wall.keeps_gap(settings.gap_mm)
-  }
+  claim every wall in result { wall.keeps_gap(settings.gap_mm) }
 
   claim every wall in result {
     every one in wall.entries {
@@ -275,9 +273,7 @@ pub fn make(settings: Settings, entries: [JudgedEntry]) -> Plan {
   }
 
   claim result.walls.map(one => one.wall) == settings.walls
-  claim every wall in result.walls {
-    wall.keeps_frames_apart() and wall.keeps_gap(settings.gap_mm)
-  }
+  claim every wall in result.walls { wall.keeps_gap(settings.gap_mm) }
 
   // Whatever hangs is a whole entry that qualifies, under its own maker's name.
   claim every wall in result.walls {

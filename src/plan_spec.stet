@@ -182,19 +182,55 @@ spec fn WallPlan.shows(self, hung: [Hung], queued: [JudgedEntry]) -> Bool {
   }
 }
 
+// ## Frames keep their gap, at closing and after a withdrawal
+
+spec fn are_apart(a: Position, b: Position, gap: Int) -> Bool {
+  a.is_left_of_or_above(b, gap) or b.is_left_of_or_above(a, gap)
+}
+
+// Its frames are on the wall, from left to right and at least the gap apart.
+spec fn HungEntry.is_on(self, wall: Wall, gap: Int) -> Bool {
+  opaque
+  every j, print in @prints {
+    print.position.is_on(wall) and every i in 0..j {
+      @prints[i].position.left_mm + @prints[i].position.width_mm + gap <= print.position.left_mm
+    }
+  }
+}
+
+spec fn HungEntry.is_apart_from(self, other: HungEntry, gap: Int) -> Bool {
+  opaque
+  every a in @prints {
+    every b in other.prints { are_apart(a.position, b.position, gap) }
+  }
+}
+
+// Every frame is on this wall, and at least the gap from every other.
+spec fn are_spaced_on(entries: [HungEntry], wall: Wall, gap: Int) -> Bool {
+  every j, entry in entries {
+    entry.is_on(wall, gap) and every i in 0..j { entries[i].is_apart_from(entry, gap) }
+  }
+}
+
+spec fn WallPlan.keeps_gap(self, gap: Int) -> Bool {
+  opaque
+  are_spaced_on(@entries, @wall, gap)
+}
+
 spec fn overlap(a: Position, b: Position) -> Bool {
   max(a.left_mm, b.left_mm) < min(a.left_mm + a.width_mm, b.left_mm + b.width_mm)
     and max(a.top_mm, b.top_mm) < min(a.top_mm + a.height_mm, b.top_mm + b.height_mm)
 }
 
-// No frame runs off this wall, or overlaps another of the same entry or of any other.
-spec fn WallPlan.keeps_frames_apart(self) -> Bool {
-  opaque
-  every at, entry in @entries {
+// No frame runs off its wall or overlaps another. `keeps_gap` covers that, but this uses none of
+// its terms, so it would catch a slip in one of them.
+pub proof fn gap_keeps_frames_apart(on_wall: WallPlan, gap: Gap) {
+  require on_wall.keeps_gap(gap)
+  claim every at, entry in on_wall.entries {
     every i, a in entry.positions() {
-      0 <= a.left_mm <= @wall.width_mm - a.width_mm
-        and 0 <= a.top_mm <= @wall.height_mm - a.height_mm
-        and every other_at, other in @entries {
+      0 <= a.left_mm <= on_wall.wall.width_mm - a.width_mm
+        and 0 <= a.top_mm <= on_wall.wall.height_mm - a.height_mm
+        and every other_at, other in on_wall.entries {
           every j, b in other.positions() { (other_at == at and j == i) or not overlap(a, b) }
         }
     }
@@ -250,39 +286,6 @@ proof fn shown_as_often(walls: [WallPlan], hung: [List<Hung>], queued: [JudgedEn
 }
 
 // ## What a withdrawal has to keep true
-
-spec fn are_apart(a: Position, b: Position, gap: Int) -> Bool {
-  a.is_left_of_or_above(b, gap) or b.is_left_of_or_above(a, gap)
-}
-
-// Its frames are on the wall, from left to right and at least the gap apart.
-spec fn HungEntry.is_on(self, wall: Wall, gap: Int) -> Bool {
-  opaque
-  every j, print in @prints {
-    print.position.is_on(wall) and every i in 0..j {
-      @prints[i].position.left_mm + @prints[i].position.width_mm + gap <= print.position.left_mm
-    }
-  }
-}
-
-spec fn HungEntry.is_apart_from(self, other: HungEntry, gap: Int) -> Bool {
-  opaque
-  every a in @prints {
-    every b in other.prints { are_apart(a.position, b.position, gap) }
-  }
-}
-
-// Every frame is on this wall, and at least the gap from every other.
-spec fn are_spaced_on(entries: [HungEntry], wall: Wall, gap: Int) -> Bool {
-  every j, entry in entries {
-    entry.is_on(wall, gap) and every i in 0..j { entries[i].is_apart_from(entry, gap) }
-  }
-}
-
-spec fn WallPlan.keeps_gap(self, gap: Int) -> Bool {
-  opaque
-  are_spaced_on(@entries, @wall, gap)
-}
 
 spec fn Plan.hangs(self, numbers: [Int]) -> Bool { times_on_walls(@walls, numbers) > 0 }
 

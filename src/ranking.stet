@@ -106,6 +106,7 @@ pub fn in_turn(candidates: [Candidate]) -> List<Candidate> {
   claim is_in_turn(result)
 
   // Nobody's best entry waits for someone's second, or for a best entry that ranks lower.
+  // `is_in_turn` counts rounds just as `round_of` does, so this catches a slip that's in both.
   claim every later in 0..result.size {
     every earlier in 0..later {
       if is_makers_best(result[later], candidates) {
