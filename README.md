@@ -13,14 +13,17 @@ Build the server and start it. The first start creates the organizer's account.
     ORGANIZER_NAME=olga ORGANIZER_PASSWORD='a long password' tmp/main
 
 It listens on 127.0.0.1:8080 and keeps its data in data/, unless you set `HOST`, `PORT` or `DATA`. The
-commands below run a very small show on a new server. Paste them in order into a second terminal.
+commands below run a very small show on a new server. Paste them in order into `bash`, in a second
+terminal.
 
 **1. Admit the members.** Anyone can make an account, but only those whom the organizer admits take
 part. [Admit just one for each person](#accounts-and-passwords). The organizer is a member too, and
 sees no more of makers or grades than the others do.
 
 ```sh
-call() { curl -s -X "$2" "127.0.0.1:8080$3" ${1:+-H "Authorization: Bearer $1"} ${4:+--json "$4"}; }
+call() {
+  curl -sw '\n' -X "$2" "127.0.0.1:8080$3" ${1:+-H "Authorization: Bearer $1"} ${4:+--json "$4"}
+}
 field() { sed "s/.*\"$1\":\"\([^\"]*\)\".*/\1/"; }
 
 olga=$(call '' POST /login '{"name":"olga","password":"a long password"}' | field token)
@@ -271,129 +274,68 @@ work some of that out, and the organizer can find out more.
 - **The organizer could use a member's reset code,** and so see their entries and grades, and act as
   them. The member would notice, since their password would stop working.
 
-## What's checked
+## What's proved, and what's only tested
+
+`stet prove --thorough` checks the proofs, and `stet test --thorough --scripts` runs the tests.
 
 ### Proved
-Of every route:
-- None deals a member a print that their account entered, or saves their grade for one.
-- Only its maker changes an entry, and only until grading opens. Only its giver changes a grade, and
-  only until closing. Numbers and rankings never change, and a show never goes back a phase.
-- Only its maker or the organizer withdraws a numbered entry, in `grading` or `closed`, and that's
-  never undone. Its prints aren't dealt or graded afterward. A saved plan changes only along with a
-  new withdrawal in its show.
-- None changes a show's `selection_size` once grading has opened.
-- A password only changes by using up that account's reset code, which is at most 24 hours old.
-  Issuing or using a code changes nothing in any show.
 
-Of passwords:
-- Once `/reset` knows that it has saved the new password, it doesn't fail, whatever its login does.
-- The only other way that one changes is the organizer's reset, which no route can reach. That sets
-  just one account's password, leaves no reset code, and changes nothing in any show.
+- **Grading.** No route deals a member a print that their account entered, or saves their grade for one.
+  A selection never passes over a print for one that's later in the order of dealing. Only its giver
+  changes a grade, and only until closing.
+- **What's final.** A show never goes back a phase, and numbers and rankings never change. Only its maker
+  changes an entry, and entries and `selection_size` are fixed once grading opens. The step that ends
+  grading stops for an entry that's too large and isn't withdrawn, unless it's told to allow that.
+- **The ranking.** Each print with enough grades is ranked once, by the right median and counts of just
+  its own grades. A better median ranks higher, and raising a grade never lowers a print's standing.
+- **Who gets the room.** Entries qualify and are queued in rounds as described above. One that's been
+  chosen is never dropped for a later one. None in the queue is left out while a later one hangs that's
+  at least as wide and as tall, or at closing while a wall that it fits is bare.
+- **The plan.** Each entry either hangs or is left out, once, and at closing for the right reason. One
+  that hangs is whole and on one wall, under its own numbers, title and maker. Frames stay on their wall,
+  at least the gap apart.
+- **Withdrawals.** Only its maker or the organizer withdraws an entry, and it's never dealt, graded or
+  hung again. Nothing else changes a saved plan. A withdrawal moves no other frame, hangs only whole
+  reserves, keeps the gaps and lists each entry once. It leaves out no reserve for a later entry that's
+  at least as wide and as tall.
+- **Previews.** A preview saves nothing, and is only for those who could withdraw the entry. If that
+  withdrawal is the very next thing saved, the plan is the one shown, but for makers and titles. A
+  preview signs only the caller's work and what already hangs.
+- **Secrecy.** A member's list of entries has just their own, and their selection has just their own
+  grades. Who made a print makes no difference to the progress or to a selection that's been dealt, and
+  which grade it got makes none to the progress. There's no plan to read before closing. A member who
+  isn't the organizer is refused a withdrawal or a preview of another's print as for an unknown number.
+- **Passwords.** A password changes only by using up that account's code within 24 hours, or by the
+  organizer's reset, which no route can reach and which leaves no code. Neither changes any show. Once
+  `/reset` knows that it has saved the password, it doesn't fail.
 
-Of the step in a closing that ends the grading:
-- It goes ahead while an entry that isn't withdrawn is too large for every wall only if it's told to
-  allow that. Nothing else stops it if it's forced. How an entry is measured is only tested.
+The proofs say nothing of a call that panics, and they trust the library to store the data and to keep
+names unique. Those about secrecy cover only the replies that they name. They don't cover timing, the
+`numbers` on a member's own entries, which prints are dealt, or the hints in the section above.
 
-Of the dealing:
-- A selection never passes over a print that the member could be dealt for one that comes later in
-  NOTES.md's order of dealing. That goes by the counts of how often each was dealt and graded. Those
-  counts, the size of a selection and the lot are only tested.
+### Checked as the server runs
 
-Of the grades:
-- Every grade that's saved for a print is counted for it, and no other is.
-- From those counts, the median and the counts above and below it are right. A better median always
-  ranks higher, and raising a grade never lowers a print's standing.
-
-Of the plan that's made at closing, from a show's settings, entries and counts of grades:
-- The ranking has each print with enough grades once, at its own standing, from best to worst. A
-  complete tie goes to the lower number.
-- An entry qualifies exactly when each of its prints has enough grades, and more than half of its
-  prints have a median that reaches the pass grade. A series ranks where its middle print does.
-- Each entry that qualifies is queued once: everyone's best, then everyone's second, and so on, and
-  down the ranking in each round. The walls are filled from that queue.
-- An entry that has been chosen is never dropped for a later one. None in the queue is left out while
-  a later one hangs that's at least as wide and at least as tall, or while a wall that it fits is bare.
-- Each entry either hangs or is left out, once, and one that's left out has the right reason. But
-  `no_room` only means that it qualified and the search found no place, and not that there was none.
-- Frames stay on their wall and at least the gap apart. An entry hangs on one wall with all of its
-  frames, in order and at their own sizes, under its own numbers, title and maker.
-
-Of a withdrawal from that plan, and so of any number of them:
-- Every other entry that hangs stays exactly where it is. Whatever is new on a wall is a whole
-  reserve, at its own sizes and under its own numbers, title and maker.
-- Frames stay on their wall and at least the gap apart.
-- Each entry still either hangs or is left out, once. What's withdrawn is listed as that, and never
-  hangs again.
-- No reserve is left out while an entry hangs that was considered after it at closing, and is at least
-  as wide and at least as tall.
-- The search for a row's position finds one whenever the rules under "Withdrawing a print" allow one,
-  and slides the row as little as it can. Those rules can leave a wall bare though a reserve fits it.
-
-Of a preview:
-- It's given exactly when the show is closed, the entry isn't withdrawn, and its maker or the organizer
-  asks. The compiler checks that its route saves nothing.
-- Whoever saw it may withdraw that number next. If anyone does, the saved plan is the one that was
-  shown, but for makers and titles. So the walls have just those prints, in just those positions.
-- It shows a maker or a title only where the real plan does, or where the maker shown is the caller.
-
-Of secrecy:
-- A member's list of entries has just their own, and their selection has just their own grades, for
-  all the prints that they were dealt but those withdrawn during grading.
-- A member, other than the organizer, who tries to withdraw someone else's print, or to preview that,
-  gets the same refusal as for an unknown number.
-- Which grade someone gave makes no difference to anyone's list of entries, or to the progress. An
-  entry's maker and title make none to the progress, or to a selection once it's been dealt. That
-  includes their refusals.
-- Asking for the plan gets just what was saved, and only once the show has closed. That the saved plan
-  names no grader, and no maker of left-out work, is only tested.
-- If two graders swap their grades for a print, the counts that the plan is made from stay the same.
-
-### Where the proofs stop
-- They say nothing of a call that panics. They trust the library to store the data, and to keep members'
-  names unique.
-- It's only tested that each route acts for the real caller, and on the grade, sizes, reset code or
-  password that they really sent.
-- They cover working out a plan, but not fetching what it's made from, or saving and sending it at
-  closing. So it's only tested that a closing gets the entries that weren't withdrawn, each with its own
-  numbers, counts and maker. The same goes for a later withdrawal getting those entries again, with the
-  saved plan and the right numbers to take down.
-- A withdrawal that called up nobody would meet the proofs. It's only tested that the reserves which fit
-  its place are called up, that they hang where the search says, and that the other entries that are
-  left out keep their reasons.
-- The proofs of secrecy cover reading one's entries, one's selection, the progress and the plan, and
-  being refused a withdrawal or a preview. They don't cover other routes, timing, the `numbers` on a
-  member's own entries, or which prints are dealt. They don't stop anyone from reasoning about a
-  selection or a plan: see the warnings above.
-- After a preview, "next" means that nothing is saved in between, not even a new account.
-- "Best to worst" uses the code's own comparison. How the shares settle a tie is only tested.
-
-### Checked at run time
-That only the organizer changes a show's settings or phase, or issues a reset code, that a dismissal
-leaves that account no code, that `ORGANIZER_RESET` is used on an organizer, and that no two prints in
-a plan share a number. The proofs of the plan rely on the last check.
+Every change is checked to see that only the organizer runs a show or issues a reset code, and that a
+dismissal leaves that account no code. The server also checks that `ORGANIZER_RESET` is used on an
+organizer, and that no two prints in a plan share a number, which the proofs of the plan rely on.
 
 ### Only tested
-- That no route tells a maker or a grade before closing, or after it who gave which grade or who
-  made work that has never hung. These tests compare every route's replies in two worlds. The secret
-  maker never draws a selection in them, so they leave out what the dealing gives away.
-- How well the search packs the walls, that a place goes to the earlier entry instead of staying
-  empty, and the even spacing. The whole plan is compared with a plain version, on 2,000 drawn shows
-  with mixed frames and walls, and through the server. That version follows the same search.
-- The rest of a withdrawal: the progress, that it holds up no draw, exactly which reserves are called
-  up and where, and `changes`. The plan is compared with a plain version after 15 withdrawals from
-  each of 400 drawn shows, and through the server. A script withdraws from a show that the last build
-  without withdrawals closed.
-- The rest of a preview: which refusal it gets, and that what already hangs and the caller's own
-  reserves stay signed in the reply. It's compared with the plain version through the server.
-- The rest of a reset: that a live code works and a newer one ends it, which passwords are refused,
-  that the old password and sessions end, that the account keeps its role and its work, and that no
-  organizer gets a code. That a code can't be guessed rests on the library's random tokens.
-- That `ORGANIZER_RESET` is read rightly, which names and passwords it refuses, and that the old
-  password and sessions end. Drawn runs mix it with codes, resets, dismissals and ordinary restarts.
-- That closing goes by the `force` and `allow_too_large` that were sent, the count and the order of its
-  refusals, and that no other route ends grading. That a setting changes only when it's sent. Drawn
-  runs try these with mixed walls, entries and settings.
-- That no print goes short if the club gives enough grades in all. The graders in that test have no
-  prints of their own. One more test has 30 members who all do.
-- Who may call each route, that a refused write changes nothing, the numbering, the limits, races,
-  and surviving crashes.
+
+- **The routes.** Tests cover who may call each route, and that it acts for the real caller on what they
+  really sent. They also cover the limits, the order of refusals, races and crashes, that a setting
+  changes only when it's sent, and that a refused write changes nothing.
+- **What feeds the proofs.** It's only tested that a closing or a withdrawal gets the right entries,
+  numbers, counts and makers, that a closing saves and sends the plan that it made, and that no other
+  route ends grading. So are the lot, the size of a selection and the counts that the dealing goes by.
+- **That no print goes short** if the club gives enough grades in all. The graders in that test have no
+  prints of their own, and one more test has 30 members who all do.
+- **Ties and packing.** How the shares settle a tie, how well the walls are filled and spaced, and which
+  reserves are called up and where are compared with a plain version on drawn shows, as are `changes`
+  and previews. That version follows the same search, and `no_room` only means that the search found no
+  place. A withdrawal that called up nobody would meet the proofs.
+- **The rest of secrecy.** Tests compare every route's replies, including the plan, in two worlds that
+  differ in a maker or a grade. The secret maker never draws a selection in them, so they leave out what
+  the dealing gives away.
+- **The rest of a reset.** Tests cover which codes, names and passwords are taken, and that the old
+  password and sessions end while the account keeps its role and its work. That a code can't be guessed
+  rests on the library's random tokens.
