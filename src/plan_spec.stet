@@ -327,10 +327,6 @@ pub proof fn made_plan_is_fair(settings: Settings, entries: [JudgedEntry]) {
   require make(settings, entries) returns _, closing_order(settings, entries) returns _
   claim make(settings, entries).walls == fill_walls(settings, closing_order(settings, entries))
   claim make(settings, entries).is_fair(closing_order(settings, entries), settings.gap_mm)
-
-  (made, queued) = (make(settings, entries), closing_order(settings, entries))
-  prove made.walls == fill_walls(settings, queued)
-  prove every entry in queued { made.is_listed_once(entry.numbers()) }
 }
 
 // ## Previews

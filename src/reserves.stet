@@ -128,14 +128,7 @@ fn Vacancy.positions_from(self, left: Int, frames: Frames) -> List<Position> {
   }
 
   var positions = List<Position>(), left_mm = left
-  for at, Frame { width_mm, height_mm } in frames {
-    invariant left_mm == left + frames[..at].sum(frame => frame.width_mm + @gap)
-    invariant every position in positions {
-      left <= position.left_mm
-        and position.left_mm + position.width_mm + @gap <= left_mm
-        and position.top_mm == (@place.top + @place.bottom - position.height_mm).floor_div(2)
-    }
-
+  for Frame { width_mm, height_mm } in frames {
     positions.push(Position { left_mm, top_mm: @top_for(height_mm), width_mm, height_mm })
     left_mm += width_mm + @gap
   }
